@@ -1,0 +1,33 @@
+import ./notation { answer, cage, chain, entries, given, region }
+
+const rows = "123456 456123 231564 564231 312645 645312"
+
+test "an answer has to obey the rows, the columns and each clue" {
+  expect solves(answer(rows), [])
+  expect not solves(answer("213456 456123 231564 564231 312645 645312"), [])
+  expect not solves(answer("423456 156123 231564 564231 312645 645312"), [])
+
+  kept = [given(5, "B2"), region("A1 B1 A2"), cage(8, "A1 B1 B2"), chain("A1 B2 C2")]
+  expect solves(answer(rows), kept)
+
+  broken = each(given(4, "B2"), region("B1 B2 A2 A3"), cage(9, "A1 B1 B2"), chain("C2 B2 A1"))
+  expect not solves(answer(rows), [broken])
+  expect broken.is_broken_by(entries(rows))
+}
+
+test "a cage can't repeat a digit, even to make its total" {
+  expect not cage(13, "B1 B2 A2 A3").holds_in(answer(rows))
+}
+
+test "blanks break nothing, but the digits around them can" {
+  expect not cage(6, "A1 B1 C1").is_broken_by(entries("1.2"))
+  expect not chain("A1 B1 C1").is_broken_by(entries("2.5"))
+  expect chain("A1 B1 C1").is_broken_by(entries("5.2"))
+  expect region("A1 B1 C1").is_broken_by(entries("5.5"))
+}
+
+test "clues are named by where they are" {
+  expect lines[2].name() == "row 3" and lines[7].name() == "column B"
+  expect cage(7, "C2 B2").name() == "the 7 cage at B2"
+  expect chain("C2 B2").name() == "the chain from C2"
+}
