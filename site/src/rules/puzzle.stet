@@ -1,0 +1,52 @@
+import ./clue { Clue }
+import ./grid { Cell, all_cells, column_of, row_of, side }
+import ./shape { is_well_formed }
+
+pub type Puzzle { pub title: Text = "", pub readonly clues: List<Clue> = [] }
+  claim every clue in @clues { is_well_formed(clue) }
+  claim every later in 0..@clues.size {
+    every earlier in 0..later { not compete(@clues[earlier], @clues[later]) }
+  }
+
+// Two clues of one kind can't share a cell, since a reader couldn't tell them apart.
+pub fn compete(a: Clue, b: Clue) -> Bool {
+  a.kind() == b.kind() and a.cells.any(cell => b.cells.has(cell))
+}
+
+// The usual regions of a six-by-six sudoku, each two cells high and three wide.
+pub const boxes: List<Clue> = List.filled_by(side, box => {
+  cells = all_cells.filter(cell => row_of(cell) / 2 * 2 + column_of(cell) / 3 == box)
+  Clue { rule: :region, cells }
+})
+
+pub fn Puzzle.new(title: Str = "", clues: [Clue] = []) -> Puzzle {
+  var puzzle = Puzzle { title }
+  for clue in clues { puzzle.add(clue) }
+  puzzle
+}
+
+// The new clue replaces any that it competes with.
+pub fn Puzzle.add(edit self, clue: Clue) {
+  require is_well_formed(clue)
+  claim @clues.has(clue)
+  claim every other in old @clues { compete(other, clue) or @clues.has(other) }
+  claim every other in @clues { other == clue or (old @clues).has(other) }
+
+  if @clues.has(clue) { return }
+  @clues.retain(other => not compete(other, clue))
+  @clues.push(clue)
+}
+
+pub fn Puzzle.remove(edit self, clue: Clue) {
+  claim @clues == (old @clues).filter(other => other != clue)
+
+  @clues.retain(other => other != clue)
+}
+
+pub fn Puzzle.plus(self, clue: Clue) -> Puzzle {
+  var puzzle = copy self
+  puzzle.add(clue)
+  puzzle
+}
+
+pub fn Puzzle.clues_at(self, cell: Cell) -> List<Clue> { @clues.filter(it => it.cells.has(cell)) }
