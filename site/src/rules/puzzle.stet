@@ -1,12 +1,16 @@
+import bytes { Bytes }
 import ./clue { Clue }
 import ./grid { Cell, all_cells, column_of, row_of, side }
 import ./shape { is_well_formed }
 
 pub type Puzzle { pub title: Text = "", pub readonly clues: List<Clue> = [] }
   claim every clue in @clues { is_well_formed(clue) }
+  // allow(slow-guard): It stops at the first overlap, and only 90 clues can fit without one.
   claim every later in 0..@clues.size {
     every earlier in 0..later { not compete(@clues[earlier], @clues[later]) }
   }
+
+pub Puzzle is Bytes
 
 // Two clues of one kind can't share a cell, since a reader couldn't tell them apart.
 pub fn compete(a: Clue, b: Clue) -> Bool {
@@ -21,6 +25,8 @@ pub const boxes: List<Clue> = List.filled_by(side, box => {
 
 pub fn Puzzle.new(title: Str = "", clues: [Clue] = []) -> Puzzle {
   var puzzle = Puzzle { title }
+
+  // allow(slow-guard): A clue has six cells at most.
   for clue in clues { puzzle.add(clue) }
   puzzle
 }
@@ -45,6 +51,8 @@ pub fn Puzzle.remove(edit self, clue: Clue) {
 
 pub fn Puzzle.plus(self, clue: Clue) -> Puzzle {
   var puzzle = copy self
+
+  // allow(slow-guard): A clue has six cells at most.
   puzzle.add(clue)
   puzzle
 }
