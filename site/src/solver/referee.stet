@@ -15,6 +15,20 @@ pub fn rules_out(board: Board, rules: [Clue], cell: Cell, digit: Digit, cited: [
   not (fits(trial, cell, rules) and can_extend(edit trial, board, rules, cited))
 }
 
+// Whether it's plain from the cited cells that no other digit can go in this cell.
+pub fn forces(board: Board, rules: [Clue], cell: Cell, digit: Digit, cited: [Cell]) -> Bool {
+  claim every answer: Answer {
+    if result and obeys(answer, rules) and board.allows(answer) { answer[cell] == digit }
+  }
+
+  for other in 1..side + 1 {
+    if other == digit or not board.marks[cell].has(other) { continue }
+    if not rules_out(board, rules, cell, other, cited) { return false }
+  }
+
+  true
+}
+
 // Whether these cells can each take one of their candidates without breaking a rule.
 pub fn can_fill(board: Board, rules: [Clue], cells: [Cell]) -> Bool {
   claim every answer: Answer {

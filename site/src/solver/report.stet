@@ -1,0 +1,64 @@
+// The record of a solve, and the figures that the page takes from it.
+import /site/src/rules/grid { Answer, Cell }
+import ./board { Board }
+import ./clash { Clash }
+import ./deduction { Effect }
+import ./technique { Level, Technique }
+
+pub type Outcome = solved(Answer) | undecided | broken(Clash)
+
+// The cells that fall at the same stage of a solve make a wave, along with the steps that led to
+// them. Waves are numbered from 1.
+pub data Step {
+  technique: Technique,
+  wave: Int,
+  before: Board,
+  effect: Effect,
+  cited: List<Cell>,
+  reason: Text,
+}
+
+pub data Report { steps: List<Step>, board: Board, outcome: Outcome }
+
+pub spec fn Step.is_fair(self, skill: Level) -> Bool {
+  skill.knows(@technique) and @effect.changes(@before)
+}
+
+pub fn Step.decided_cell(self) -> Cell? {
+  if @effect is :place(mark) { mark.cell } else { none }
+}
+
+pub fn Report.is_solved(self) -> Bool { @outcome is :solved(_) }
+
+pub fn hardest_technique(steps: [Step]) -> Technique? {
+  claim (result is none) == steps.is_empty()
+  claim if result is some(hardest) {
+    (any step in steps { step.technique == hardest })
+      and every step in steps { Int(step.technique) <= Int(hardest) }
+  }
+
+  steps.max_by(step => Int(step.technique))?.technique
+}
+
+// Only a puzzle that the solver finishes has a grade, and only if there was something to solve.
+pub fn Report.grade(self) -> Technique? {
+  claim (result is not none) == (@outcome is :solved(_) and not @steps.is_empty())
+  claim if result is some(grade) {
+    (any step in @steps { step.technique == grade })
+      and every step in @steps { Int(step.technique) <= Int(grade) }
+  }
+
+  if @is_solved() { hardest_technique(@steps) } else { none }
+}
+
+// The position of the step that decides a cell. A given or an undecided cell has none.
+pub fn Report.deciding_step(self, cell: Cell) -> Int? {
+  @steps.find_where(step => step.decided_cell() == cell)
+}
+
+pub fn Report.wave_of(self, cell: Cell) -> Int? { @steps[try @deciding_step(cell)].wave }
+
+// A stalled solve may end with steps that decide nothing, and those don't count as a wave.
+pub fn Report.wave_count(self) -> Int {
+  @steps.last_where(step => step.effect is :place(_))?.wave else 0
+}

@@ -1,0 +1,163 @@
+// Solves a puzzle as a person would, with no guessing. In each round it takes the easiest technique
+// that finds anything, and uses it everywhere that it applies.
+import /site/src/rules/clue { Clue, solves }
+import /site/src/rules/grid { Answer, Cell, cell_count, side }
+import ./board { Board, obeys }
+import ./clash { find_clash }
+import ./deduction { Deduction, Effect, Mark }
+import ./layout { Layout }
+import ./referee
+import ./report { Outcome, Report, Step }
+import ./singles
+import ./technique { Level, Technique }
+
+pub fn solve(clues: [Clue], skill: Level = :fiendish) -> Report {
+  // It never inks in a digit, or strikes one out, that any right answer disagrees with.
+  claim every answer: Answer {
+    if solves(answer, clues) { result.board.allows(answer) }
+  }
+
+  claim if result.outcome is :solved(found) {
+    solves(found, clues) and every answer: Answer {
+      if solves(answer, clues) { answer == found }
+    }
+  }
+
+  claim if result.outcome is :broken(_) {
+    every answer: Answer { not solves(answer, clues) }
+  }
+
+  // Unless the clues contradict each other, it's undecided exactly when a cell is left blank.
+  claim if result.outcome is not :broken(_) {
+    (result.outcome is :undecided) == any cell in 0..cell_count { result.board.is_open(cell) }
+  }
+
+  // Each step uses a technique that's within the skill, and really changes something.
+  claim every step in result.steps { step.is_fair(skill) }
+
+  layout = Layout(clues)
+  var board = with_givens(layout.rules), steps = List<Step>()
+  loop {
+    invariant every answer: Answer {
+      if obeys(answer, layout.rules) { board.allows(answer) }
+    }
+
+    invariant every step in steps { step.is_fair(skill) }
+
+    if find_clash(board, layout.rules) is some(clash) {
+      return Report { steps, board, outcome: :broken(clash) }
+    }
+
+    if grid.completed(board.entries) is some(answer) {
+      if not solves(answer, clues) { panic("a full grid with no clash obeys the clues") }
+      return Report { steps, board, outcome: :solved(answer) }
+    }
+
+    (technique, found) = easiest_deductions(board, layout, skill)
+      else return Report { steps, board, outcome: :undecided }
+    steps.append(play_round(edit board, layout.rules, technique, found, next_wave(steps)))
+  }
+}
+
+fn find(technique: Technique, board: Board, layout: Layout) -> List<Deduction> {
+  match technique {
+    :naked_single => singles.naked_singles(board)
+    :hidden_single => singles.hidden_singles(board, layout)
+  }
+}
+
+fn easiest_deductions(board: Board, layout: Layout, skill: Level) -> (Technique, List<Deduction>)? {
+  claim if result is some((technique, _)) { skill.knows(technique) }
+
+  for technique in Technique.all {
+    if not skill.knows(technique) { break }
+    var found = find(technique, board, layout)
+    found.retain(deduction => deduction.effect.changes(board))
+    if not found.is_empty() { return (technique, found) }
+  }
+
+  none
+}
+
+// A wave ends with each round that decides some cells.
+fn next_wave(steps: [Step]) -> Int {
+  last = steps.last() else return 1
+  if last.effect is :place(_) { last.wave + 1 } else { last.wave }
+}
+
+fn with_givens(rules: [Clue]) -> Board {
+  claim every answer: Answer {
+    if obeys(answer, rules) { result.allows(answer) }
+  }
+
+  var board = Board {}
+  for rule in rules {
+    invariant every answer: Answer {
+      if obeys(answer, rules) { board.allows(answer) }
+    }
+
+    if rule.rule is :given(digit) {
+      place(edit board, rules, Mark { cell: rule.corner(), digit }, [])
+    }
+  }
+
+  board
+}
+
+fn play_round(
+  edit board: Board,
+  rules: [Clue],
+  technique: Technique,
+  found: [Deduction],
+  wave: Int,
+) -> List<Step> {
+  claim keeps_answers(old board, board, rules)
+  claim every step in result {
+    step.technique == technique and step.effect.changes(step.before)
+  }
+
+  var steps = List<Step>()
+  for deduction in found {
+    invariant keeps_answers(old board, board, rules)
+
+    effect = deduction.effect.remainder(board) else continue
+    cited = deduction.cited
+    steps.push(Step { technique, wave, before: board, effect, cited, reason: deduction.reason })
+    match effect {
+      :place(mark) => place(edit board, rules, mark, cited)
+      :strike(marks) => strike(edit board, rules, marks, cited)
+    }
+  }
+
+  steps
+}
+
+spec fn keeps_answers(before: Board, after: Board, rules: [Clue]) -> Bool {
+  every answer: Answer {
+    if obeys(answer, rules) and before.allows(answer) { after.allows(answer) }
+  }
+}
+
+fn place(edit board: Board, rules: [Clue], mark: Mark, cited: [Cell]) {
+  claim keeps_answers(old board, board, rules)
+
+  if not referee.forces(board, rules, mark.cell, mark.digit, cited) {
+    panic("a technique placed a digit that isn't forced")
+  }
+
+  board.place(mark.cell, mark.digit, rules)
+}
+
+fn strike(edit board: Board, rules: [Clue], marks: [Mark], cited: [Cell]) {
+  claim keeps_answers(old board, board, rules)
+
+  for mark in marks {
+    invariant keeps_answers(old board, board, rules)
+
+    if not referee.rules_out(board, rules, mark.cell, mark.digit, cited) {
+      panic("a technique struck out a digit that's still possible")
+    }
+
+    board.strike(mark.cell, mark.digit)
+  }
+}

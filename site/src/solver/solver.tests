@@ -1,0 +1,49 @@
+import /site/src/rules/notation { answer, at, cage, cells, chain, givens, region }
+import /site/src/rules/puzzle { boxes }
+
+const full = "123456 456123 231564 564231 312645 645312"
+
+fn clash_reason(clues: [Clue]) -> Text? {
+  if solve(clues).outcome is :broken(found) { found.reason } else { none }
+}
+
+test "an empty grid is undecided, and has no grade" {
+  stalled = solve([])
+  expect stalled.outcome is :undecided and stalled.steps.is_empty() and stalled.grade() is none
+}
+
+test "a puzzle with two answers is undecided in just the cells where they differ" {
+  stalled = solve(givens(".23.56 .56.23 231564 564231 312645 64531."))
+  expect stalled.outcome is :undecided and stalled.grade() is none
+  expect stalled.board.open_among(grid.all_cells) == cells("A1 D1 A2 D2")
+}
+
+test "cells fall in waves, each of which needs the one before" {
+  finished = solve(givens("..3456 456123 .31564 564231 312645 64531."))
+  expect finished.outcome == :solved(answer(full)) and finished.grade() == :naked_single
+  expect cells("B1 A3 F6 A1 C1").map(cell => finished.wave_of(cell)) == [1, 1, 1, 2, none]
+  expect finished.wave_count() == 2
+}
+
+test "a full grid is solved without any technique" {
+  finished = solve(givens(full))
+  expect finished.is_solved() and finished.grade() is none
+}
+
+test "a hidden single needs a region of all six digits" {
+  ones = givens("...... ...1.. .1.... ...... ..1...")
+  [step] = solve(ones + [boxes[0]]).steps else panic("there should be one step")
+  expect step.technique == :hidden_single and step.effect.sentence() == "So A1 is 1."
+  expect step.reason == "There's only one place for a 1 in the region at A1."
+  expect solve(ones + [region("A1 B1 C1 A2 B2")]).steps.is_empty()
+}
+
+test "each kind of contradiction is explained" {
+  expect clash_reason(givens("3..... 3")) == "Column A has more than one 3."
+  expect clash_reason(givens("32") + [chain("A1 B1")]) == "The chain from A1 doesn't rise."
+  expect clash_reason(givens("32") + [cage(6, "A1 B1")]) == "The 6 cage at A1 doesn't add up."
+  expect clash_reason(givens(".23456 1")) == "No digit is left for A1."
+  expect clash_reason(givens("..3456 1..... .1")) == "There's no place for a 1 in row 1."
+  expect clash_reason(givens("..1") + [cage(3, "A1 B1")])
+    == "There's no way left to fill the 3 cage at A1."
+}
