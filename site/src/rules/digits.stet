@@ -12,6 +12,15 @@ pub fn only(digit: Digit) -> Digits {
   Digits { bits: u8(1) << digit }
 }
 
+pub fn those(is_wanted: fn(Digit) -> Bool) -> Digits {
+  var wanted = no_digits
+  for digit in all_digits {
+    if is_wanted(digit) { wanted = wanted.union(only(digit)) }
+  }
+
+  wanted
+}
+
 pub fn Digits.has(self, digit: Digit) -> Bool { (@bits >> digit) & 1 == 1 }
 pub fn Digits.count(self) -> Int { @bits.count_ones() }
 pub fn Digits.list(self) -> List<Digit> { all_digits.filter(digit => @has(digit)) }

@@ -3,12 +3,14 @@
 import /site/src/rules/clue { Clue, solves }
 import /site/src/rules/grid { Answer, Cell, cell_count, side }
 import ./board { Board, obeys }
+import ./chains
 import ./clash { find_clash }
 import ./deduction { Deduction, Effect, Mark }
 import ./layout { Layout }
 import ./referee
 import ./report { Outcome, Report, Step }
 import ./singles
+import ./sums
 import ./technique { Level, Technique }
 
 pub fn solve(clues: [Clue], skill: Level = :fiendish) -> Report {
@@ -63,6 +65,10 @@ fn find(technique: Technique, board: Board, layout: Layout) -> List<Deduction> {
   match technique {
     :naked_single => singles.naked_singles(board)
     :hidden_single => singles.hidden_singles(board, layout)
+    :cage_remainder => sums.remainders(board, layout)
+    :chain_squeeze => chains.squeezes(board, layout)
+    :cage_combinations => sums.combinations(board, layout)
+    :rule_of_21 => sums.rule_of_21(board, layout)
   }
 }
 
