@@ -7,6 +7,7 @@ import ./chains
 import ./clash { find_clash }
 import ./deduction { Deduction, Effect, Mark }
 import ./layout { Layout }
+import ./patterns
 import ./referee
 import ./report { Outcome, Report, Step }
 import ./singles
@@ -68,7 +69,13 @@ fn find(technique: Technique, board: Board, layout: Layout) -> List<Deduction> {
     :cage_remainder => sums.remainders(board, layout)
     :chain_squeeze => chains.squeezes(board, layout)
     :cage_combinations => sums.combinations(board, layout)
+    :pointing_digit => patterns.pointing_digits(board, layout)
+    :naked_pair => patterns.naked_sets(board, layout, 2)
+    :hidden_pair => patterns.hidden_pairs(board, layout)
     :rule_of_21 => sums.rule_of_21(board, layout)
+    :naked_triple => patterns.naked_sets(board, layout, 3)
+    :x_wing => patterns.x_wings(board)
+    :y_wing => patterns.y_wings(board, layout)
   }
 }
 

@@ -1,5 +1,7 @@
+import random
 import /site/src/rules/notation { answer, at, cage, cells, chain, givens, region }
 import /site/src/rules/puzzle { boxes }
+import ./trials { random_answer, random_clue, random_puzzle }
 
 const full = "123456 456123 231564 564231 312645 645312"
 
@@ -46,4 +48,27 @@ test "each kind of contradiction is explained" {
   expect clash_reason(givens("..3456 1..... .1")) == "There's no place for a 1 in row 1."
   expect clash_reason(givens("..1") + [cage(3, "A1 B1")])
     == "There's no way left to fill the 3 cage at A1."
+}
+
+// The referee panics at a bad deduction, so this tries every technique at every stage of a design.
+test "a random puzzle comes out at its answer, and really needs the level of its grade" {
+  set_time_limit(120s)
+  (built, expected) = random_puzzle(each(0..40), it => solve(it.clues).is_solved())
+  finished = solve(built.clues)
+  expect finished.outcome == :solved(expected)
+
+  grade = finished.grade() else panic("it should have a grade")
+  for skill in Level.all {
+    expect solve(built.clues, skill).grade() == if skill.knows(grade) { some(grade) } else { none }
+  }
+}
+
+test "clues that are taken from two different answers never trip the referee" {
+  set_time_limit(120s)
+  var rng = random.new(each(0..60)), mixed = puzzle.Puzzle(clues: boxes)
+  answers = [random_answer(edit rng), random_answer(edit rng)]
+  while solve(mixed.clues).outcome is :undecided {
+    source = answers[rng.below(2)]
+    mixed = mixed.plus(random_clue(edit rng, source))
+  }
 }

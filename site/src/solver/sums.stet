@@ -1,6 +1,6 @@
 // The techniques that do arithmetic on cages.
 import /site/src/rules/clue { Clue }
-import /site/src/rules/digits
+import /site/src/rules/digits { Digits }
 import /site/src/rules/grid { Cell, Digit, cell_name }
 import /site/src/rules/wording { capitalized, list_cells, listed }
 import ./board { Board }
@@ -29,10 +29,17 @@ pub fn combinations(board: Board, layout: Layout) -> List<Deduction> {
     ways = fillings(board, open.cells, open.total)
     marks = unused_marks(board, open.cells, ways)
     if marks.is_empty() { return none }
-    reason = "In {open.cage.name()}, {list_cells(open.cells)} must be {list_sums(ways)}, "
-      + "in an order that their candidates allow."
+    reason = "{capitalized(open.cage.name())} needs {list_sums(ways)} "
+      + "at {list_cells(open.cells)}, in an order that their candidates allow."
     Deduction { effect: :strike(marks), cited: open.cage.cells, reason }
   })
+}
+
+// The digits that a cage still needs, however it's filled. Any other clue gives none.
+pub fn needed_digits(board: Board, cage: Clue) -> Digits {
+  open = open_part(board, cage) else return digits.no_digits
+  ways = fillings(board, open.cells, open.total)
+  digits.those(digit => ways.all(way => way.has(digit)))
 }
 
 pub fn rule_of_21(board: Board, layout: Layout) -> List<Deduction> {
@@ -73,12 +80,14 @@ fn uncovered(board: Board, house: Clue, cages: [OpenCage]) -> List<Cell> {
 }
 
 fn open_cages(board: Board, layout: Layout) -> List<OpenCage> {
-  layout.rules.filter_map(cage => {
-    :cage(total) = cage.rule else return none
-    cells = board.open_among(cage.cells)
-    if cells.is_empty() { return none }
-    OpenCage { cage, cells, total: total - inked_total(board, cage.cells) }
-  })
+  layout.rules.filter_map(rule => open_part(board, rule))
+}
+
+fn open_part(board: Board, cage: Clue) -> OpenCage? {
+  :cage(total) = cage.rule else return none
+  cells = board.open_among(cage.cells)
+  if cells.is_empty() { return none }
+  OpenCage { cage, cells, total: total - inked_total(board, cage.cells) }
 }
 
 fn inked_total(board: Board, cells: [Cell]) -> Int {

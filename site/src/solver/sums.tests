@@ -14,7 +14,7 @@ test "a cage's last cell takes what's left of the total" {
 test "a cage keeps only the candidates that some combination uses" {
   board = penciled("A1=1234")
   expect told(board, combinations(board, Layout([notation.cage(6, "A1 B1")]))) == [
-    "In the 6 cage at A1, A1 and B1 must be 1+5 or 2+4, in an order that their candidates allow.",
+    "The 6 cage at A1 needs 1+5 or 2+4 at A1 and B1, in an order that their candidates allow.",
     "That rules out 3 at A1; 1, 3 and 6 at B1.",
   ]
 }

@@ -12,7 +12,13 @@ pub table Technique | label: Str          | level: Level | summary: Str {
   cage_remainder    | "Cage remainder"    | :gentle      | "A cage's last cell is its total, less the digits already there."
   chain_squeeze     | "Chain squeeze"     | :gentle      | "Each cell of a chain has to leave room for those below and above it."
   cage_combinations | "Cage combinations" | :steady      | "Only a few sets of digits can make a cage's total."
+  pointing_digit    | "Pointing digit"    | :steady      | "Every place that's left for a digit rules it out of the same other cell."
+  naked_pair        | "Naked pair"        | :steady      | "Two cells have the same two candidates, and so use both up."
+  hidden_pair       | "Hidden pair"       | :tricky      | "Two digits fit only the same two cells, and so fill both."
   rule_of_21        | "Rule of 21"        | :tricky      | "Six different digits add up to 21, which fixes what their cages leave over."
+  naked_triple      | "Naked triple"      | :tricky      | "Three cells have only three candidates between them."
+  x_wing            | "X-wing"            | :fiendish    | "Two rows keep a digit to the same two columns, or the other way round."
+  y_wing            | "Y-wing"            | :fiendish    | "Either choice for one cell forces the same digit into one of two others."
 }
 
 // Someone who's at a level knows its techniques, and those of the levels below.
