@@ -32,7 +32,7 @@ pub fn Puzzle.new(title: Str = "", clues: [Clue] = []) -> Puzzle {
 }
 
 // The new clue replaces any that it competes with.
-pub fn Puzzle.add(edit self, clue: Clue) {
+fn Puzzle.add(edit self, clue: Clue) {
   require is_well_formed(clue)
   claim @clues.has(clue)
   claim every other in old @clues { compete(other, clue) or @clues.has(other) }
@@ -43,10 +43,12 @@ pub fn Puzzle.add(edit self, clue: Clue) {
   @clues.push(clue)
 }
 
-pub fn Puzzle.remove(edit self, clue: Clue) {
-  claim @clues == (old @clues).filter(other => other != clue)
+pub fn Puzzle.minus(self, clue: Clue) -> Puzzle {
+  claim every other: Clue {
+    result.clues.has(other) == (@clues.has(other) and other != clue)
+  }
 
-  @clues.retain(other => other != clue)
+  Puzzle { title: @title, clues: @clues.filter(other => other != clue) }
 }
 
 pub fn Puzzle.plus(self, clue: Clue) -> Puzzle {

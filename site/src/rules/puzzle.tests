@@ -12,9 +12,8 @@ test "adding a clue that's already there changes nothing" {
 }
 
 test "removing a clue leaves the others on its cells" {
-  var puzzle = Puzzle(clues: [cage(3, "A1 B1"), chain("A1 B1")])
-  puzzle.remove(cage(3, "A1 B1"))
-  expect puzzle.clues == [chain("A1 B1")]
+  puzzle = Puzzle(clues: [cage(3, "A1 B1"), chain("A1 B1")])
+  expect puzzle.minus(cage(3, "A1 B1")).clues == [chain("A1 B1")]
 }
 
 expect boxes[0] == region("A1 B1 C1 A2 B2 C2") and boxes[5] == region("D5 E5 F5 D6 E6 F6")

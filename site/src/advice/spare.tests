@@ -1,0 +1,45 @@
+import /site/src/rules/notation { chain, given, givens }
+import /site/src/rules/puzzle { boxes }
+import /site/src/solver/trials { random_puzzle }
+
+// A1, D1, A2 and D2 can swap their 1s and 4s, so it takes one more clue to finish this.
+const two_ways = ".23.56 .56.23 231564 564231 312645 645312"
+
+fn spare_entry(extra: [Clue], clue: Clue, skill: Level = :fiendish) -> Spare? {
+  spare_clues(Puzzle(clues: givens(two_ways) + extra), skill).first_where(it => it.clue == clue)
+}
+
+test "the one clue that settles a puzzle isn't spare" {
+  expect spare_entry([given(1, "A1")], given(1, "A1")) is none
+  expect spare_entry([given(1, "A1")], given(2, "B1")) is not none
+}
+
+test "two clues that do the same job are each spare, but trimming keeps one" {
+  both: List<Clue> = [given(1, "A1"), chain("A1 A2")]
+  expect spare_entry(both, both[0]) == Spare { clue: both[0], grade: :chain_squeeze }
+  expect spare_entry(both, both[1]) == Spare { clue: both[1], grade: :naked_single }
+
+  lean = trimmed(Puzzle(clues: givens(two_ways) + both), :fiendish)
+  expect both.count(it => lean.clues.has(it)) == 1
+}
+
+test "a clue isn't spare if going without it needs more skill than the solver has" {
+  (built, _) = random_puzzle(3, it => finishes(it, :gentle))
+  lean = trimmed(built, :gentle)
+  expect spare_clues(lean, :gentle).all(it => it.clue.rule is :region)
+  expect spare_clues(lean, :fiendish).any(it => it.clue.rule is not :region)
+}
+
+test "nothing is spare in a puzzle that's undecided or contradictory" {
+  expect spare_clues(Puzzle(clues: givens(two_ways)), :fiendish).is_empty()
+  wrong = givens(two_ways) + [given(1, "A1"), chain("A2 A1")]
+  expect spare_clues(Puzzle(clues: wrong), :fiendish).is_empty()
+}
+
+test "trimming keeps the answer and the regions, and leaves nothing else spare" {
+  (built, answer) = random_puzzle(each(0..12), it => finishes(it, :fiendish))
+  lean = trimmed(built, :fiendish)
+  expect solve(lean.clues).outcome == :solved(answer)
+  expect boxes.all(box => lean.clues.has(box) == built.clues.has(box))
+  expect spare_clues(lean, :fiendish).all(it => it.clue.rule is :region)
+}
