@@ -71,4 +71,7 @@ test "clues that are taken from two different answers never trip the referee" {
     source = answers[rng.below(2)]
     mixed = mixed.plus(random_clue(edit rng, source))
   }
+
+  // The verdict doesn't depend on the order in which the clues were drawn.
+  expect solve(mixed.clues.reversed()).is_solved() == solve(mixed.clues).is_solved()
 }

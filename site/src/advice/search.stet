@@ -1,0 +1,49 @@
+// Looks for answers by trial and error. That's no human technique, so it never decides a verdict.
+// It gives suggestions an answer to agree with, and tells the setter why a solve has stalled.
+import random { Rng }
+import /site/src/rules/clue { Clue, lines }
+import /site/src/rules/grid { Answer, all_cells }
+import /site/src/solver/board { Board }
+import /site/src/solver/clash { find_clash }
+import /site/src/solver/solver { solve }
+
+pub type Answers = impossible | one(Answer) | several(Answer) | unknown
+
+// One bad guess early on can waste any budget, so several short tries come before the long ones.
+const budgets = [100, 100, 200, 200, 400, 800, 4000]
+
+type Search { rules: List<Clue>, rng: Rng, guesses_left: Int = 0, found: List<Answer> = [] }
+
+pub fn find_answers(clues: [Clue], seed: Int) -> Answers {
+  start = solve(clues).board
+  var search = Search { rules: lines + clues, rng: random.new(seed) }
+  for budget in budgets {
+    search.guesses_left = budget
+    search.explore(start)
+    if search.found.size > 1 { return :several(search.found[0]) }
+    if search.guesses_left > 0 {
+      return if search.found.first() is some(answer) { :one(answer) } else { :impossible }
+    }
+  }
+
+  :unknown
+}
+
+fn Search.explore(edit self, board: Board) {
+  if find_clash(board, @rules) is not none { return }
+  cell = board.open_among(all_cells).min_by(it => board.marks[it].count()) else {
+    answer = grid.completed(board.entries) else panic("no cell is open")
+    if not @found.has(answer) { @found.push(answer) }
+    return
+  }
+
+  var guesses = board.marks[cell].list()
+  @rng.shuffle(edit guesses)
+  for digit in guesses {
+    if @guesses_left == 0 or @found.size > 1 { return }
+    @guesses_left -= 1
+    var next = copy board
+    next.place(cell, digit, @rules)
+    @explore(next)
+  }
+}
