@@ -9,6 +9,13 @@ import /site/src/solver/solver { solve }
 
 pub type Answers = impossible | one(Answer) | several(Answer) | unknown
 
+pub fn Answers.example(self) -> Answer? {
+  match self {
+    :one(answer) | :several(answer) => answer
+    :impossible | :unknown => none
+  }
+}
+
 // One bad guess early on can waste any budget, so several short tries come before the long ones.
 const budgets = [100, 100, 200, 200, 400, 800, 4000]
 

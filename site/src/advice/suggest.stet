@@ -1,0 +1,128 @@
+// Suggests a next clue, by trying out a sample of the clues that are true of one answer.
+import random { Rng }
+import /site/src/rules/clue { Clue, Kind, Rule, Total, solves }
+import /site/src/rules/grid { Answer, Cell, all_cells, side }
+import /site/src/rules/puzzle { Puzzle, compete }
+import /site/src/rules/shape { is_well_formed }
+import /site/src/solver/board { Board }
+import /site/src/solver/solver { solve }
+import /site/src/solver/technique { Level, Technique }
+
+const tries_for_each_kind = 18
+
+// How much further the solver gets with the clue. It has a grade if the solver then finishes.
+pub data Suggestion { clue: Clue, cells_gained: Int, marks_cleared: Int, grade: Technique? }
+
+// The best clue that was found of each kind, with the most helpful first.
+pub fn suggestions(puzzle: Puzzle, skill: Level, answer: Answer, seed: Int) -> List<Suggestion> {
+  claim every offer in result { is_safe(offer.clue, puzzle, answer) and offer.is_helpful() }
+
+  before = solve(puzzle.clues, skill).board
+  open = before.open_among(all_cells)
+  var rng = random.new(seed), offers = List<Suggestion>()
+  for kind in Kind.all {
+    clues = sample(edit rng, kind, open, answer).filter(clue => is_safe(clue, puzzle, answer))
+    if best_of(clues, puzzle, skill, before) is some(best) { offers.push(best) }
+  }
+
+  offers.sort_by(rank)
+  offers
+}
+
+fn best_of(clues: [Clue], puzzle: Puzzle, skill: Level, before: Board) -> Suggestion? {
+  claim if result is some(best) { clues.has(best.clue) and best.is_helpful() }
+
+  var helpful = List<Suggestion>()
+  for clue in clues.first_items(tries_for_each_kind) {
+    offer = try_out(clue, puzzle, skill, before)
+    if offer.is_helpful() { helpful.push(offer) }
+  }
+
+  helpful.min_by(rank)
+}
+
+fn is_safe(clue: Clue, puzzle: Puzzle, answer: Answer) -> Bool {
+  is_well_formed(clue)
+    and clue.holds_in(answer)
+    and not puzzle.clues.any(other => compete(other, clue))
+}
+
+// Taking a suggestion never costs the setter a clue, or leaves the puzzle with no answer.
+pub proof fn suggestions_do_no_harm(clue: Clue, puzzle: Puzzle, answer: Answer) {
+  require solves(answer, puzzle.clues) and is_safe(clue, puzzle, answer)
+  claim if puzzle.plus(clue) returns after {
+    solves(answer, after.clues) and every other in puzzle.clues { after.clues.has(other) }
+  }
+}
+
+fn try_out(clue: Clue, puzzle: Puzzle, skill: Level, before: Board) -> Suggestion {
+  claim result.clue == clue
+
+  after = solve(puzzle.plus(clue).clues, skill)
+  Suggestion {
+    clue,
+    cells_gained: after.board.decided_count() - before.decided_count(),
+    marks_cleared: mark_count(before) - mark_count(after.board),
+    grade: after.grade(),
+  }
+}
+
+fn mark_count(board: Board) -> Int { board.marks.sum(marks => marks.count()) }
+
+fn Suggestion.is_helpful(self) -> Bool { @cells_gained > 0 or @marks_cleared > 0 }
+
+// The lowest rank is the best. Of two clues that finish the puzzle, that's the one that leaves more
+// for the friend to work out.
+fn rank(offer: Suggestion) -> (Int, Int, Int) {
+  (-offer.cells_gained, -offer.marks_cleared, offer.grade.map(grade => -Int(grade)) else 0)
+}
+
+// A clue of this kind through each of these cells, in a random order and with no duplicates.
+fn sample(edit rng: Rng, kind: Kind, starts: [Cell], answer: Answer) -> List<Clue> {
+  var clues = List<Clue>()
+  for start in rng.sample(starts, starts.size) {
+    size = match kind {
+      :given => 1
+      :region => side
+      :cage => rng.between(2, 4)
+      :chain => rng.between(3, 4)
+    }
+
+    clue = clue_on(kind, grow(edit rng, kind, start, size, answer), answer)
+    if not clues.has(clue) { clues.push(clue) }
+  }
+
+  clues
+}
+
+// It stops short of `size` if it's boxed in.
+fn grow(edit rng: Rng, kind: Kind, start: Cell, size: Int, answer: Answer) -> List<Cell> {
+  var cells: List<Cell> = [start]
+  while cells.size < size {
+    next = rng.choice(all_cells.filter(cell => can_follow(kind, cells, cell, answer))) else break
+    cells.push(next)
+  }
+
+  if kind is :chain { cells } else { cells.sorted() }
+}
+
+// Suggested chains keep off the diagonals, so that they never cross another.
+fn can_follow(kind: Kind, cells: [Cell], next: Cell, answer: Answer) -> Bool {
+  last = cells[cells.size - 1]
+  if kind is :chain {
+    return grid.share_an_edge(last, next) and answer[next] > answer[last]
+  }
+
+  cells.any(it => grid.share_an_edge(it, next)) and cells.all(it => answer[it] != answer[next])
+}
+
+fn clue_on(kind: Kind, cells: [Cell], answer: Answer) -> Clue {
+  rule: Rule = match kind {
+    :given => :given(answer[cells[0]])
+    :region => :region
+    :cage => :cage(Total(cells.sum(cell => Int(answer[cell]))))
+    :chain => :chain
+  }
+
+  Clue { rule, cells }
+}

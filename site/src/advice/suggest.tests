@@ -1,0 +1,34 @@
+import /site/src/rules/notation { givens }
+import /site/src/rules/puzzle { boxes }
+import ./search { find_answers }
+
+const full = "123456 456123 231564 564231 312645 645312"
+
+test "with four cells left, each suggestion decides all four" {
+  nearly = Puzzle(clues: boxes + givens(".23.56 .56.23 231564 564231 312645 645312"))
+  offers = suggestions(nearly, :fiendish, notation.answer(full), 1)
+  expect offers.map(it => it.clue.kind().name).sorted() == ["cage", "chain", "given"]
+  expect offers.all(it => it.cells_gained == 4 and it.marks_cleared == 4)
+  for offer in offers {
+    expect offer.grade == solve(nearly.clues + [offer.clue]).grade()
+  }
+}
+
+test "a finished puzzle gets no suggestions" {
+  expect suggestions(Puzzle(clues: givens(full)), :gentle, notation.answer(full), 1).is_empty()
+}
+
+test "taking the first suggestion again and again finishes a puzzle, at any skill" {
+  set_time_limit(120s)
+  skill = each(Level.gentle, Level.fiendish)
+  var growing = each(Puzzle(), Puzzle(clues: boxes))
+  for seed in 0..20 {
+    if solve(growing.clues, skill).is_solved() { break }
+    answer = find_answers(growing.clues, seed).example() else panic("it should have an answer")
+    offers = suggestions(growing, skill, answer, seed)
+    expect offers.is_sorted_by(it => -it.cells_gained)
+    growing = growing.plus(offers[0].clue)
+  }
+
+  expect solve(growing.clues, skill).is_solved()
+}
