@@ -1,0 +1,103 @@
+// The grid as a control. It turns the pointer and the arrow keys into cells, and draws its
+// children.
+import /site/src/rules/grid { Cell, cell_name, side }
+import ./geometry { cell_size, margin, picture_size }
+import ./picture { Paper, Square }
+
+// `descriptions` says what's in each cell, for a screen reader. A drag is a press, any number of
+// sweeps, and then either a release or, if the browser interrupts it, an abandon.
+pub view Surface(
+  cursor: Cell,
+  descriptions: [Text],
+  children: view(),
+  on.press: Cell,
+  on.sweep: Cell,
+  on.release,
+  on.abandon,
+  on.arrow: Cell,
+  ...svg,
+) {
+  // Only one pointer draws at a time, so a second finger can't disturb the first.
+  var pointer: Int? = none
+
+  fn press(cell: Cell, down: PointerEvent) {
+    if down.button != 0 or (@pointer is some(held) and held != down.id) { return }
+    @pointer = down.id
+    Window.focus("grid")
+    on.press(cell)
+  }
+
+  fn sweep(move: PointerEvent) {
+    if @pointer != move.id { return }
+    on.sweep(geometry.cell_reached(move.x / move.width, move.y / move.height) else return)
+  }
+
+  fn lift(up: PointerEvent, is_interrupted: Bool) {
+    if @pointer != up.id { return }
+    @pointer = none
+    if is_interrupted { on.abandon() } else { on.release() }
+  }
+
+  fn move_cursor(key: KeyEvent) {
+    (down, right) = arrow_direction(key.key) else return
+    if key.alt or key.meta { return }
+    key.prevent_default()
+    on.arrow(grid.shifted(cursor, down, right) else cursor)
+  }
+
+  <svg
+    id="grid"
+    class="picture surface"
+    viewBox="{-margin} {-margin} {picture_size} {picture_size}"
+    role="grid"
+    aria-label="The puzzle"
+    aria-activedescendant="cell-{cursor}"
+    tabindex="0"
+    on.pointermove={sweep(event)}
+    on.pointerup={lift(event, false)}
+    on.pointercancel={lift(event, true)}
+    on.keydown={move_cursor(event)}
+    ...
+  >
+    <g aria-hidden="true">
+      <Axes/>
+      <Paper/>
+      children()
+      <polygon class="cursor" points={geometry.points_text(geometry.outline([cursor], 5))}/>
+    </g>
+    for row in 0..side {
+      <g role="row">
+        for cell in grid.row_cells(row) {
+          <Square
+            cell={cell}
+            id="cell-{cell}"
+            class="target"
+            role="gridcell"
+            aria-label={cell_name(cell)}
+            aria-description={descriptions[cell]}
+            on.pointerdown={press(cell, event)}
+            on.pointermove={}
+          />
+        }
+      </g>
+    }
+  </svg>
+}
+
+table arrow_direction(key: Str) -> (Int, Int)? {
+  "ArrowUp"    => (-1, 0)
+  "ArrowDown"  => (1, 0)
+  "ArrowLeft"  => (0, -1)
+  "ArrowRight" => (0, 1)
+  else         => none
+}
+
+view Axes() {
+  <g class="axes">
+    for index, letter in grid.column_letters key index {
+      middle = index * cell_size + cell_size / 2
+      <text x={middle} y={-margin / 2}>{letter}</text>
+      <text x={-margin / 2} y={middle}>"{index + 1}"</text>
+    }
+  </g>
+}

@@ -1,0 +1,38 @@
+/* The grid is ink on paper, in dark mode too, so that its colors always mean the same. */
+.picture {
+  --paper: #fffefb;
+  --ink: #26222e;
+  --pencil: #5d5866;
+  --pen: #0b7480;
+  --alarm: #c4262e;
+  display: block;
+  width: 100%;
+  user-select: none;
+  -webkit-user-select: none;
+}
+
+.picture text { fill: var(--ink); text-anchor: middle; dominant-baseline: central; }
+.picture polygon, .picture polyline { fill: none; stroke-linejoin: round; stroke-linecap: round; }
+
+.paper { fill: var(--paper); }
+.grid-line { stroke: #26222e38; stroke-width: 1.5; }
+.picture .axes text { fill: var(--muted-foreground); font-size: 15px; font-weight: 600; }
+
+.region { stroke: var(--ink); stroke-width: 3; }
+.cage { stroke: var(--ink); stroke-width: 1.8; stroke-dasharray: 5 6; }
+.cage-tag { fill: var(--ink); }
+.picture .cage-total { fill: var(--paper); font-size: 17px; font-weight: 700; }
+.chain { opacity: 0.22; }
+.chain polyline { stroke: var(--ink); stroke-width: 24; }
+.chain circle { fill: var(--ink); }
+.given { font-size: 56px; font-weight: 700; }
+.picture .marks text { fill: var(--pencil); font-size: 18px; }
+
+.surface { outline: none; }
+.target { fill: transparent; cursor: pointer; }
+.cursor { stroke: var(--pen); stroke-width: 6; visibility: hidden; }
+.surface:focus-visible .cursor { visibility: visible; }
+
+@media (hover: hover) {
+  .target:hover { fill: #0b748018; }
+}
