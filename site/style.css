@@ -1,5 +1,7 @@
 @import "stet/look";
+@import "./styles/frame.css";
 @import "./styles/picture.css";
+@import "./styles/bench.css";
 
 @palette { color: #0f6b72; gray: warm }
 

@@ -1,4 +1,36 @@
 // Steps and questions that the page tests share.
-import test_tabs { css }
+import test_tabs { BrowserTab, css }
+import ./drawing/geometry { center }
+import ./rules/grid { all_cells, cell_name }
+import ./rules/notation
 
 pub fn cell(name: Str) -> Text { css(".target[data-cell={name}]") }
+
+pub fn click_cells(tab: BrowserTab, names: Str) {
+  for name in names.words() { tab.click(cell(name)) }
+}
+
+// Drags through the cells, and leaves the button down.
+pub fn hold_through(tab: BrowserTab, names: Str) {
+  for index, point in notation.cells(names).map(center) {
+    tab.point_at(css("#grid"), F64(point.x), F64(point.y))
+    if index == 0 { tab.pointer_down() }
+  }
+}
+
+pub fn drag_through(tab: BrowserTab, names: Str) {
+  hold_through(tab, names)
+  tab.pointer_up()
+}
+
+// The names of the cells that have an element of this class in the grid.
+pub fn cells_with(tab: BrowserTab, class: Str) -> Text {
+  names = all_cells.map(cell_name)
+  names.filter(name => tab.count(css("#grid .{class}[data-cell={name}]")) > 0).join(" ")
+}
+
+pub fn drawn(tab: BrowserTab, selector: Str) -> List<Text> { tab.texts(css("#grid {selector}")) }
+
+pub fn points_of(tab: BrowserTab, selector: Str) -> Text? {
+  tab.attribute(css("#grid {selector}"), "points")
+}

@@ -1,4 +1,5 @@
 import bytes { Bytes }
+import json { Json }
 import ./clue { Clue }
 import ./grid { Cell, all_cells, column_of, row_of, side }
 import ./shape { is_well_formed }
@@ -10,7 +11,7 @@ pub type Puzzle { pub title: Text = "", pub readonly clues: List<Clue> = [] }
     every earlier in 0..later { not compete(@clues[earlier], @clues[later]) }
   }
 
-pub Puzzle is Bytes
+pub Puzzle is Bytes, Json
 
 // Two clues of one kind can't share a cell, since a reader couldn't tell them apart.
 pub fn compete(a: Clue, b: Clue) -> Bool {

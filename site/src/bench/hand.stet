@@ -1,0 +1,103 @@
+// The tool that the setter is holding, and the clue that's half drawn with it.
+import /site/src/rules/clue { Clue, Kind }
+import /site/src/rules/grid { Cell }
+import /site/src/rules/puzzle { Puzzle, boxes }
+import /site/src/rules/sketch { Sketch }
+import ./work
+
+pub table Tool | label: Str | letter: Str | draws: Kind? {
+  digit        | "Digit"    | "d"         | :given
+  region       | "Region"   | "r"         | :region
+  cage         | "Cage"     | "c"         | :cage
+  chain        | "Chain"    | "h"         | :chain
+  erase        | "Erase"    | "e"         | none
+}
+
+// A press that's still held. `earlier` is what was sketched before it began.
+type Gesture { earlier: List<Cell>, has_moved: Bool = false }
+
+pub var tool = Tool.digit
+pub var cursor: Cell = 0
+pub var draft = Sketch { kind: :given }
+var gesture: Gesture? = none
+
+pub live choices = @draft.choices()
+
+pub fn pick_up(next: Tool) {
+  if next == @tool { return }
+  put_down()
+  @tool = next
+  if next.draws is some(kind) { @draft.kind = kind }
+}
+
+// Drops the half-drawn clue, even in the middle of a drag.
+pub fn put_down() {
+  @draft.cells = []
+  @gesture = none
+}
+
+pub fn change_to(next: Puzzle) {
+  work.change_to(next)
+  put_down()
+}
+
+pub fn add(clue: Clue) { change_to(work.current.plus(clue)) }
+pub fn remove(clue: Clue) { change_to(work.current.minus(clue)) }
+pub fn add_boxes() { change_to(Puzzle(work.current.title, work.clues + boxes)) }
+
+pub fn press(cell: Cell) {
+  @cursor = cell
+  if @tool is :erase { erase() }
+  if @tool.draws is none { return }
+  @gesture = Gesture { earlier: @draft.cells }
+  @draft.press(cell)
+}
+
+pub fn sweep(cell: Cell) {
+  from = @cursor
+  if cell == from or @gesture is none { return }
+  if edit @gesture is some(held) { held.has_moved = true }
+  if @tool is :digit { @draft.press(cell) } else { @draft.sweep(from, cell) }
+  @cursor = cell
+}
+
+pub fn release() {
+  held = @gesture.take() else return
+  if held.has_moved { finish() } else { tap(held.earlier) }
+}
+
+pub fn abandon() {
+  if @gesture.take() is some(held) { @draft.cells = held.earlier }
+}
+
+// A tap on a sketched cell takes it out again, and a first tap on a clue picks that up to change.
+fn tap(earlier: [Cell]) {
+  if @tool is :digit { return }
+  if earlier.has(@cursor) {
+    @draft.drop(@cursor)
+  } else if earlier.is_empty() and clue_under_cursor(@draft.kind) is some(clue) {
+    @draft.cells = clue.cells
+  }
+}
+
+// Adds the sketch, unless it still needs a digit or a total.
+pub fn finish() {
+  if @choices is [clue] { add(clue) }
+}
+
+// Removes one clue from the cell: the tool's own kind if it's there, and otherwise the smallest
+// kind.
+pub fn erase() {
+  for kind in [@tool.draws else :given, :given, :chain, :cage, :region] {
+    if clue_under_cursor(kind) is some(clue) { return remove(clue) }
+  }
+}
+
+fn clue_under_cursor(kind: Kind) -> Clue? {
+  work.current.clues_at(@cursor).first_where(clue => clue.kind() == kind)
+}
+
+pub fn move_to(cell: Cell) {
+  @cursor = cell
+  if @tool is :digit { @draft.press(cell) }
+}

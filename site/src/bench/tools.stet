@@ -1,0 +1,85 @@
+// The tool rack, and the tray below it that has whatever the chosen tool needs.
+import icons { Icon }
+import /site/src/rules/clue { Clue }
+import /site/src/rules/grid { cell_name }
+import /site/src/rules/puzzle { boxes }
+import ./hand { Tool }
+import ./work
+
+pub view Tools() {
+  <div class="rack" role="group" aria-label="Tools">
+    for tool in Tool.all {
+      <button class="plain" aria-pressed={hand.tool == tool} on.click={hand.pick_up(tool)}>
+        <Icon name={icon_for(tool)}/>
+        {tool.label}
+      </button>
+    }
+  </div>
+}
+
+table icon_for(tool: Tool) -> icons.Drawing {
+  :digit  => icons.hash
+  :region => icons.square
+  :cage   => icons.square_dashed
+  :chain  => icons.thermometer
+  :erase  => icons.eraser
+}
+
+pub view Tray() {
+  <section class="panel tray" aria-label="{hand.tool.label} tool">
+    <p class="prompt">{prompt()}</p>
+    <div class="choices">
+      for index, clue in hand.choices key index { <Choice clue={clue}/> }
+    </div>
+    if not hand.draft.cells.is_empty() {
+      <button
+        class="link"
+        on.click={
+          hand.put_down()
+          Window.focus("grid")
+        }
+      >
+        "Cancel"
+      </button>
+    } else if hand.tool is :region and not boxes.all(box => work.clues.has(box)) {
+      <button on.click={hand.add_boxes()}>"Use the six sudoku boxes"</button>
+    }
+  </section>
+}
+
+fn prompt() -> Text {
+  size = hand.draft.cells.size
+  match hand.tool {
+    :digit if size == 0 => "Click a cell to give its digit."
+    :digit => "Which digit goes in {cell_name(hand.draft.cells[0])}?"
+    :erase => "Click a clue to remove it. Digits go first, then chains, cages and regions."
+    _ if size == 1 => "Now add a cell next to it."
+    :region if size == 0 => "Drag across two to six cells. No digit repeats in a region."
+    :cage if size == 0 => "Drag across two to six cells. Their digits differ, and make a total."
+    :chain if size == 0 => "Drag through two to six cells. Digits rise from the round end."
+    :cage => "What do these {size} cells add up to?"
+    :region | :chain if size == grid.side => "Six cells is the most that it can have."
+    :region | :chain => "That's {size} cells. Click more, or add it as it is."
+  }
+}
+
+view Choice(clue: Clue) {
+  <button
+    class="choice"
+    on.click={
+      hand.add(clue)
+      Window.focus("grid")
+    }
+  >
+    {choice_label(clue)}
+  </button>
+}
+
+fn choice_label(clue: Clue) -> Text {
+  match clue.rule {
+    :given(digit) => "{digit}"
+    :cage(total) => "{total}"
+    :region => "Add region"
+    :chain => "Add chain"
+  }
+}

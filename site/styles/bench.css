@@ -1,0 +1,44 @@
+.bench { display: grid; grid-template-columns: 18.5rem minmax(0, 1fr) 20rem; gap: 1rem; align-items: start; }
+.bench .middle { justify-self: center; width: min(100%, max(26rem, 100dvh - 13.5rem)); }
+
+/* A finger draws with these tools, and scrolls the page with the others. */
+.surface:is([data-tool=region], [data-tool=cage], [data-tool=chain]) { touch-action: none; }
+.picture .draft polygon { fill: #0b748026; stroke: var(--pen); stroke-width: 5; }
+.draft .chain { --ink: var(--pen); opacity: 0.55; }
+
+.rack { display: grid; grid-template-columns: repeat(3, 1fr); gap: 0.4rem; }
+
+.rack button {
+  display: grid;
+  justify-items: center;
+  gap: 0.2rem;
+  padding: 0.6rem 0 0.45rem;
+  border: 1px solid var(--border);
+  border-radius: 12px;
+  background: var(--panel);
+  font-weight: 550;
+}
+
+.rack svg { width: 1.35rem; height: 1.35rem; }
+.rack button:hover { border-color: var(--primary); }
+.rack button[aria-pressed=true] { border-color: var(--primary); background: var(--primary); color: var(--primary-foreground); }
+
+.tray { min-height: 7.5rem; }
+.tray .link { align-self: start; }
+.choices { display: grid; grid-template-columns: repeat(auto-fit, minmax(2.35rem, 1fr)); gap: 0.3rem; }
+.choices:empty { display: none; }
+.choice { display: grid; gap: 0; height: auto; min-width: 0; padding: 0.35rem 0; font-size: 1.1rem; font-weight: 650; }
+
+@media (max-width: 68rem) {
+  .bench { grid-template-columns: minmax(0, 1fr) 19rem; }
+  .bench .middle { grid-row: 1 / span 7; position: sticky; top: 0; }
+  .bench .side { display: contents; }
+}
+
+@media (max-width: 46rem) {
+  .bench { grid-template-columns: minmax(0, 1fr); gap: 0.6rem; }
+  .bench .middle { display: contents; }
+  .rack { order: -3; grid-template-columns: repeat(6, 1fr); gap: 0.25rem; font-size: 0.8rem; }
+  .bench .surface { order: -2; margin-block: -0.3rem -0.9rem; }
+  .tray { order: -1; min-height: 0; }
+}

@@ -1,0 +1,28 @@
+/* What both screens have round the grid. */
+.screen { max-width: 90rem; margin: 0 auto; padding: 0 1.25rem 1.5rem; }
+
+.masthead { display: flex; flex-wrap: wrap; align-items: center; justify-content: space-between; gap: 0.5rem; padding: 0.8rem 0; }
+.masthead h1 { display: flex; align-items: center; gap: 0.6rem; margin: 0; font-size: 1.35rem; }
+.masthead .row { --gap: 0.25rem; }
+
+.side { display: flex; flex-direction: column; gap: 0.75rem; min-width: 0; }
+
+.panel {
+  display: flex;
+  flex-direction: column;
+  gap: 0.6rem;
+  padding: 0.9rem 1rem;
+  border: 1px solid var(--border);
+  border-radius: 14px;
+  background: var(--panel);
+}
+
+.panel :is(h2, h3, p, ul) { margin: 0; }
+.panel h2 { font-size: 1.1rem; }
+.panel ul { padding: 0; list-style: none; }
+.panel > header { display: flex; align-items: center; justify-content: space-between; gap: 0.5rem; }
+
+@media (max-width: 46rem) {
+  .screen { padding-inline: 0.6rem; }
+  .masthead { justify-content: center; }
+}
