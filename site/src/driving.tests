@@ -1,8 +1,11 @@
 // Steps and questions that the page tests share.
-import test_tabs { BrowserTab, css }
+import json
+import test_tabs { BrowserTab, css, open_tab }
 import ./drawing/geometry { center }
+import ./rules/clue { Clue }
 import ./rules/grid { all_cells, cell_name }
 import ./rules/notation
+import ./rules/puzzle { Puzzle }
 
 pub fn cell(name: Str) -> Text { css(".target[data-cell={name}]") }
 
@@ -33,4 +36,10 @@ pub fn drawn(tab: BrowserTab, selector: Str) -> List<Text> { tab.texts(css("#gri
 
 pub fn points_of(tab: BrowserTab, selector: Str) -> Text? {
   tab.attribute(css("#grid {selector}"), "points")
+}
+
+pub fn open_bench(clues: [Clue]) -> BrowserTab {
+  tab = open_tab("/")
+  tab.store(:local, "bench", `{"puzzle":` + json.encode(Puzzle(clues: clues)) + "}")
+  tab
 }

@@ -29,6 +29,51 @@
 .choices:empty { display: none; }
 .choice { display: grid; gap: 0; height: auto; min-width: 0; padding: 0.35rem 0; font-size: 1.1rem; font-weight: 650; }
 
+.verdict h2 { font-size: 1.6rem; }
+.verdict progress { width: 100%; }
+
+.waves { margin: 0 4%; }
+.bars { display: flex; align-items: end; gap: 2px; height: 3.9rem; border-bottom: 1px solid var(--border); }
+.bar { display: flex; flex: 1; flex-direction: column; align-items: center; justify-content: end; gap: 3px; min-width: 0; height: 100%; }
+
+.bar .heat {
+  width: 100%;
+  height: calc(0.6rem + var(--share) * 0.025rem);
+  border-radius: 4px 4px 0 0;
+  color: #26222e;
+  font-size: 0.7rem;
+  line-height: 1.3;
+  text-align: center;
+}
+
+.scale {
+  flex: 1;
+  margin: 0;
+  padding: 0.5rem;
+  border-radius: 6px 6px 0 0;
+  background: linear-gradient(to right in oklch decreasing hue, oklch(0.96 0.1 102), oklch(0.72 0.13 297));
+  color: #26222e;
+  text-align: center;
+}
+
+.waves figcaption { display: flex; justify-content: space-between; margin-top: 0.3rem; color: var(--muted-foreground); font-size: 0.8rem; }
+
+.hatch {
+  display: inline-block;
+  width: 0.9rem;
+  height: 0.9rem;
+  margin-right: 0.35rem;
+  border: 1px solid #b9bdc6;
+  background: repeating-linear-gradient(135deg, #f1f2f4 0 3px, #c9cdd6 3px 5px);
+  vertical-align: -0.15rem;
+}
+
+.techniques select { width: auto; }
+.techniques li { display: flex; align-items: center; gap: 0.55rem; padding: 0.1rem 0; color: var(--muted-foreground); }
+.techniques li:not(.used) .dot { background: none; box-shadow: inset 0 0 0 1px var(--level); }
+.techniques .used { color: var(--foreground); font-weight: 600; }
+.uses { margin-left: auto; font-variant-numeric: tabular-nums; }
+
 @media (max-width: 68rem) {
   .bench { grid-template-columns: minmax(0, 1fr) 19rem; }
   .bench .middle { grid-row: 1 / span 7; position: sticky; top: 0; }

@@ -22,6 +22,13 @@
 .panel ul { padding: 0; list-style: none; }
 .panel > header { display: flex; align-items: center; justify-content: space-between; gap: 0.5rem; }
 
+[data-level=gentle] { --level: light-dark(#27753c, #7fd195); }
+[data-level=steady] { --level: light-dark(#1f63b5, #8bbcf7); }
+[data-level=tricky] { --level: light-dark(#a85400, #f5b062); }
+[data-level=fiendish] { --level: light-dark(#a3216d, #f493c8); }
+.level { background: color-mix(in srgb, var(--level) 14%, transparent); color: var(--level); font-weight: 650; }
+.dot { flex: none; width: 0.5rem; height: 0.5rem; border-radius: 50%; background: var(--level); }
+
 @media (max-width: 46rem) {
   .screen { padding-inline: 0.6rem; }
   .masthead { justify-content: center; }

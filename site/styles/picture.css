@@ -36,3 +36,22 @@
 @media (hover: hover) {
   .target:hover { fill: #0b748018; }
 }
+
+/* The scale runs from butter through rose to violet, and darkens so that it reads without color. */
+.heat {
+  --heat: oklch(calc(0.96 - var(--lateness) * 0.0024) calc(0.1 + var(--lateness) * 0.0003) calc(102 - var(--lateness) * 1.65));
+  fill: var(--heat);
+  background: var(--heat);
+}
+
+.undecided { fill: url(#hatching); }
+.picture .found { fill: #26222eb8; font: italic 40px var(--font-heading); }
+.clash { fill: #ffd9d6; stroke: var(--alarm); stroke-width: 6; }
+
+@media (prefers-reduced-motion: no-preference) {
+  .surface .heat { transition: fill 0.3s; animation: fall 0.3s calc(var(--lateness) * 5ms) backwards; }
+}
+
+@keyframes fall {
+  from { opacity: 0; }
+}

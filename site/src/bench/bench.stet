@@ -1,8 +1,10 @@
 // The setter's screen.
 import icons { Icon }
+import widgets/tooltips
 import ./hand
 import ./sheet { Sheet }
 import ./tools { Tools, Tray }
+import ./verdict { Techniques, Verdict, Waves }
 import ./work
 
 pub view Bench() {
@@ -13,8 +15,16 @@ pub view Bench() {
         <Tools/>
         <Tray/>
       </div>
-      <div class="middle"><Sheet/></div>
+      <div class="middle">
+        <Sheet/>
+        <Waves/>
+      </div>
+      <div class="side right">
+        <Verdict/>
+        <Techniques/>
+      </div>
     </main>
+    <tooltips.Tooltips/>
   </div>
 }
 

@@ -1,8 +1,11 @@
 // The grid as the setter sees it.
 import /site/src/drawing/geometry { outline, points_text }
-import /site/src/drawing/picture { Chain, Clues }
+import /site/src/drawing/heat { Hatching, Heat }
+import /site/src/drawing/picture { Chain, Clues, Numeral, PencilMarks, Square }
 import /site/src/drawing/surface { Surface }
 import /site/src/rules/grid { Cell, all_cells }
+import /site/src/rules/wording { list_digits }
+import /site/src/solver/board { Board }
 import ./hand
 import ./work
 
@@ -17,9 +20,28 @@ pub view Sheet() {
     on.abandon={hand.abandon()}
     on.arrow={hand.move_to(value)}
   >
+    <Hatching/>
+    <Heat report={work.solve} shown={work.solve.board}/>
+    if work.solve.outcome is :broken(clash) {
+      for cell in clash.cells { <Square cell={cell} class="clash"/> }
+    }
     <Clues clues={work.clues}/>
+    <Workings board={work.solve.board}/>
     <Draft/>
   </Surface>
+}
+
+// What the solver has written, which leaves out the givens.
+view Workings(board: Board) {
+  live givens = work.current.givens()
+
+  for cell in all_cells if @givens[cell] is none {
+    if board.entries[cell] is some(digit) {
+      <Numeral class="found" cell={cell} digit={digit}/>
+    } else if board.marks[cell].count() < grid.side {
+      <PencilMarks cell={cell} marks={board.marks[cell]}/>
+    }
+  }
 }
 
 view Draft() {
@@ -34,5 +56,12 @@ view Draft() {
 }
 
 fn describe(cell: Cell) -> Text {
-  work.current.clues_at(cell).map(clue => clue.name()).join(", ")
+  var parts = work.current.clues_at(cell).map(clue => clue.name())
+  candidates = list_digits(work.solve.board.marks[cell].list(), conjunction: "or")
+  if work.solve.board.is_open(cell) { parts.push("undecided, {candidates}") }
+  if work.solve.wave_of(cell) is some(wave) {
+    parts.push("found to be {candidates} in wave {wave}")
+  }
+
+  parts.join(", ")
 }

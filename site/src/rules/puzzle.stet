@@ -1,7 +1,7 @@
 import bytes { Bytes }
 import json { Json }
 import ./clue { Clue }
-import ./grid { Cell, all_cells, column_of, row_of, side }
+import ./grid { Cell, Entries, all_cells, column_of, row_of, side }
 import ./shape { is_well_formed }
 
 pub type Puzzle { pub title: Text = "", pub readonly clues: List<Clue> = [] }
@@ -61,3 +61,12 @@ pub fn Puzzle.plus(self, clue: Clue) -> Puzzle {
 }
 
 pub fn Puzzle.clues_at(self, cell: Cell) -> List<Clue> { @clues.filter(it => it.cells.has(cell)) }
+
+pub fn Puzzle.givens(self) -> Entries {
+  var entries = copy grid.blank
+  for clue in @clues {
+    if clue.rule is :given(digit) { entries[clue.corner()] = digit }
+  }
+
+  entries
+}

@@ -62,3 +62,13 @@ pub fn Report.wave_of(self, cell: Cell) -> Int? { @steps[try @deciding_step(cell
 pub fn Report.wave_count(self) -> Int {
   @steps.last_where(step => step.effect is :place(_))?.wave else 0
 }
+
+pub data Wave { number: Int, cell_count: Int, hardest: Technique }
+
+pub fn Report.waves(self) -> List<Wave> {
+  @steps.chunks_by(step => step.wave).filter_map(steps => {
+    cell_count = steps.count(step => step.effect is :place(_))
+    if cell_count == 0 { return none }
+    Wave { number: steps[0].wave, cell_count, hardest: try hardest_technique(steps) }
+  })
+}
