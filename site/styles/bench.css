@@ -3,8 +3,8 @@
 
 /* A finger draws with these tools, and scrolls the page with the others. */
 .surface:is([data-tool=region], [data-tool=cage], [data-tool=chain]) { touch-action: none; }
-.picture .draft polygon { fill: #0b748026; stroke: var(--pen); stroke-width: 5; }
-.draft .chain { --ink: var(--pen); opacity: 0.55; }
+.picture :is(.draft, .pointed) polygon { fill: #0b748026; stroke: var(--pen); stroke-width: 5; }
+:is(.draft, .pointed) .chain { --ink: var(--pen); opacity: 0.55; }
 
 .rack { display: grid; grid-template-columns: repeat(3, 1fr); gap: 0.4rem; }
 
@@ -28,6 +28,18 @@
 .choices { display: grid; grid-template-columns: repeat(auto-fit, minmax(2.35rem, 1fr)); gap: 0.3rem; }
 .choices:empty { display: none; }
 .choice { display: grid; gap: 0; height: auto; min-width: 0; padding: 0.35rem 0; font-size: 1.1rem; font-weight: 650; }
+
+.clue-list { outline: none; }
+.clue-list h3 { color: var(--muted-foreground); font: 600 0.78rem/1.8 var(--font-sans); }
+.clue-list ul { display: flex; flex-wrap: wrap; gap: 0.3rem; }
+.clue-list li { display: flex; align-items: center; padding-left: 0.55rem; border: 1px solid var(--border); border-radius: 8px; font-size: 0.85rem; }
+.clue-list li:hover { border-color: var(--primary); }
+.clue-list li button { display: grid; place-items: center; width: 1.6rem; height: 1.6rem; color: var(--muted-foreground); }
+.clue-list li button:hover { color: var(--destructive); }
+
+.examples { display: grid; grid-template-columns: repeat(3, 1fr); gap: 0.5rem; align-items: start; }
+.examples button { display: grid; gap: 0.25rem; font-size: 0.72rem; text-align: center; }
+.examples button:hover svg { outline: 2px solid var(--primary); }
 
 .verdict h2 { font-size: 1.6rem; }
 .verdict progress { width: 100%; }

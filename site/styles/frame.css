@@ -3,6 +3,7 @@
 
 .masthead { display: flex; flex-wrap: wrap; align-items: center; justify-content: space-between; gap: 0.5rem; padding: 0.8rem 0; }
 .masthead h1 { display: flex; align-items: center; gap: 0.6rem; margin: 0; font-size: 1.35rem; }
+.logo { flex: none; width: 1.75rem; }
 .masthead .row { --gap: 0.25rem; }
 
 .side { display: flex; flex-direction: column; gap: 0.75rem; min-width: 0; }

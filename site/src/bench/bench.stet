@@ -1,11 +1,11 @@
 // The setter's screen.
-import icons { Icon }
+import widgets/toasts
 import widgets/tooltips
-import ./hand
+import ./clue_list { ClueList }
+import ./masthead { Masthead }
 import ./sheet { Sheet }
 import ./tools { Tools, Tray }
 import ./verdict { Techniques, Verdict, Waves }
-import ./work
 
 pub view Bench() {
   <div class="screen">
@@ -14,6 +14,7 @@ pub view Bench() {
       <div class="side left">
         <Tools/>
         <Tray/>
+        <ClueList/>
       </div>
       <div class="middle">
         <Sheet/>
@@ -25,35 +26,6 @@ pub view Bench() {
       </div>
     </main>
     <tooltips.Tooltips/>
+    <toasts.ToastList/>
   </div>
-}
-
-view Masthead() {
-  <header class="masthead">
-    <h1>"The Puzzle Setter's Bench"</h1>
-    <div class="row">
-      <button
-        class="ghost icon"
-        aria-label="Undo"
-        disabled={not work.can_undo}
-        on.click={
-          hand.put_down()
-          work.step_back()
-        }
-      >
-        <Icon name={icons.undo_2}/>
-      </button>
-      <button
-        class="ghost icon"
-        aria-label="Redo"
-        disabled={not work.can_redo}
-        on.click={
-          hand.put_down()
-          work.step_forward()
-        }
-      >
-        <Icon name={icons.redo_2}/>
-      </button>
-    </div>
-  </header>
 }

@@ -1,4 +1,5 @@
 // The tool that the setter is holding, and the clue that's half drawn with it.
+import widgets/toasts
 import /site/src/rules/clue { Clue, Kind }
 import /site/src/rules/grid { Cell }
 import /site/src/rules/puzzle { Puzzle, boxes }
@@ -21,6 +22,9 @@ pub var cursor: Cell = 0
 pub var draft = Sketch { kind: :given }
 var gesture: Gesture? = none
 
+// The clue that the setter is pointing at in a list, which the grid picks out.
+pub var pointed: Clue? = none
+
 pub live choices = @draft.choices()
 
 pub fn pick_up(next: Tool) {
@@ -34,10 +38,31 @@ pub fn pick_up(next: Tool) {
 pub fn put_down() {
   @draft.cells = []
   @gesture = none
+  @pointed = none
 }
+
+pub fn point_out(clue: Clue?) { @pointed = clue }
 
 pub fn change_to(next: Puzzle) {
   work.change_to(next)
+  put_down()
+}
+
+pub fn start_from(next: Puzzle) {
+  if not work.clues.is_empty() and next != work.current {
+    toasts.show("Undo brings back the puzzle that you had.")
+  }
+
+  change_to(next)
+}
+
+pub fn undo() {
+  work.step_back()
+  put_down()
+}
+
+pub fn redo() {
+  work.step_forward()
   put_down()
 }
 

@@ -3,6 +3,7 @@ import /site/src/drawing/geometry { outline, points_text }
 import /site/src/drawing/heat { Hatching, Heat }
 import /site/src/drawing/picture { Chain, Clues, Numeral, PencilMarks, Square }
 import /site/src/drawing/surface { Surface }
+import /site/src/rules/clue { Kind }
 import /site/src/rules/grid { Cell, all_cells }
 import /site/src/rules/wording { list_digits }
 import /site/src/solver/board { Board }
@@ -27,7 +28,10 @@ pub view Sheet() {
     }
     <Clues clues={work.clues}/>
     <Workings board={work.solve.board}/>
-    <Draft/>
+    <Highlight class="draft" kind={hand.draft.kind} cells={hand.draft.cells}/>
+    if hand.pointed is some(clue) {
+      <Highlight class="pointed" kind={clue.kind()} cells={clue.cells}/>
+    }
   </Surface>
 }
 
@@ -44,13 +48,13 @@ view Workings(board: Board) {
   }
 }
 
-view Draft() {
-  if hand.draft.cells.is_empty() { return }
-  <g class="draft">
-    if hand.draft.kind is :chain {
-      <Chain cells={hand.draft.cells}/>
+view Highlight(kind: Kind, cells: [Cell], ...g) {
+  if cells.is_empty() { return }
+  <g ...>
+    if kind is :chain {
+      <Chain cells={cells}/>
     } else {
-      <polygon points={points_text(outline(hand.draft.cells, 5))}/>
+      <polygon points={points_text(outline(cells, 5))}/>
     }
   </g>
 }

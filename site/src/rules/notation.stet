@@ -1,4 +1,4 @@
-// Short ways for tests to write cells, clues and grids.
+// Short ways to write cells, clues and grids, for the examples and the tests.
 import ./clue { Clue, Total }
 import ./grid { Answer, Cell, Digit, Entries, all_cells, cell_name }
 
@@ -28,4 +28,13 @@ pub fn answer(rows: Str) -> Answer { grid.completed(entries(rows)) else panic("i
 pub fn givens(rows: Str) -> List<Clue> {
   digits = entries(rows)
   all_cells.filter_map(cell => Clue { rule: :given(try digits[cell]), cells: [cell] })
+}
+
+// Reads a map such as "aaabbb aacbbd …", in which each letter from a to f marks a region.
+pub fn jigsaw(rows: Str) -> List<Clue> {
+  map = rows.replace(" ", "")
+  "abcdef".bytes.map(letter => Clue {
+    rule: :region,
+    cells: all_cells.filter(it => map[it] == letter),
+  })
 }

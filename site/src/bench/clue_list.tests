@@ -1,0 +1,29 @@
+import test_tabs { css, open_tab }
+import /site/src/driving { drawn, open_bench, points_of }
+import /site/src/rules/notation { cage, chain, given, region }
+
+with test_tabs
+
+test "each clue is listed under its kind, points to its cells, and can be removed" {
+  tab = open_bench([
+    chain("C3 B2 A2"), cage(7, "E1 F1"), given(2, "F6"), region("A5 A6"), cage(3, "A1 B1"),
+  ])
+  expect tab.texts(css(".clue-list :is(h2, h3, li)")).join(", ")
+    == "5 clues, Given digits, 2 at F6, Regions, A5, Sum cages, 3 at A1, 7 at E1, Rising chains, C3 to A2"
+
+  tab.hover("Remove the 7 cage at E1")
+  expect points_of(tab, ".pointed polygon") == "595,5 595,95 405,95 405,5"
+  tab.click("Remove the 7 cage at E1")
+  expect drawn(tab, ".cage-total") == ["3"] and tab.count(css(".pointed")) == 0
+}
+
+test "an example opens, and clearing it can be undone" {
+  tab = open_tab("/")
+  tab.click("Open Crooked House")
+  expect tab.texts(css(".verdict :is(h2, .badge, strong)")) == ["Solved", "Fiendish", "Y-wing"]
+  tab.click("New")
+  tab.click("Empty grid")
+  expect tab.is_visible("0 of 36 cells") and tab.has_text(css(".toasts"), "Undo")
+  tab.click("Undo")
+  expect tab.is_visible("11 clues")
+}

@@ -1,0 +1,46 @@
+import icons { Icon }
+import widgets/menus
+import /site/src/drawing/heat { Logo }
+import /site/src/rules/puzzle { Puzzle }
+import ./examples
+import ./hand
+import ./work
+
+pub view Masthead() {
+  <header class="masthead">
+    <h1><Logo/>"The Puzzle Setter's Bench"</h1>
+    <div class="row">
+      <button
+        class="ghost icon"
+        aria-label="Undo"
+        data-tip="Undo"
+        disabled={not work.can_undo}
+        on.click={hand.undo()}
+      >
+        <Icon name={icons.undo_2}/>
+      </button>
+      <button
+        class="ghost icon"
+        aria-label="Redo"
+        data-tip="Redo"
+        disabled={not work.can_redo}
+        on.click={hand.redo()}
+      >
+        <Icon name={icons.redo_2}/>
+      </button>
+      <NewMenu/>
+    </div>
+  </header>
+}
+
+view NewMenu() {
+  <menus.Menu class="ghost">
+    view label() { "New" <Icon name={icons.chevron_down}/> }
+    <menus.MenuItem on.click={hand.start_from(Puzzle())}>"Empty grid"</menus.MenuItem>
+    for example in examples.all key example.title {
+      <menus.MenuItem on.click={hand.start_from(example)}>
+        "Example: {example.title}"
+      </menus.MenuItem>
+    }
+  </menus.Menu>
+}
