@@ -12,4 +12,4 @@
   --panel: light-dark(#fffdf8, #262320);
 }
 
-body { background: var(--desk); }
+html, body { background: var(--desk); }

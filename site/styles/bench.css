@@ -1,5 +1,5 @@
 .bench { display: grid; grid-template-columns: 18.5rem minmax(0, 1fr) 20rem; gap: 1rem; align-items: start; }
-.bench .middle { justify-self: center; width: min(100%, max(26rem, 100dvh - 13.5rem)); }
+.bench .middle { justify-self: center; width: min(100%, max(26rem, 100dvh - 11rem)); }
 
 /* A finger draws with these tools, and scrolls the page with the others. */
 .surface:is([data-tool=region], [data-tool=cage], [data-tool=chain]) { touch-action: none; }

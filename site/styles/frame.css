@@ -19,7 +19,7 @@
 }
 
 .panel :is(h2, h3, p, ul) { margin: 0; }
-.panel h2 { font-size: 1.1rem; }
+.panel h2 { font-family: var(--font-heading); font-size: 1.15rem; }
 .panel ul { padding: 0; list-style: none; }
 .panel > header { display: flex; align-items: center; justify-content: space-between; gap: 0.5rem; }
 

@@ -18,7 +18,7 @@
 .grid-line { stroke: #26222e38; stroke-width: 1.5; }
 .picture .axes text { fill: var(--muted-foreground); font-size: 15px; font-weight: 600; }
 
-.region { stroke: var(--ink); stroke-width: 3; }
+.region { stroke: var(--ink); stroke-width: 4; }
 .cage { stroke: var(--ink); stroke-width: 1.8; stroke-dasharray: 5 6; }
 .cage-tag { fill: var(--ink); }
 .picture .cage-total { fill: var(--paper); font-size: 17px; font-weight: 700; }

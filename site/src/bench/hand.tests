@@ -25,7 +25,7 @@ test "a dragged region or chain is added when the button is let go" {
   tab = open_tab("/")
   tab.click("Region")
   drag_through(tab, "A1 C1")
-  expect points_of(tab, ".region") == "297,3 297,97 3,97 3,3"
+  expect points_of(tab, ".region") == "299,1 299,99 1,99 1,1"
   tab.click("Chain")
   drag_through(tab, "C3 B2 B1 A1 B1")
   expect points_of(tab, ".chain polyline") == "250,250 150,150 150,50"

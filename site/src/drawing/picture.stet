@@ -5,7 +5,7 @@ import /site/src/rules/grid { Cell, Digit, cell_name, side }
 import ./geometry { cell_size, center, corner, grid_size, outline, points_text }
 
 // A cage is drawn further in than a region, so that both show where they share an edge.
-const region_inset = 3
+const region_inset = 1
 const cage_inset = 11
 
 pub view Square(cell: Cell, ...rect) {
