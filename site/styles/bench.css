@@ -3,8 +3,9 @@
 
 /* A finger draws with these tools, and scrolls the page with the others. */
 .surface:is([data-tool=region], [data-tool=cage], [data-tool=chain]) { touch-action: none; }
-.picture :is(.draft, .pointed) polygon { fill: #0b748026; stroke: var(--pen); stroke-width: 5; }
-:is(.draft, .pointed) .chain { --ink: var(--pen); opacity: 0.55; }
+.picture .highlight { fill: #0b748026; stroke: var(--pen); stroke-width: 5; }
+.draft, .pointed { --ink: var(--pen); }
+:is(.draft, .pointed) .chain { opacity: 0.5; }
 
 .rack { display: grid; grid-template-columns: repeat(3, 1fr); gap: 0.4rem; }
 
@@ -37,12 +38,27 @@
 .clue-list li button { display: grid; place-items: center; width: 1.6rem; height: 1.6rem; color: var(--muted-foreground); }
 .clue-list li button:hover { color: var(--destructive); }
 
+.clue-list .spare { border-style: dashed; border-color: light-dark(#b98a2e, #9c7a37); }
+.clue-list em { margin-left: 0.3rem; color: light-dark(#8a5a00, #f0c36d); }
+
 .examples { display: grid; grid-template-columns: repeat(3, 1fr); gap: 0.5rem; align-items: start; }
 .examples button { display: grid; gap: 0.25rem; font-size: 0.72rem; text-align: center; }
 .examples button:hover svg { outline: 2px solid var(--primary); }
 
 .verdict h2 { font-size: 1.6rem; }
 .verdict progress { width: 100%; }
+
+.advice { outline: none; gap: 0.4rem; }
+
+/* There's room for three suggestions, so the page doesn't jump while new ones are found. */
+.advice.stalled { min-height: 16rem; }
+
+.offer { display: flex; align-items: center; gap: 0.65rem; padding: 0.3rem 0.65rem; border: 1px solid var(--border); border-radius: 10px; text-align: start; }
+.offer:hover { border-color: var(--primary); background: color-mix(in srgb, var(--primary) 7%, transparent); }
+.offer > svg { flex: none; width: 1.2rem; height: 1.2rem; color: var(--primary-text); }
+.offer > span:not(.badge) { display: grid; flex: 1; line-height: 1.35; }
+.offer strong { font-weight: 600; }
+.offer small { color: var(--muted-foreground); }
 
 .waves { margin: 0 4%; }
 .bars { display: flex; align-items: end; gap: 2px; height: 3.9rem; border-bottom: 1px solid var(--border); }

@@ -1,6 +1,7 @@
 // The setter's screen.
 import widgets/toasts
 import widgets/tooltips
+import ./advice_panel { AdvicePanel }
 import ./clue_list { ClueList }
 import ./masthead { Masthead }
 import ./sheet { Sheet }
@@ -22,6 +23,7 @@ pub view Bench() {
       </div>
       <div class="side right">
         <Verdict/>
+        <AdvicePanel/>
         <Techniques/>
       </div>
     </main>

@@ -1,6 +1,7 @@
 import icons { Icon }
 import /site/src/rules/clue { Clue, Kind }
 import /site/src/rules/grid { cell_name }
+import ./adviser
 import ./examples { Examples }
 import ./hand
 import ./work
@@ -40,13 +41,20 @@ view ClueGroup(kind: Kind) {
 }
 
 view ClueTag(clue: Clue) {
+  live spare = adviser.spares.first_where(it => it.clue == clue)
+
   <li
+    class.spare={@spare is not none}
+    data-tip={
+      if @spare?.grade is some(grade) { "Without it, the hardest technique is {grade.label}." }
+    }
     on.pointerenter={hand.point_out(clue)}
     on.pointerleave={hand.point_out(none)}
     on.focusin={hand.point_out(clue)}
     on.focusout={hand.point_out(none)}
   >
     <span>{short_name(clue)}</span>
+    if @spare is not none { <em>" spare"</em> }
     <button class="plain" aria-label="Remove {clue.name()}" on.click={hand.remove(clue)}>
       <Icon name={icons.x}/>
     </button>

@@ -1,7 +1,7 @@
 // The grid as the setter sees it.
 import /site/src/drawing/geometry { outline, points_text }
 import /site/src/drawing/heat { Hatching, Heat }
-import /site/src/drawing/picture { Chain, Clues, Numeral, PencilMarks, Square }
+import /site/src/drawing/picture { Chain, ClueShape, Clues, Numeral, PencilMarks, Square }
 import /site/src/drawing/surface { Surface }
 import /site/src/rules/clue { Kind }
 import /site/src/rules/grid { Cell, all_cells }
@@ -28,9 +28,12 @@ pub view Sheet() {
     }
     <Clues clues={work.clues}/>
     <Workings board={work.solve.board}/>
-    <Highlight class="draft" kind={hand.draft.kind} cells={hand.draft.cells}/>
+    <g class="draft"><Highlight kind={hand.draft.kind} cells={hand.draft.cells}/></g>
     if hand.pointed is some(clue) {
-      <Highlight class="pointed" kind={clue.kind()} cells={clue.cells}/>
+      <g class="pointed">
+        <Highlight kind={clue.kind()} cells={clue.cells}/>
+        if not work.clues.has(clue) { <ClueShape clue={clue}/> }
+      </g>
     }
   </Surface>
 }
@@ -48,15 +51,12 @@ view Workings(board: Board) {
   }
 }
 
-view Highlight(kind: Kind, cells: [Cell], ...g) {
-  if cells.is_empty() { return }
-  <g ...>
-    if kind is :chain {
-      <Chain cells={cells}/>
-    } else {
-      <polygon points={points_text(outline(cells, 5))}/>
-    }
-  </g>
+view Highlight(kind: Kind, cells: [Cell]) {
+  if kind is :chain {
+    <Chain cells={cells}/>
+  } else if not cells.is_empty() {
+    <polygon class="highlight" points={points_text(outline(cells, 5))}/>
+  }
 }
 
 fn describe(cell: Cell) -> Text {

@@ -1,6 +1,6 @@
 // The tool rack, and the tray below it that has whatever the chosen tool needs.
 import icons { Icon }
-import /site/src/rules/clue { Clue }
+import /site/src/rules/clue { Clue, Kind }
 import /site/src/rules/grid { cell_name }
 import /site/src/rules/puzzle { boxes }
 import ./hand { Tool }
@@ -17,12 +17,15 @@ pub view Tools() {
   </div>
 }
 
-table icon_for(tool: Tool) -> icons.Drawing {
-  :digit  => icons.hash
+fn icon_for(tool: Tool) -> icons.Drawing {
+  if tool.draws is some(kind) { kind_icon(kind) } else { icons.eraser }
+}
+
+pub table kind_icon(kind: Kind) -> icons.Drawing {
+  :given  => icons.hash
   :region => icons.square
   :cage   => icons.square_dashed
   :chain  => icons.thermometer
-  :erase  => icons.eraser
 }
 
 pub view Tray() {

@@ -1,0 +1,72 @@
+import test_tabs { css, open_tab, wait }
+import /site/src/driving { drawn, open_bench }
+import /site/src/rules/notation { cage, chain, given, givens }
+import /site/src/rules/puzzle { boxes }
+
+with test_tabs
+
+const two_ways = ".23.56 .56.23 231564 564231 312645 645312"
+
+test "a suggestion decides as many cells as it says" {
+  tab = open_bench(boxes + givens("1.3... 4....3 .3.5.. 5..... .1.... ....12"))
+  wait(1s)
+  offer = ".offer[data-kind={each("given", "cage", "chain")}]"
+  promised = tab.texts(css("{offer} small"))[0].words().list()[1].to_int() else panic("no count")
+  before = drawn(tab, ":is(.given, .found)").size
+  tab.click(css(offer))
+  expect drawn(tab, ":is(.clues .given, .found)").size == before + promised
+  expect tab.is_visible("17 clues")
+}
+
+test "a suggestion shows on the grid first, and gives the grade that it promised" {
+  tab = open_bench(givens(two_ways))
+  wait(1s)
+  offer = ".offer[data-kind=cage]"
+  expect tab.texts(css("{offer} :is(small, .badge)")) == ["Finishes the puzzle", "Gentle"]
+  tab.hover(css(offer))
+  expect drawn(tab, ".pointed .cage-total").size == 1 and tab.is_visible("Undecided")
+  tab.click(css(offer))
+  expect tab.texts(css(".verdict :is(h2, .badge)")) == ["Solved", "Gentle"]
+}
+
+test "other ideas are different ones" {
+  tab = open_tab("/")
+  wait(1s)
+  first = tab.texts(css(".offer"))
+  tab.click("Other ideas")
+  wait(1s)
+  expect tab.count(css(".offer")) == 3 and tab.texts(css(".offer")) != first
+}
+
+test "a contradiction that the solver can't see stays undecided, with a warning and no suggestions" {
+  cages = [cage(7, "A1 A2"), cage(7, "B1 B2"), cage(15, "C1 C2 D1 D2"), cage(14, "E1 E2 F1 F2")]
+  tab = open_bench(boxes + cages)
+  wait(1s)
+  expect tab.is_visible("Undecided") and tab.count(css(".offer")) == 0
+  expect tab.has_text(css(".advice"), "no grid fits these clues")
+}
+
+test "when one of two spare clues goes, the other is never again called spare" {
+  tab = open_bench(givens(two_ways) + [given(1, "A1"), chain("A1 A2")])
+  wait(1s)
+  spare_chain = css("li.spare", showing: "A1 to A2")
+  expect tab.is_visible(spare_chain) and tab.count(css("li.spare")) == 34
+  expect tab.attribute(css("li.spare", showing: "1 at A1"), "data-tip")
+    == "Without it, the hardest technique is Chain squeeze."
+
+  tab.click("Remove the 1 at A1")
+  expect not tab.is_visible(spare_chain)
+  wait(1s)
+  expect not tab.is_visible(spare_chain) and tab.count(css("li.spare")) == 32
+  expect tab.has_text(css(".advice"), "any one of the 32 clues")
+}
+
+test "trimming removes as many clues as it says, and leaves a finished puzzle with none spare" {
+  tab = open_bench(givens(two_ways) + [chain("A1 A2")])
+  wait(1s)
+  promised = tab.texts(css(".advice button"))[0].words().list()[1].to_int() else panic("no count")
+  tab.click(css(".advice button"))
+  wait(1s)
+  expect tab.is_visible("{33 - promised} clues") and tab.is_visible("Solved")
+  expect tab.is_visible("None. The solver needs every clue.")
+}

@@ -1,0 +1,32 @@
+// Reviews the puzzle after each edit, on another thread, so that drawing never has to wait.
+import worker
+import /site/src/advice/review { Question, Review }
+import /site/src/advice/spare { Spare }
+import ./work
+
+var seed = Random.below(1_000_000)
+var latest: (Question, Review)? = none
+
+live question = Question { puzzle: work.current, skill: work.skill, seed: @seed }
+
+// This is none from the moment of an edit, so that old advice is never shown for a new puzzle.
+pub live findings: Review? = if @latest is some((asked, found)) and asked == @question {
+  found
+} else {
+  none
+}
+
+pub live spares: List<Spare> = if @findings is some(:finished(found, _)) { found } else { [] }
+
+pub fn think_again() { @seed += 1 }
+
+// The adviser works for as long as this is drawn.
+pub view AtWork() {
+  task keep_up {
+    restart on @question
+
+    asked = @question
+    found = await worker.run(() => asked.review()) else asked.review()
+    @latest = (asked, found)
+  }
+}
