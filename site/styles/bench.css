@@ -29,6 +29,8 @@
 .choices { display: grid; grid-template-columns: repeat(auto-fit, minmax(2.35rem, 1fr)); gap: 0.3rem; }
 .choices:empty { display: none; }
 .choice { display: grid; gap: 0; height: auto; min-width: 0; padding: 0.35rem 0; font-size: 1.1rem; font-weight: 650; }
+.scrubber { display: flex; align-items: center; gap: 0.5rem; }
+.scrubber input { flex: 1; min-width: 0; }
 
 .clue-list { outline: none; }
 .clue-list h3 { color: var(--muted-foreground); font: 600 0.78rem/1.8 var(--font-sans); }
@@ -97,9 +99,10 @@
 }
 
 .techniques select { width: auto; }
-.techniques li { display: flex; align-items: center; gap: 0.55rem; padding: 0.1rem 0; color: var(--muted-foreground); }
-.techniques li:not(.used) .dot { background: none; box-shadow: inset 0 0 0 1px var(--level); }
-.techniques .used { color: var(--foreground); font-weight: 600; }
+.techniques li button { display: flex; align-items: center; gap: 0.55rem; width: 100%; padding: 0.05rem 0; color: var(--muted-foreground); opacity: 1; cursor: help; }
+.techniques button:not(.used) .dot { background: none; box-shadow: inset 0 0 0 1px var(--level); }
+.techniques li .used { color: var(--foreground); font-weight: 600; cursor: pointer; }
+.techniques li .used:hover { color: var(--primary-text); }
 .uses { margin-left: auto; font-variant-numeric: tabular-nums; }
 
 @media (max-width: 68rem) {

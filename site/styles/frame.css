@@ -22,6 +22,7 @@
 .panel h2 { font-family: var(--font-heading); font-size: 1.15rem; }
 .panel ul { padding: 0; list-style: none; }
 .panel > header { display: flex; align-items: center; justify-content: space-between; gap: 0.5rem; }
+.telling header { display: flex; align-items: center; justify-content: space-between; margin-bottom: 0.4rem; }
 
 [data-level=gentle] { --level: light-dark(#27753c, #7fd195); }
 [data-level=steady] { --level: light-dark(#1f63b5, #8bbcf7); }

@@ -48,6 +48,12 @@
 .picture .found { fill: #26222eb8; font: italic 40px var(--font-heading); }
 .clash { fill: #ffd9d6; stroke: var(--alarm); stroke-width: 6; }
 
+.faded { fill: var(--paper); opacity: 0.68; }
+.ring { fill: var(--pen); }
+.picture .placed { fill: var(--paper); font-size: 44px; font-weight: 700; }
+.struck circle { fill: var(--alarm); }
+.picture .struck text { fill: var(--paper); font-size: 17px; font-weight: 700; }
+
 @media (prefers-reduced-motion: no-preference) {
   .surface .heat { transition: fill 0.3s; animation: fall 0.3s calc(var(--lateness) * 5ms) backwards; }
 }

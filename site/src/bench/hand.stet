@@ -12,6 +12,7 @@ pub table Tool | label: Str | letter: Str | draws: Kind? {
   cage         | "Cage"     | "c"         | :cage
   chain        | "Chain"    | "h"         | :chain
   erase        | "Erase"    | "e"         | none
+  explain      | "Explain"  | "x"         | none
 }
 
 // A press that's still held. `earlier` is what was sketched before it began.

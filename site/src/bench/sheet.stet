@@ -1,4 +1,5 @@
 // The grid as the setter sees it.
+import /site/src/drawing/evidence { Conclusion, Spotlight }
 import /site/src/drawing/geometry { outline, points_text }
 import /site/src/drawing/heat { Hatching, Heat }
 import /site/src/drawing/picture { Chain, ClueShape, Clues, Numeral, PencilMarks, Square }
@@ -8,26 +9,39 @@ import /site/src/rules/grid { Cell, all_cells }
 import /site/src/rules/wording { list_digits }
 import /site/src/solver/board { Board }
 import ./hand
+import ./walkthrough
 import ./work
 
 pub view Sheet() {
+  live board = walkthrough.shown_step?.before else work.solve.board
+
   <Surface
     data-tool={hand.tool.name}
     cursor={hand.cursor}
     descriptions={all_cells.map(cell => describe(cell))}
-    on.press={hand.press(value)}
+    on.press={
+      hand.press(value)
+      explain_cursor()
+    }
     on.sweep={hand.sweep(value)}
     on.release={hand.release()}
     on.abandon={hand.abandon()}
-    on.arrow={hand.move_to(value)}
+    on.arrow={
+      hand.move_to(value)
+      explain_cursor()
+    }
   >
     <Hatching/>
-    <Heat report={work.solve} shown={work.solve.board}/>
-    if work.solve.outcome is :broken(clash) {
+    <Heat report={work.solve} shown={@board}/>
+    if walkthrough.shown_step is none and work.solve.outcome is :broken(clash) {
       for cell in clash.cells { <Square cell={cell} class="clash"/> }
     }
     <Clues clues={work.clues}/>
-    <Workings board={work.solve.board}/>
+    <Workings board={@board}/>
+    if walkthrough.shown_step is some(step) {
+      <Spotlight step={step}/>
+      <Conclusion step={step}/>
+    }
     <g class="draft"><Highlight kind={hand.draft.kind} cells={hand.draft.cells}/></g>
     if hand.pointed is some(clue) {
       <g class="pointed">
@@ -38,14 +52,19 @@ pub view Sheet() {
   </Surface>
 }
 
-// What the solver has written, which leaves out the givens.
+fn explain_cursor() {
+  if hand.tool is :explain { walkthrough.show_cell(hand.cursor) }
+}
+
+// What the solver has written. A cell with all six candidates is left bare, unless a step is being
+// explained.
 view Workings(board: Board) {
   live givens = work.current.givens()
 
   for cell in all_cells if @givens[cell] is none {
     if board.entries[cell] is some(digit) {
       <Numeral class="found" cell={cell} digit={digit}/>
-    } else if board.marks[cell].count() < grid.side {
+    } else if board.marks[cell].count() < grid.side or walkthrough.shown_step is not none {
       <PencilMarks cell={cell} marks={board.marks[cell]}/>
     }
   }

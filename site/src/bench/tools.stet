@@ -4,6 +4,7 @@ import /site/src/rules/clue { Clue, Kind }
 import /site/src/rules/grid { cell_name }
 import /site/src/rules/puzzle { boxes }
 import ./hand { Tool }
+import ./walkthrough { Walkthrough }
 import ./work
 
 pub view Tools() {
@@ -18,7 +19,8 @@ pub view Tools() {
 }
 
 fn icon_for(tool: Tool) -> icons.Drawing {
-  if tool.draws is some(kind) { kind_icon(kind) } else { icons.eraser }
+  if tool.draws is some(kind) { return kind_icon(kind) }
+  if tool is :erase { icons.eraser } else { icons.footprints }
 }
 
 pub table kind_icon(kind: Kind) -> icons.Drawing {
@@ -30,7 +32,8 @@ pub table kind_icon(kind: Kind) -> icons.Drawing {
 
 pub view Tray() {
   <section class="panel tray" aria-label="{hand.tool.label} tool">
-    <p class="prompt">{prompt()}</p>
+    if hand.tool is :explain { <Walkthrough/> }
+    <p class.muted={hand.tool is :explain}>{prompt()}</p>
     <div class="choices">
       for index, clue in hand.choices key index { <Choice clue={clue}/> }
     </div>
@@ -56,6 +59,7 @@ fn prompt() -> Text {
     :digit if size == 0 => "Click a cell to give its digit."
     :digit => "Which digit goes in {cell_name(hand.draft.cells[0])}?"
     :erase => "Click a clue to remove it. Digits go first, then chains, cages and regions."
+    :explain => "Click a cell to see the step that decides it."
     _ if size == 1 => "Now add a cell next to it."
     :region if size == 0 => "Drag across two to six cells. No digit repeats in a region."
     :cage if size == 0 => "Drag across two to six cells. Their digits differ, and make a total."

@@ -3,6 +3,7 @@ import /site/src/drawing/heat { lateness }
 import /site/src/rules/grid { cell_count }
 import /site/src/solver/report { Wave }
 import /site/src/solver/technique { Level, Technique }
+import ./walkthrough
 import ./work
 
 pub view Verdict() {
@@ -52,18 +53,7 @@ pub view Waves() {
   <figure class="waves">
     <div class="bars">
       for wave in @waves key wave.number {
-        <div class="bar" role="img" aria-label={describe(wave)} data-tip={describe(wave)}>
-          if wave.hardest.level != :gentle {
-            <i class="dot" data-level={wave.hardest.level.name}></i>
-          }
-          <span
-            class="heat"
-            style.--lateness={lateness(wave.number, @waves.size)}
-            style.--share={100 * wave.cell_count / @tallest}
-          >
-            "{wave.cell_count}"
-          </span>
-        </div>
+        <WaveBar wave={wave} share={100 * wave.cell_count / @tallest}/>
       }
       if @waves.is_empty() {
         <p class="scale">"Cells take these colors as the solver decides them."</p>
@@ -75,6 +65,24 @@ pub view Waves() {
       <span>"Falls last"</span>
     </figcaption>
   </figure>
+}
+
+view WaveBar(wave: Wave, share: Int) {
+  <button
+    class="plain bar"
+    aria-label={describe(wave)}
+    data-tip={describe(wave)}
+    on.click={walkthrough.show_first(step => step.wave == wave.number)}
+  >
+    if wave.hardest.level != :gentle { <i class="dot" data-level={wave.hardest.level.name}></i> }
+    <span
+      class="heat"
+      style.--lateness={lateness(wave.number, work.solve.wave_count())}
+      style.--share={share}
+    >
+      "{wave.cell_count}"
+    </span>
+  </button>
 }
 
 fn describe(wave: Wave) -> Text {
@@ -91,13 +99,31 @@ pub view Techniques() {
     </header>
     <ul>
       for technique in Technique.all if work.skill.knows(technique) {
-        uses = work.solve.steps.count(step => step.technique == technique)
-        <li class.used={uses > 0} data-tip={technique.summary} data-tip-side="left">
-          <i class="dot" data-level={technique.level.name}></i>
-          {technique.label}
-          if uses > 0 { <span class="uses">" ×{uses}"</span> }
-        </li>
+        <li><TechniqueRow technique={technique}/></li>
       }
     </ul>
   </section>
+}
+
+view TechniqueRow(technique: Technique) {
+  live uses = work.solve.steps.count(step => step.technique == technique)
+
+  fn show_first_use() {
+    if @uses == 0 { return }
+    walkthrough.show_first(step => step.technique == technique)
+    Window.scroll_into_view("grid")
+  }
+
+  <button
+    class="plain"
+    class.used={@uses > 0}
+    aria-disabled={@uses == 0}
+    data-tip={technique.summary}
+    data-tip-side="left"
+    on.click={show_first_use()}
+  >
+    <i class="dot" data-level={technique.level.name}></i>
+    {technique.label}
+    if @uses > 0 { <span class="uses">" ×{@uses}"</span> }
+  </button>
 }

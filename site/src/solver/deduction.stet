@@ -35,6 +35,13 @@ pub fn Effect.changes(self, board: Board) -> Bool {
   }
 }
 
+pub fn Effect.marks(self) -> List<Mark> {
+  match self {
+    :place(mark) => [mark]
+    :strike(marks) => marks
+  }
+}
+
 fn Mark.is_on(self, board: Board) -> Bool {
   board.is_open(@cell) and board.marks[@cell].has(@digit)
 }
