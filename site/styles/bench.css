@@ -99,7 +99,7 @@
 }
 
 .techniques select { width: auto; }
-.techniques li button { display: flex; align-items: center; gap: 0.55rem; width: 100%; padding: 0.05rem 0; color: var(--muted-foreground); opacity: 1; cursor: help; }
+.techniques li button { display: flex; align-items: center; justify-content: start; gap: 0.55rem; width: 100%; padding: 0.05rem 0; color: var(--muted-foreground); opacity: 1; cursor: help; }
 .techniques button:not(.used) .dot { background: none; box-shadow: inset 0 0 0 1px var(--level); }
 .techniques li .used { color: var(--foreground); font-weight: 600; cursor: pointer; }
 .techniques li .used:hover { color: var(--primary-text); }

@@ -48,7 +48,7 @@
 .picture .found { fill: #26222eb8; font: italic 40px var(--font-heading); }
 .clash { fill: #ffd9d6; stroke: var(--alarm); stroke-width: 6; }
 
-.faded { fill: var(--paper); opacity: 0.68; }
+.faded { fill: var(--paper); opacity: 0.6; }
 .ring { fill: var(--pen); }
 .picture .placed { fill: var(--paper); font-size: 44px; font-weight: 700; }
 .struck circle { fill: var(--alarm); }

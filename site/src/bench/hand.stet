@@ -42,7 +42,7 @@ pub fn put_down() {
   @pointed = none
 }
 
-pub fn point_out(clue: Clue?) { @pointed = clue }
+pub fn point_out(take clue: Clue?) { @pointed = clue }
 
 pub fn change_to(next: Puzzle) {
   work.change_to(next)

@@ -36,12 +36,10 @@ pub view Sheet() {
     if walkthrough.shown_step is none and work.solve.outcome is :broken(clash) {
       for cell in clash.cells { <Square cell={cell} class="clash"/> }
     }
-    <Clues clues={work.clues}/>
     <Workings board={@board}/>
-    if walkthrough.shown_step is some(step) {
-      <Spotlight step={step}/>
-      <Conclusion step={step}/>
-    }
+    if walkthrough.shown_step is some(step) { <Spotlight step={step}/> }
+    <Clues clues={work.clues}/>
+    if walkthrough.shown_step is some(step) { <Conclusion step={step}/> }
     <g class="draft"><Highlight kind={hand.draft.kind} cells={hand.draft.cells}/></g>
     if hand.pointed is some(clue) {
       <g class="pointed">
