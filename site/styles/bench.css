@@ -27,8 +27,8 @@
 .tray { min-height: 7.5rem; }
 .tray .link { align-self: start; }
 .choices { display: grid; grid-template-columns: repeat(auto-fit, minmax(2.35rem, 1fr)); gap: 0.3rem; }
-.choices:empty { display: none; }
 .choice { display: grid; gap: 0; height: auto; min-width: 0; padding: 0.35rem 0; font-size: 1.1rem; font-weight: 650; }
+.choice small { display: grid; place-items: center; height: 1.1rem; color: var(--muted-foreground); font-size: 0.75rem; font-weight: 500; }
 .scrubber { display: flex; align-items: center; gap: 0.5rem; }
 .scrubber input { flex: 1; min-width: 0; }
 

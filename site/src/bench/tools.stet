@@ -1,8 +1,9 @@
 // The tool rack, and the tray below it that has whatever the chosen tool needs.
 import icons { Icon }
-import /site/src/rules/clue { Clue, Kind }
+import /site/src/rules/clue { Kind }
 import /site/src/rules/grid { cell_name }
 import /site/src/rules/puzzle { boxes }
+import ./choices { Choices }
 import ./hand { Tool }
 import ./walkthrough { Walkthrough }
 import ./work
@@ -34,9 +35,7 @@ pub view Tray() {
   <section class="panel tray" aria-label="{hand.tool.label} tool">
     if hand.tool is :explain { <Walkthrough/> }
     <p class.muted={hand.tool is :explain}>{prompt()}</p>
-    <div class="choices">
-      for index, clue in hand.choices key index { <Choice clue={clue}/> }
-    </div>
+    if not hand.choices.is_empty() { <Choices/> }
     if not hand.draft.cells.is_empty() {
       <button
         class="link"
@@ -67,26 +66,5 @@ fn prompt() -> Text {
     :cage => "What do these {size} cells add up to?"
     :region | :chain if size == grid.side => "Six cells is the most that it can have."
     :region | :chain => "That's {size} cells. Click more, or add it as it is."
-  }
-}
-
-view Choice(clue: Clue) {
-  <button
-    class="choice"
-    on.click={
-      hand.add(clue)
-      Window.focus("grid")
-    }
-  >
-    {choice_label(clue)}
-  </button>
-}
-
-fn choice_label(clue: Clue) -> Text {
-  match clue.rule {
-    :given(digit) => "{digit}"
-    :cage(total) => "{total}"
-    :region => "Add region"
-    :chain => "Add chain"
   }
 }

@@ -1,0 +1,25 @@
+import test_tabs { css, wait }
+import /site/src/driving { cell, open_bench }
+import /site/src/rules/notation { givens }
+
+with test_tabs
+
+test "each digit says whether it would finish the puzzle or contradict it" {
+  tab = open_bench(givens(".23.56 .56.23 231564 564231 312645 645312"))
+  tab.click(cell("A1"))
+  wait(1s)
+  digits = ["1", "2", "3", "4", "5", "6"]
+  expect digits.filter(it => tab.attribute(it, "data-tip") == "Finishes the puzzle") == ["1", "4"]
+  expect tab.count(css(".choice .danger")) == 4
+}
+
+test "the cells gained are counted afresh for each cell that's picked" {
+  tab = open_bench(givens("1234"))
+  tab.click(cell("E1"))
+  wait(1s)
+  expect tab.texts(css(".choice small")) == ["", "", "", "", "+2", "+2"]
+  tab.click(cell("A4"))
+  expect tab.texts(css(".choice small")).all(text => text.is_empty())
+  wait(1s)
+  expect tab.texts(css(".choice small")) == ["", "+1", "+1", "+1", "+1", "+1"]
+}
