@@ -13,6 +13,10 @@ pub fn click_cells(tab: BrowserTab, names: Str) {
   for name in names.words() { tab.click(cell(name)) }
 }
 
+pub fn press_keys(tab: BrowserTab, keys: Str) {
+  for key in keys.words() { tab.press(key) }
+}
+
 // Drags through the cells, and leaves the button down.
 pub fn hold_through(tab: BrowserTab, names: Str) {
   for index, point in notation.cells(names).map(center) {

@@ -24,6 +24,8 @@
 .panel > header { display: flex; align-items: center; justify-content: space-between; gap: 0.5rem; }
 .telling header { display: flex; align-items: center; justify-content: space-between; margin-bottom: 0.4rem; }
 
+dialog h2 { font-family: var(--font-heading); font-size: 1.4rem; outline: none; }
+
 [data-level=gentle] { --level: light-dark(#27753c, #7fd195); }
 [data-level=steady] { --level: light-dark(#1f63b5, #8bbcf7); }
 [data-level=tricky] { --level: light-dark(#a85400, #f5b062); }

@@ -3,13 +3,14 @@ import widgets/toasts
 import widgets/tooltips
 import ./advice_panel { AdvicePanel }
 import ./clue_list { ClueList }
+import ./keys
 import ./masthead { Masthead }
 import ./sheet { Sheet }
 import ./tools { Tools, Tray }
 import ./verdict { Techniques, Verdict, Waves }
 
 pub view Bench() {
-  <div class="screen">
+  <div class="screen" on.keydown={keys.press(event)}>
     <Masthead/>
     <main class="bench">
       <div class="side left">
@@ -27,6 +28,7 @@ pub view Bench() {
         <Techniques/>
       </div>
     </main>
+    <keys.Help/>
     <tooltips.Tooltips/>
     <toasts.ToastList/>
   </div>

@@ -55,12 +55,7 @@ view Choice(clue: Clue, outlook: Forecast?) {
 }
 
 fn label(clue: Clue) -> Text {
-  match clue.rule {
-    :given(digit) => "{digit}"
-    :cage(total) => "{total}"
-    :region => "Add region"
-    :chain => "Add chain"
-  }
+  if clue.number() is some(number) { "{number}" } else { "Add {clue.kind().name}" }
 }
 
 fn describe(outlook: Forecast) -> Text {

@@ -23,6 +23,9 @@ pub var cursor: Cell = 0
 pub var draft = Sketch { kind: :given }
 var gesture: Gesture? = none
 
+// The first digit of a total that's half typed.
+var tens = 0
+
 // The clue that the setter is pointing at in a list, which the grid picks out.
 pub var pointed: Clue? = none
 
@@ -39,6 +42,7 @@ pub fn pick_up(next: Tool) {
 pub fn put_down() {
   @draft.cells = []
   @gesture = none
+  @tens = 0
   @pointed = none
 }
 
@@ -73,6 +77,7 @@ pub fn add_boxes() { change_to(Puzzle(work.current.title, work.clues + boxes)) }
 
 pub fn press(cell: Cell) {
   @cursor = cell
+  @tens = 0
   if @tool is :erase { erase() }
   if @tool.draws is none { return }
   @gesture = Gesture { earlier: @draft.cells }
@@ -126,4 +131,18 @@ fn clue_under_cursor(kind: Kind) -> Clue? {
 pub fn move_to(cell: Cell) {
   @cursor = cell
   if @tool is :digit { @draft.press(cell) }
+}
+
+pub fn type_digit(digit: Int) {
+  if @tool is :digit { @draft.press(@cursor) }
+
+  // No cage adds up to 1 or 2, so those can only begin a longer total.
+  if @tool is :cage and @tens == 0 and 1 <= digit <= 2 {
+    @tens = digit
+    return
+  }
+
+  typed = @tens * 10 + digit
+  @tens = 0
+  if @choices.first_where(clue => clue.number() == typed) is some(clue) { add(clue) }
 }

@@ -4,6 +4,7 @@ import /site/src/drawing/heat { Logo }
 import /site/src/rules/puzzle { Puzzle }
 import ./examples
 import ./hand
+import ./keys
 import ./work
 
 pub view Masthead() {
@@ -27,6 +28,9 @@ pub view Masthead() {
         on.click={hand.redo()}
       >
         <Icon name={icons.redo_2}/>
+      </button>
+      <button class="ghost icon" aria-label="Help" data-tip="Help" on.click={keys.open_help()}>
+        <Icon name={icons.circle_question_mark}/>
       </button>
       <NewMenu/>
     </div>

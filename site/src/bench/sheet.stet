@@ -30,6 +30,12 @@ pub view Sheet() {
       hand.move_to(value)
       explain_cursor()
     }
+    on.keydown.space.prevent={
+      hand.press(hand.cursor)
+      hand.release()
+      explain_cursor()
+    }
+    on.keydown.enter={hand.finish()}
   >
     <Hatching/>
     <Heat report={work.solve} shown={@board}/>

@@ -73,6 +73,14 @@ pub fn Clue.kind(self) -> Kind {
   }
 }
 
+pub fn Clue.number(self) -> Int? {
+  match @rule {
+    :given(digit) => digit
+    :cage(total) => total
+    :region | :chain => none
+  }
+}
+
 // What to call the clue in the middle of a sentence.
 pub fn Clue.name(self) -> Text {
   if lines.find(self) is some(line) {

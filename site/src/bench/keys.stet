@@ -1,0 +1,65 @@
+// The bench's keyboard shortcuts, and the help that lists them.
+import widgets/dialog
+import widgets/shortcuts { Command }
+import ./hand { Tool }
+import ./walkthrough
+
+type Shortcut = take_tool(Tool) | erase | cancel | undo | redo | step_by(Int) | help
+
+var listener = shortcuts.Listener()
+var is_help_open = false
+
+live commands = Tool.all.map(tool => command(:take_tool(tool), "{tool.label} tool", tool.letter))
+  + [
+    command(:erase, "Erase a clue from this cell", "delete"),
+    command(:cancel, "Drop a half-drawn clue", "escape"),
+    command(:step_by(-1), "Explain the previous step", ","),
+    command(:step_by(1), "Explain the next step", "."),
+    command(:undo, "Undo", "mod+z"),
+    command(:redo, "Redo", "mod+shift+z"),
+    command(:help, "Show this help", "?"),
+  ]
+
+fn command(id: Shortcut, label: Str, keys: Str) -> Command<Shortcut> { Command { id, label, keys } }
+
+pub fn press(key: KeyEvent) {
+  if @listener.press(key, @commands) is some(shortcut) { return run(shortcut) }
+  if key.in_text_field or key.ctrl or key.meta or key.alt { return }
+  if key.key == "Backspace" { hand.erase() }
+  if key.key.parse_digits(10) is some(number) { hand.type_digit(number) }
+}
+
+fn run(shortcut: Shortcut) {
+  match shortcut {
+    :take_tool(tool) => hand.pick_up(tool)
+    :erase => hand.erase()
+    :cancel => hand.put_down()
+    :undo => hand.undo()
+    :redo => hand.redo()
+    :step_by(count) => if hand.tool is :explain {
+      walkthrough.move_by(count)
+    } else {
+      hand.pick_up(:explain)
+    }
+    :help => open_help()
+  }
+}
+
+pub fn open_help() { @is_help_open = true }
+
+pub view Help() {
+  if not @is_help_open { return }
+  <dialog.Dialog class="stack" aria-label="Help" on.close={@is_help_open = false}>
+    <h2 tabindex="-1" autofocus>"Drawing clues"</h2>
+    <p>
+      "Drag across cells, or click them one at a time. Click a clue with its own tool to change it. "
+      "A new clue replaces any of its own kind that it overlaps."
+    </p>
+    <p>
+      "On the keyboard, the arrows move round the grid, Space picks a cell, and Enter adds a region "
+      "or a chain. Type a digit or a total to give it."
+    </p>
+    <shortcuts.Sheet commands={@commands}/>
+    <button on.click={@is_help_open = false}>"Close"</button>
+  </dialog.Dialog>
+}

@@ -1,0 +1,45 @@
+import test_tabs { css, open_tab }
+import /site/src/driving { drawn, hold_through, press_keys }
+
+with test_tabs
+
+test "every kind of clue can be drawn from the keyboard" {
+  tab = open_tab("/")
+  tab.focus(css("#grid"))
+  press_keys(tab, "right 7 5 c space right space 1 1 h down space down right space enter")
+  press_keys(tab, "r space down space enter")
+  expect tab.texts(css(".clue-list li")) == ["5 at B1", "D3", "11 at B1", "C2 to D3"]
+
+  // Delete takes the tool's own kind of clue first.
+  press_keys(tab, "up delete")
+  expect tab.texts(css(".clue-list li")) == ["5 at B1", "11 at B1", "C2 to D3"]
+  press_keys(tab, "ctrl+z ctrl+z ctrl+z ctrl+z ctrl+shift+z")
+  expect tab.texts(css(".clue-list li")) == ["5 at B1", "11 at B1"]
+}
+
+test "a total that a cage can't make is ignored, and half of one is forgotten" {
+  tab = open_tab("/")
+  tab.focus(css("#grid"))
+  press_keys(tab, "c space right space 1 5")
+  expect drawn(tab, ".cage-total").is_empty()
+  press_keys(tab, "1 right space 7")
+  expect drawn(tab, ".cage-total") == ["7"]
+}
+
+test "Escape or another tool ends a drag, and letting go then adds nothing" {
+  tab = open_tab("/")
+  tab.click("Chain")
+  hold_through(tab, "A1 C1")
+  tab.press(each("escape", "r"))
+  tab.point_at(css("#grid"), 450.0, 50.0)
+  tab.pointer_up()
+  expect tab.is_disabled("Undo") and tab.count(css(".draft > *")) == 0
+}
+
+test "keys don't reach the grid from behind the help" {
+  tab = open_tab("/")
+  tab.click("Help")
+  expect tab.is_visible("Cage tool")
+  press_keys(tab, "3 escape")
+  expect not tab.is_visible("Cage tool") and tab.is_disabled("Undo")
+}
