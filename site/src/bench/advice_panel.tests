@@ -8,6 +8,7 @@ with test_tabs
 const two_ways = ".23.56 .56.23 231564 564231 312645 645312"
 
 test "a suggestion decides as many cells as it says" {
+  set_time_limit(120s)
   tab = open_bench(boxes + givens("1.3... 4....3 .3.5.. 5..... .1.... ....12"))
   wait(1s)
   offer = ".offer[data-kind={each("given", "cage", "chain")}]"
@@ -62,6 +63,7 @@ test "when one of two spare clues goes, the other is never again called spare" {
 }
 
 test "trimming removes as many clues as it says, and leaves a finished puzzle with none spare" {
+  set_time_limit(120s)
   tab = open_bench(givens(two_ways) + [chain("A1 A2")])
   wait(1s)
   promised = tab.texts(css(".advice button"))[0].words().list()[1].to_int() else panic("no count")

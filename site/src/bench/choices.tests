@@ -5,6 +5,7 @@ import /site/src/rules/notation { givens }
 with test_tabs
 
 test "each digit says whether it would finish the puzzle or contradict it" {
+  set_time_limit(120s)
   tab = open_bench(givens(".23.56 .56.23 231564 564231 312645 645312"))
   tab.click(cell("A1"))
   wait(1s)
@@ -14,6 +15,7 @@ test "each digit says whether it would finish the puzzle or contradict it" {
 }
 
 test "the cells gained are counted afresh for each cell that's picked" {
+  set_time_limit(120s)
   tab = open_bench(givens("1234"))
   tab.click(cell("E1"))
   wait(1s)

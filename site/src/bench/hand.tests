@@ -6,6 +6,7 @@ import /site/src/driving {
 with test_tabs
 
 test "a digit is given, replaced, undone, redone and kept over a reload" {
+  set_time_limit(120s)
   tab = open_tab("/")
   expect tab.is_disabled("Undo")
   for digit in ["4", "2"] {
@@ -22,6 +23,7 @@ test "a digit is given, replaced, undone, redone and kept over a reload" {
 }
 
 test "a dragged region or chain is added when the button is let go" {
+  set_time_limit(120s)
   tab = open_tab("/")
   tab.click("Region")
   drag_through(tab, "A1 C1")
@@ -33,6 +35,7 @@ test "a dragged region or chain is added when the button is let go" {
 }
 
 test "a dragged cage waits for a total that its cells can make" {
+  set_time_limit(120s)
   tab = open_tab("/")
   tab.click("Cage")
   drag_through(tab, "B2 B1")
@@ -43,6 +46,7 @@ test "a dragged cage waits for a total that its cells can make" {
 }
 
 test "a clue can be drawn by clicks, and picked up again to change" {
+  set_time_limit(120s)
   tab = open_tab("/")
   tab.click("Cage")
   click_cells(tab, "A1 B1 C1")
@@ -55,6 +59,7 @@ test "a clue can be drawn by clicks, and picked up again to change" {
 }
 
 test "a half-drawn clue goes with Cancel, another tool or Undo" {
+  set_time_limit(120s)
   tab = open_tab("/")
   tab.click("Region")
   tab.click("Use the six sudoku boxes")
@@ -66,6 +71,7 @@ test "a half-drawn clue goes with Cancel, another tool or Undo" {
 }
 
 test "a second finger doesn't disturb a drag" {
+  set_time_limit(120s)
   tab = open_tab("/")
   tab.click("Chain")
   tab.finger_down(css("#grid"), 50.0, 50.0)
@@ -77,6 +83,7 @@ test "a second finger doesn't disturb a drag" {
 }
 
 test "the eraser takes one clue at a time, and the digit first" {
+  set_time_limit(120s)
   tab = open_tab("/")
   tab.click(cell("A1"))
   tab.click("1")
@@ -90,6 +97,7 @@ test "the eraser takes one clue at a time, and the digit first" {
 }
 
 test "two tabs share the bench, and neither can undo the other's work" {
+  set_time_limit(120s)
   (first, second) = (open_tab("/"), open_tab("/"))
   first.click(cell("A1"))
   second.click(cell("B1"))

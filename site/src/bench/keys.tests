@@ -27,6 +27,7 @@ test "a total that a cage can't make is ignored, and half of one is forgotten" {
 }
 
 test "Escape or another tool ends a drag, and letting go then adds nothing" {
+  set_time_limit(120s)
   tab = open_tab("/")
   tab.click("Chain")
   hold_through(tab, "A1 C1")

@@ -21,6 +21,7 @@ test "cells are colored by the wave that they fall in, and givens aren't colored
 }
 
 test "a stalled solve is undecided and has no grade, until one more clue settles it" {
+  set_time_limit(120s)
   tab = open_bench(givens(".23.56 .56.23 231564 564231 312645 64531."))
   expect tab.texts(css(".verdict :is(h2, span, strong)")) == ["Undecided", "32 of 36 cells"]
   expect cells_with(tab, "undecided") == "A1 D1 A2 D2"

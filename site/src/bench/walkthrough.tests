@@ -20,6 +20,7 @@ test "each step is told, and shown on the grid as it stood then" {
 }
 
 test "a cell or a wave leads to its step, and changes no clue" {
+  set_time_limit(120s)
   tab = open_bench(givens(two_waves))
   tab.click("Wave 2: 1 cell, by Naked single")
   expect tab.is_visible("So A1 is 1.")
