@@ -1,7 +1,9 @@
+import json { Json }
 import ./grid { Digit, all_digits }
 
 // A set of digits, such as a cell's pencil marks.
 pub type Digits { bits: u8 = 0 }
+pub Digits is Json
 
 pub const no_digits = Digits {}
 pub const every_digit = Digits { bits: 0b111_1110 }

@@ -1,0 +1,31 @@
+// Help for a friend who's stuck, starting from the digits that they've written.
+import /site/src/rules/clue { Clue, solves }
+import /site/src/rules/grid { Answer, Cell, Entries, all_cells }
+import /site/src/solver/report { Step }
+import /site/src/solver/solver { solve }
+
+// `steps` are the solver's, up to the one that decides its next cell.
+pub type Hint = mistake(Cell) | steps(List<Step>) | dead_end | no_idea
+
+pub fn find_hint(clues: [Clue], entries: Entries) -> Hint {
+  // It never tells a player that a digit is wrong if some answer has that digit there.
+  claim if result is :mistake(cell) {
+    every answer: Answer {
+      if solves(answer, clues) { entries[cell] is some(digit) and digit != answer[cell] }
+    }
+  }
+
+  from_clues = solve(clues)
+  if from_clues.outcome is :broken(_) { return :dead_end }
+  for cell in all_cells {
+    if entries[cell] is some(digit) and not from_clues.board.marks[cell].has(digit) {
+      return :mistake(cell)
+    }
+  }
+
+  written = all_cells.filter_map(cell => Clue { rule: :given(try entries[cell]), cells: [cell] })
+  from_here = solve(clues + written)
+  if from_here.outcome is :broken(_) { return :dead_end }
+  last = from_here.steps.find_where(step => step.effect is :place(_)) else return :no_idea
+  :steps(from_here.steps[..last + 1].list())
+}
