@@ -2,6 +2,7 @@
 @import "./styles/frame.css";
 @import "./styles/picture.css";
 @import "./styles/bench.css";
+@import "./styles/play.css";
 
 @palette { color: #0f6b72; gray: warm }
 

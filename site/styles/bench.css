@@ -7,23 +7,6 @@
 .draft, .pointed { --ink: var(--pen); }
 :is(.draft, .pointed) .chain { opacity: 0.5; }
 
-.rack { display: grid; grid-template-columns: repeat(3, 1fr); gap: 0.4rem; }
-
-.rack button {
-  display: grid;
-  justify-items: center;
-  gap: 0.2rem;
-  padding: 0.6rem 0 0.45rem;
-  border: 1px solid var(--border);
-  border-radius: 12px;
-  background: var(--panel);
-  font-weight: 550;
-}
-
-.rack svg { width: 1.35rem; height: 1.35rem; }
-.rack button:hover { border-color: var(--primary); }
-.rack button[aria-pressed=true] { border-color: var(--primary); background: var(--primary); color: var(--primary-foreground); }
-
 .tray { min-height: 7.5rem; }
 .tray .link { align-self: start; }
 .choices { display: grid; grid-template-columns: repeat(auto-fit, minmax(2.35rem, 1fr)); gap: 0.3rem; }
@@ -47,7 +30,6 @@
 .examples button { display: grid; gap: 0.25rem; font-size: 0.72rem; text-align: center; }
 .examples button:hover svg { outline: 2px solid var(--primary); }
 
-.verdict h2 { font-size: 1.6rem; }
 .verdict progress { width: 100%; }
 
 .advice { outline: none; gap: 0.4rem; }
@@ -114,7 +96,7 @@
 @media (max-width: 46rem) {
   .bench { grid-template-columns: minmax(0, 1fr); gap: 0.6rem; }
   .bench .middle { display: contents; }
-  .rack { order: -3; grid-template-columns: repeat(6, 1fr); gap: 0.25rem; font-size: 0.8rem; }
+  .bench .rack { order: -3; grid-template-columns: repeat(6, 1fr); gap: 0.25rem; font-size: 0.8rem; }
   .bench .surface { order: -2; margin-block: -0.3rem -0.9rem; }
   .tray { order: -1; min-height: 0; }
 }

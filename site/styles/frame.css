@@ -2,7 +2,7 @@
 .screen { max-width: 90rem; margin: 0 auto; padding: 0 1.25rem 1.5rem; }
 
 .masthead { display: flex; flex-wrap: wrap; align-items: center; justify-content: space-between; gap: 0.5rem; padding: 0.8rem 0; }
-.masthead h1 { display: flex; align-items: center; gap: 0.6rem; margin: 0; font-size: 1.35rem; }
+.masthead :is(h1, .home) { display: flex; align-items: center; gap: 0.6rem; margin: 0; color: inherit; font: 700 1.35rem var(--font-heading); text-decoration: none; }
 .logo { flex: none; width: 1.75rem; }
 .masthead .row { --gap: 0.25rem; }
 
@@ -23,6 +23,24 @@
 .panel ul { padding: 0; list-style: none; }
 .panel > header { display: flex; align-items: center; justify-content: space-between; gap: 0.5rem; }
 .telling header { display: flex; align-items: center; justify-content: space-between; margin-bottom: 0.4rem; }
+.verdict h2 { font-size: 1.6rem; }
+
+.rack { display: grid; grid-template-columns: repeat(3, 1fr); gap: 0.4rem; }
+
+.rack button {
+  display: grid;
+  justify-items: center;
+  gap: 0.2rem;
+  padding: 0.6rem 0 0.45rem;
+  border: 1px solid var(--border);
+  border-radius: 12px;
+  background: var(--panel);
+  font-weight: 550;
+}
+
+.rack svg { width: 1.35rem; height: 1.35rem; }
+.rack button:hover { border-color: var(--primary); }
+.rack button[aria-pressed=true] { border-color: var(--primary); background: var(--primary); color: var(--primary-foreground); }
 
 dialog h2 { font-family: var(--font-heading); font-size: 1.4rem; outline: none; }
 

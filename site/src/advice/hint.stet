@@ -29,3 +29,17 @@ pub fn find_hint(clues: [Clue], entries: Entries) -> Hint {
   last = from_here.steps.find_where(step => step.effect is :place(_)) else return :no_idea
   :steps(from_here.steps[..last + 1].list())
 }
+
+pub fn Hint.current_step(self) -> Step? {
+  if self is :steps(steps) { steps.first() } else { none }
+}
+
+// The rest of the hint after its current step, if there's any more.
+pub fn Hint.continued(self) -> Hint? {
+  if self is :steps(steps) and steps.size > 1 { :steps(steps[1..].list()) } else { none }
+}
+
+// The cell that the player should now write in.
+pub fn Hint.subject(self) -> Cell? {
+  if self is :mistake(cell) { cell } else { @current_step()?.decided_cell() }
+}

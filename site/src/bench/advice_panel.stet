@@ -2,13 +2,12 @@
 import icons { Icon }
 import /site/src/advice/search { Answers }
 import /site/src/advice/suggest { Suggestion }
+import /site/src/drawing/symbols { LevelBadge, kind_icon }
 import /site/src/rules/clue { Clue }
 import /site/src/rules/grid { cell_name }
 import /site/src/rules/puzzle { Puzzle }
 import ./adviser
 import ./hand
-import ./tools { kind_icon }
-import ./verdict { LevelBadge }
 import ./work
 
 pub view AdvicePanel() {

@@ -1,6 +1,6 @@
 // The tool rack, and the tray below it that has whatever the chosen tool needs.
 import icons { Icon }
-import /site/src/rules/clue { Kind }
+import /site/src/drawing/symbols { kind_icon }
 import /site/src/rules/grid { cell_name }
 import /site/src/rules/puzzle { boxes }
 import ./choices { Choices }
@@ -22,13 +22,6 @@ pub view Tools() {
 fn icon_for(tool: Tool) -> icons.Drawing {
   if tool.draws is some(kind) { return kind_icon(kind) }
   if tool is :erase { icons.eraser } else { icons.footprints }
-}
-
-pub table kind_icon(kind: Kind) -> icons.Drawing {
-  :given  => icons.hash
-  :region => icons.square
-  :cage   => icons.square_dashed
-  :chain  => icons.thermometer
 }
 
 pub view Tray() {

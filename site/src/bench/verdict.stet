@@ -1,5 +1,6 @@
 // What the solver makes of the puzzle: how far it gets, in what order, and by which techniques.
 import /site/src/drawing/heat { lateness }
+import /site/src/drawing/symbols { LevelBadge }
 import /site/src/rules/grid { cell_count }
 import /site/src/solver/report { Wave }
 import /site/src/solver/technique { Level, Technique }
@@ -39,10 +40,6 @@ pub view Verdict() {
       }
     }
   </section>
-}
-
-pub view LevelBadge(level: Level) {
-  <span class="badge level" data-level={level.name}>{level.label}</span>
 }
 
 // This is both the key to the grid's colors and a chart of the solve's pace.

@@ -1,5 +1,6 @@
 // The Explain tool, which replays the solve a step at a time.
 import icons { Icon }
+import /site/src/drawing/symbols { TechniqueBadge }
 import /site/src/rules/grid { Cell }
 import /site/src/solver/report { Outcome, Step }
 import ./hand
@@ -52,9 +53,7 @@ pub view Walkthrough() {
   <div class="telling" aria-live="polite">
     if @shown_step is some(step) {
       <header>
-        <span class="badge level" data-level={step.technique.level.name}>
-          {step.technique.label}
-        </span>
+        <TechniqueBadge technique={step.technique}/>
         <small class="muted">"Step {@position + 1} of {@end}"</small>
       </header>
       <p>"{step.reason} " <strong>{step.effect.sentence()}</strong></p>

@@ -1,0 +1,82 @@
+import test_tabs { css, open_tab }
+import /site/src/driving { cell, cells_with, drawn, open_bench, press_keys }
+import /site/src/rules/clue { Clue }
+import /site/src/rules/notation { chain, givens }
+
+with test_tabs
+
+// The answer has 1 at A1 and D2, and 4 at D1 and A2. Only the chain stops those from swapping.
+const nearly_done = givens(".23.56 .56.23 231564 564231 312645 645312") + [chain("A1 A2")]
+
+fn address_of(clues: [Clue]) -> Text { "/#play={link.encode(Puzzle("For Ada", clues))}" }
+
+test "a link shows the title, the grade and just the rules that apply, and hides the answer" {
+  tab = open_tab(address_of(nearly_done))
+  expect tab.texts(css(".heading > *")) == ["For Ada", "Gentle Hardest technique: Chain squeeze"]
+  expect tab.texts(css(".rules li")).map(rule => rule.first_bytes(11))
+    == ["Fill every ", "The black d", "Digits rise"]
+  expect drawn(tab, ":is(.written, .found, .marks text)").is_empty()
+}
+
+test "a full grid wins only when it obeys the chain too" {
+  tab = open_tab(address_of(nearly_done))
+  tab.focus(css("#grid"))
+  press_keys(tab, "4 down 1 right 3 right right 4 up 1")
+  expect drawn(tab, ".written") == ["4", "1", "1", "4"] and cells_with(tab, "conflict") == "A1 A2"
+  expect not tab.is_visible("You solved it!")
+
+  press_keys(tab, "4 down 1 left left left 4 up 1 5")
+  expect tab.is_visible("You solved it!") and drawn(tab, ".written") == ["1", "4", "4", "1"]
+  tab.click("Play it again")
+  expect drawn(tab, ".written").is_empty()
+}
+
+test "digits and notes can be undone, and are kept for each puzzle" {
+  set_time_limit(120s)
+  tab = open_tab(address_of(nearly_done))
+  tab.press("1")
+  tab.click(cell("D1"))
+  for button in ["Notes", "4", "2", "Erase", "Undo"] { tab.click(button) }
+  tab.visit(address_of([]))
+  expect drawn(tab, ":is(.written, .marks text)").is_empty() and tab.is_disabled("Undo")
+  tab.back()
+  tab.reload()
+  expect cells_with(tab, "written") == "A1"
+    and drawn(tab, ".marks[data-cell=D1] text") == ["2", "4"]
+}
+
+test "hints point out a mistake, and then lead a step at a time to a digit" {
+  tab = open_tab(address_of(nearly_done))
+  for button in ["4", "Hint"] { tab.click(button) }
+  expect tab.texts(css(".hint p")) == ["Look again at A1, which can't be right."]
+  for button in ["Erase", "Hint"] { tab.click(button) }
+  expect tab.is_visible("That rules out 4 at A1; 1 at A2.") and drawn(tab, ".struck") == ["4", "1"]
+  tab.click("And then?")
+  expect tab.is_visible("So A1 is 1.") and not tab.is_visible("And then?")
+  tab.click("1")
+  expect tab.count(css(".hint")) == 0 and drawn(tab, ".marks text").is_empty()
+}
+
+test "a friend is warned about an undecided or contradictory puzzle" {
+  expect open_tab(address_of(givens("1"))).has_text(css(".heading"), "Undecided")
+  expect open_tab(address_of(givens("11"))).has_text(css(".heading"), "contradict")
+}
+
+test "playing leaves the bench alone, and editing the puzzle there can be undone" {
+  tab = open_bench(givens("12"))
+  tab.visit(address_of(nearly_done))
+  tab.click("The Puzzle Setter's Bench")
+  expect tab.is_visible("2 clues")
+  tab.back()
+  tab.click("Edit on the bench (shows the answer)")
+  expect tab.is_visible("33 clues")
+  tab.press("ctrl+z")
+  expect tab.is_visible("2 clues")
+}
+
+test "a damaged link says so" {
+  tab = open_tab(address_of(nearly_done).first_bytes(60))
+  expect tab.is_visible("This link's puzzle can't be read")
+  tab.click("Go to the bench")
+  expect tab.is_visible("0 of 36 cells")
+}
