@@ -87,6 +87,8 @@
 .techniques li .used:hover { color: var(--primary-text); }
 .uses { margin-left: auto; font-variant-numeric: tabular-nums; }
 
+.preview { display: grid; grid-template-columns: 1fr 1fr; align-items: center; gap: 1.25rem; }
+
 @media (max-width: 68rem) {
   .bench { grid-template-columns: minmax(0, 1fr) 19rem; }
   .bench .middle { grid-row: 1 / span 7; position: sticky; top: 0; }

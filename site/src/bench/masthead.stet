@@ -5,9 +5,12 @@ import /site/src/rules/puzzle { Puzzle }
 import ./examples
 import ./hand
 import ./keys
+import ./share { ShareDialog }
 import ./work
 
 pub view Masthead() {
+  var is_sharing = false
+
   <header class="masthead">
     <h1><Logo/>"The Puzzle Setter's Bench"</h1>
     <div class="row">
@@ -33,8 +36,10 @@ pub view Masthead() {
         <Icon name={icons.circle_question_mark}/>
       </button>
       <NewMenu/>
+      <button class="primary" on.click={@is_sharing = true}><Icon name={icons.send}/>"Share"</button>
     </div>
   </header>
+  if @is_sharing { <ShareDialog on.close={@is_sharing = false}/> }
 }
 
 view NewMenu() {

@@ -4,7 +4,7 @@ import ./clue { Clue }
 import ./grid { Cell, Entries, all_cells, column_of, row_of, side }
 import ./shape { is_well_formed }
 
-pub type Puzzle { pub title: Text = "", pub readonly clues: List<Clue> = [] }
+pub type Puzzle { pub readonly title: Text = "", pub readonly clues: List<Clue> = [] }
   claim every clue in @clues { is_well_formed(clue) }
   // allow(slow-guard): It stops at the first overlap, and only 90 clues can fit without one.
   claim every later in 0..@clues.size {
@@ -59,6 +59,8 @@ pub fn Puzzle.plus(self, clue: Clue) -> Puzzle {
   puzzle.add(clue)
   puzzle
 }
+
+pub fn Puzzle.titled(self, title: Str) -> Puzzle { Puzzle { title, clues: @clues } }
 
 pub fn Puzzle.clues_at(self, cell: Cell) -> List<Clue> { @clues.filter(it => it.cells.has(cell)) }
 

@@ -1,0 +1,103 @@
+import browser
+import icons { Icon }
+import widgets/dialog
+import /site/src/drawing/geometry { grid_size }
+import /site/src/drawing/picture { Clues, Paper }
+import /site/src/drawing/symbols { LevelBadge }
+import /site/src/rules/link
+import /site/src/solver/solver { solve }
+import ./work
+
+pub view ShareDialog(on.close) {
+  var page_address: Text = window.location.href.cut('#').0
+  var title = work.current.title
+  var copied: (Text, Bool)? = none
+
+  live code = link.encode(work.current.titled(@title.trim()))
+  live address = "{@page_address}#play={@code}"
+
+  action copy_link() {
+    skip if running
+
+    text = @address
+    @copied = (text, await Clipboard.write(text))
+  }
+
+  fn save_title() { work.change_to(work.current.titled(@title.trim())) }
+
+  fn close() {
+    save_title()
+    on.close()
+  }
+
+  <dialog.Dialog class="stack share" aria-label="Share your puzzle" on.close={close()}>
+    <h2>"Share your puzzle"</h2>
+    <Preview/>
+    <label>
+      "Title"
+      <input
+        maxlength="60"
+        placeholder="A puzzle for you"
+        value={edit @title}
+        on.change={save_title()}
+      />
+    </label>
+    <label>
+      "Link"
+      <input readonly value={@address}/>
+    </label>
+    <small class="muted" role="status">
+      if @copied is some((text, worked)) and text == @address {
+        if worked {
+          "Copied."
+        } else {
+          "This browser wouldn't copy it, so copy it from the box above."
+        }
+      } else {
+        "The link holds the whole puzzle, so later edits need a new one."
+      }
+    </small>
+    <div class="row">
+      <button class="primary" on.click={copy_link()}><Icon name={icons.link}/>"Copy link"</button>
+      <a class="button" href="#play={@code}" target="_blank">"Play it"</a>
+      <button class="ghost end" on.click={close()}>"Close"</button>
+    </div>
+  </dialog.Dialog>
+}
+
+view Preview() {
+  // The friend's page grades with every technique, whatever skill the bench is set to.
+  live report = solve(work.clues)
+
+  <div class="preview">
+    <svg
+      class="picture"
+      viewBox="0 0 {grid_size} {grid_size}"
+      role="img"
+      aria-label="What your friend will see"
+    >
+      <Paper/>
+      <Clues clues={work.clues}/>
+    </svg>
+    <div class="stack">
+      if @report.grade() is some(grade) {
+        <p><LevelBadge level={grade.level}/></p>
+        <p>
+          "It has one answer and needs no guessing. Hardest technique: "
+          <strong>{grade.label}</strong> "."
+        </p>
+        if not work.skill.knows(grade) {
+          <p class="warning">"That's harder than the skill that you chose."</p>
+        }
+      } else {
+        <p class="warning">
+          match @report.outcome {
+            :solved(_) => "Every cell is given, so your friend will have nothing to do."
+            :undecided => "This puzzle is still undecided, so your friend may have to guess."
+            :broken(_) => "These clues contradict each other, so your friend can't solve this."
+          }
+        </p>
+      }
+    </div>
+  </div>
+}

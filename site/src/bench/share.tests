@@ -1,0 +1,36 @@
+import test_tabs { css, open_tab }
+import /site/src/driving { cells_with, drawn, open_bench, points_of }
+import /site/src/rules/notation { cage, chain, given, region }
+
+with test_tabs
+
+test "the copied link shows the same clues and title in a friend's browser" {
+  tab = open_bench([given(6, "F6"), chain("C3 B2 A1"), cage(11, "E1 E2"), region("A6 B6")])
+  tab.click("Share")
+  expect tab.has_text(css(".preview"), "still undecided")
+  tab.type("Title", "Zoë's #1 & 2")
+  tab.click("Copy link")
+  expect tab.is_visible("Copied.") and tab.copied() == tab.value("Link")
+
+  address = tab.value("Link")
+  fragment = address.cut('#').1 else panic("the puzzle should be in the fragment")
+  expect tab.attribute("Play it", "href") == "#{fragment}"
+  friend = open_tab("/#{fragment}", browser: "friend")
+  expect friend.texts(css("h1")) == ["Zoë's #1 & 2"]
+  expect drawn(friend, ".clues text") == ["11", "6"] and cells_with(friend, "given") == "F6"
+  expect points_of(friend, ".chain polyline") == "250,250 150,150 50,50"
+  expect points_of(friend, ".cage") == "489,11 489,189 411,189 411,11"
+  expect points_of(friend, ".region") == "199,501 199,599 1,599 1,501"
+}
+
+test "a title that's typed after copying makes a new link, and is kept after Escape" {
+  tab = open_tab("/")
+  for button in ["Open Small Change", "Share", "Copy link"] { tab.click(button) }
+  expect tab.texts(css(".preview :is(.badge, strong)")) == ["Tricky", "Rule of 21"]
+  tab.type("Title", "For Ada")
+  expect not tab.is_visible("Copied.") and tab.copied() != tab.value("Link")
+  tab.press("escape")
+  tab.reload()
+  tab.click("Share")
+  expect tab.value("Title") == "For Ada"
+}
