@@ -1,4 +1,5 @@
 import test_tabs { css, open_tab }
+import ./bench/examples
 import ./driving { cell }
 
 test "the cursor follows a click and the arrow keys, and stops at the edge" with test_tabs {
@@ -7,4 +8,14 @@ test "the cursor follows a click and the arrow keys, and stops at the edge" with
   tab.click(cell("E2"))
   for key in ["right", "right", "down"] { tab.press(key) }
   expect tab.attribute(css(".cursor"), "points") == "595,205 595,295 505,295 505,205"
+}
+
+test "both screens fit a small phone, even with a long title" with test_tabs {
+  set_time_limit(120s)
+  tab = open_tab("/")
+  tab.resize(340, 700)
+  tab.click("Open Crooked House")
+  expect not tab.overflows_horizontally(css("html"))
+  tab.visit("/#play={link.encode(examples.all[2].titled("W".repeat(60)))}")
+  expect tab.is_visible("Hint") and not tab.overflows_horizontally(css("html"))
 }

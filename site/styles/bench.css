@@ -70,6 +70,8 @@
 
 .waves figcaption { display: flex; justify-content: space-between; margin-top: 0.3rem; color: var(--muted-foreground); font-size: 0.8rem; }
 
+.waves figcaption .dot { display: inline-block; margin-right: 0.2rem; }
+
 .hatch {
   display: inline-block;
   width: 0.9rem;
@@ -93,6 +95,7 @@
   .bench { grid-template-columns: minmax(0, 1fr) 19rem; }
   .bench .middle { grid-row: 1 / span 7; position: sticky; top: 0; }
   .bench .side { display: contents; }
+  .clue-list:has(li), .techniques { order: 1; }
 }
 
 @media (max-width: 46rem) {
@@ -100,5 +103,5 @@
   .bench .middle { display: contents; }
   .bench .rack { order: -3; grid-template-columns: repeat(6, 1fr); gap: 0.25rem; font-size: 0.8rem; }
   .bench .surface { order: -2; margin-block: -0.3rem -0.9rem; }
-  .tray { order: -1; min-height: 0; }
+  .tray, .bench .verdict { order: -1; min-height: 0; }
 }

@@ -30,7 +30,9 @@
 
 .surface { outline: none; }
 .target { fill: transparent; cursor: pointer; }
-.cursor { stroke: var(--pen); stroke-width: 6; visibility: hidden; }
+
+/* These dashes leave just the four corners. */
+.cursor { stroke: var(--pen); stroke-width: 7; stroke-dasharray: 14 62 14 0; visibility: hidden; }
 .surface:focus-visible .cursor { visibility: visible; }
 
 @media (hover: hover) {

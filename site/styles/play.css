@@ -14,6 +14,7 @@
 /* Turning by the golden angle keeps any number of regions' hues apart. */
 .tint { fill: oklch(0.965 0.022 calc(60 + var(--turn) * 137.5)); }
 .selected { fill: #ffe27a; }
+.play .cursor { display: none; }
 .conflict { fill: #f0443c55; }
 .picture .written { fill: #0a5c78; font-size: 52px; }
 
@@ -43,9 +44,4 @@
   .heading { padding: 0 0 0.4rem; text-align: center; }
   .heading h1 { font-size: 1.6rem; }
   .keypad { grid-template-columns: repeat(6, 1fr); }
-}
-
-@media print {
-  .play { display: block; }
-  .masthead, .play .side > :not(.rules), .rules small, .selected, .cursor { display: none; }
 }

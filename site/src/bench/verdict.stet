@@ -59,6 +59,10 @@ pub view Waves() {
     <figcaption>
       <span>"Falls first"</span>
       <span><i class="hatch"></i>"Undecided"</span>
+      <span class="wide-only">
+        for level in Level.all if level != :gentle { <i class="dot" data-level={level.name}></i> }
+        " Took a harder technique"
+      </span>
       <span>"Falls last"</span>
     </figcaption>
   </figure>

@@ -10,19 +10,14 @@ import /site/src/rules/grid { cell_name }
 import /site/src/rules/puzzle { Puzzle }
 import /site/src/solver/solver { solve }
 
-pub view PlayMasthead(puzzle: Puzzle) {
-  <header class="masthead">
-    <a class="home" href="#"><Logo/>"The Puzzle Setter's Bench"</a>
-    <button
-      class="ghost"
-      on.click={
-        hand.start_from(puzzle)
-        router.push("#")
-      }
-    >
-      "Edit on the bench (shows the answer)"
-    </button>
-  </header>
+pub view PlayMasthead() {
+  <header class="masthead"><a class="home" href="#"><Logo/>"The Puzzle Setter's Bench"</a></header>
+}
+
+pub view EditButton(puzzle: Puzzle) {
+  <button class="link" on.click={hand.start_from(puzzle); router.push("#")}>
+    "Edit on the bench (shows the answer)"
+  </button>
 }
 
 pub view Heading(puzzle: Puzzle) {

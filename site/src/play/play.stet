@@ -7,7 +7,7 @@ import /site/src/rules/grid { Cell, Digit }
 import /site/src/rules/link
 import /site/src/rules/puzzle { Puzzle }
 import ./keypad { Keypad }
-import ./notices { Heading, HintCard, PlayMasthead, Rules, Victory }
+import ./notices { EditButton, Heading, HintCard, PlayMasthead, Rules, Victory }
 import ./play_sheet { PlaySheet }
 
 pub view Play(puzzle: Puzzle) {
@@ -71,7 +71,7 @@ pub view Play(puzzle: Puzzle) {
   }
 
   <div class="screen" on.keydown={press_key(event)}>
-    <PlayMasthead puzzle={puzzle}/>
+    <PlayMasthead/>
     <main class="play">
       <Heading puzzle={puzzle}/>
       <PlaySheet
@@ -101,6 +101,7 @@ pub view Play(puzzle: Puzzle) {
         if not @has_won and @saved.value != Game {} {
           <button class="link" on.click={change_to(Game {})}>"Start again"</button>
         }
+        <EditButton puzzle={puzzle}/>
       </div>
     </main>
   </div>
