@@ -39,10 +39,10 @@ pub view Surface(
   }
 
   fn move_cursor(key: KeyEvent) {
-    (down, right) = arrow_direction(key.key) else return
-    if key.alt or key.meta { return }
+    next = after_arrow(cursor, key) else return
     key.prevent_default()
-    on.arrow(grid.shifted(cursor, down, right) else cursor)
+    key.stop_propagation()
+    on.arrow(next)
   }
 
   <svg
@@ -82,6 +82,13 @@ pub view Surface(
       </g>
     }
   </svg>
+}
+
+// Where the cursor goes, or none if the key isn't a plain arrow.
+pub fn after_arrow(cursor: Cell, key: KeyEvent) -> Cell? {
+  if key.alt or key.meta { return none }
+  (down, right) = try arrow_direction(key.key)
+  grid.shifted(cursor, down, right) else cursor
 }
 
 table arrow_direction(key: Str) -> (Int, Int)? {

@@ -2,6 +2,7 @@
 import storage
 import extra/undo
 import /site/src/advice/hint { Hint, find_hint }
+import /site/src/drawing/surface { after_arrow }
 import /site/src/rules/game { Game, Move, is_won }
 import /site/src/rules/grid { Cell, Digit }
 import /site/src/rules/link
@@ -64,7 +65,8 @@ pub view Play(puzzle: Puzzle) {
       (_, "backspace" | "delete") => make(:rub_out)
       (_, "n") => @is_noting = not @is_noting
       (_, "escape") => @help = none
-      (_, other) => enter(Digit.of(other.parse_digits(10) else return) else return)
+      (_, other) if other.parse_digits(10) is some(number) => enter(Digit.of(number) else return)
+      else => @cursor = after_arrow(@cursor, key) else return
     }
 
     key.prevent_default()

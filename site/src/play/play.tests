@@ -45,6 +45,14 @@ test "digits and notes can be undone, and are kept for each puzzle" {
     and drawn(tab, ".marks[data-cell=D1] text") == ["2", "4"]
 }
 
+test "the arrows work before the grid is clicked, and after the keypad is" {
+  tab = open_tab(address_of([]))
+  tab.press("right")
+  tab.click("3")
+  press_keys(tab, "down 5")
+  expect cells_with(tab, "written") == "B1 B2"
+}
+
 test "hints point out a mistake, and then lead a step at a time to a digit" {
   tab = open_tab(address_of(nearly_done))
   for button in ["4", "Hint"] { tab.click(button) }
