@@ -29,8 +29,9 @@ pub fn combinations(board: Board, layout: Layout) -> List<Deduction> {
     ways = fillings(board, open.cells, open.total)
     marks = unused_marks(board, open.cells, ways)
     if marks.is_empty() { return none }
-    reason = "{capitalized(open.cage.name())} needs {list_sums(ways)} "
-      + "at {list_cells(open.cells)}, in an order that their candidates allow."
+    order_matters = marks.any(mark => ways.any(way => way.has(mark.digit)))
+    reason = "{capitalized(open.cage.name())} needs {list_sums(ways)} at {list_cells(open.cells)}"
+      + if order_matters { ", in an order that their candidates allow." } else { "." }
     Deduction { effect: :strike(marks), cited: open.cage.cells, reason }
   })
 }

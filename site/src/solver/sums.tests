@@ -17,6 +17,9 @@ test "a cage keeps only the candidates that some combination uses" {
     "The 6 cage at A1 needs 1+5 or 2+4 at A1 and B1, in an order that their candidates allow.",
     "That rules out 3 at A1; 1, 3 and 6 at B1.",
   ]
+
+  expect told(Board {}, combinations(Board {}, Layout([notation.cage(4, "A1 B1")])))[0]
+    == "The 4 cage at A1 needs 1+3 at A1 and B1."
 }
 
 test "the rule of 21 finds the cell that a row's cages leave out" {
