@@ -19,3 +19,10 @@ test "both screens fit a small phone, even with a long title" with test_tabs {
   tab.visit("/#play={link.encode(examples.all[2].titled("W".repeat(60)))}")
   expect tab.is_visible("Hint") and not tab.overflows_horizontally(css("html"))
 }
+
+test "clicking at random breaks neither screen" with test_tabs {
+  set_time_limit(5m)
+  tab = open_tab(each("/", "/#play={link.encode(examples.all[0])}"))
+  tab.run_random_steps(40)
+  expect tab.count(css("#grid")) == 1
+}

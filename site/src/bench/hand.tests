@@ -82,6 +82,17 @@ test "a second finger doesn't disturb a drag" {
   expect points_of(tab, ".clues .chain polyline") == "50,50 150,150 250,250"
 }
 
+test "a touch that turns into a scroll picks no cell" {
+  set_time_limit(120s)
+  tab = open_tab("/")
+  tab.resize(390, 600)
+  tab.finger_down(css("#grid"), 250.0, 450.0)
+  expect tab.is_visible("Which digit goes in C5?")
+  tab.finger_move(css("#grid"), 250.0, 150.0)
+  tab.finger_up()
+  expect tab.is_visible("Click a cell to give its digit.")
+}
+
 test "the eraser takes one clue at a time, and the digit first" {
   set_time_limit(120s)
   tab = open_tab("/")

@@ -36,7 +36,9 @@ pub view Masthead() {
         <Icon name={icons.circle_question_mark}/>
       </button>
       <NewMenu/>
-      <button class="primary" on.click={@is_sharing = true}><Icon name={icons.send}/>"Share"</button>
+      <button class="primary" on.click={@is_sharing = true}>
+        <Icon name={icons.send}/>"Share"
+      </button>
     </div>
   </header>
   if @is_sharing { <ShareDialog on.close={@is_sharing = false}/> }

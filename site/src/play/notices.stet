@@ -15,7 +15,13 @@ pub view PlayMasthead() {
 }
 
 pub view EditButton(puzzle: Puzzle) {
-  <button class="link" on.click={hand.start_from(puzzle); router.push("#")}>
+  <button
+    class="link"
+    on.click={
+      hand.start_from(puzzle)
+      router.push("#")
+    }
+  >
     "Edit on the bench (shows the answer)"
   </button>
 }

@@ -35,6 +35,11 @@ pub fn solve(clues: [Clue], skill: Level = :fiendish) -> Report {
     (result.outcome is :undecided) == any cell in 0..cell_count { result.board.is_open(cell) }
   }
 
+  // It only stalls when none of the techniques that it knows finds anything.
+  claim if result.outcome is :undecided {
+    easiest_deductions(result.board, Layout(clues), skill) is none
+  }
+
   // Each step uses a technique that's within the skill, and really changes something.
   claim every step in result.steps { step.is_fair(skill) }
 

@@ -63,6 +63,22 @@ test "a random puzzle comes out at its answer, and really needs the level of its
   }
 }
 
+// The grade is read from the steps, so it would be wrong if one went unrecorded.
+test "replaying the recorded steps gives each board in turn" {
+  (built, _) = random_puzzle(each(20..30), it => solve(it.clues).is_solved())
+  (finished, rules) = (solve(built.clues), Layout(built.clues).rules)
+  var replayed = with_givens(rules)
+  for step in finished.steps {
+    expect step.before == replayed
+    match step.effect {
+      :place(mark) => replayed.place(mark.cell, mark.digit, rules)
+      :strike(marks) => for mark in marks { replayed.strike(mark.cell, mark.digit) }
+    }
+  }
+
+  expect replayed == finished.board
+}
+
 test "clues that are taken from two different answers never trip the referee" {
   set_time_limit(120s)
   var rng = random.new(each(0..60)), mixed = puzzle.Puzzle(clues: boxes)
