@@ -30,6 +30,16 @@ test "a suggestion shows on the grid first, and gives the grade that it promised
   expect tab.texts(css(".verdict :is(h2, .badge)")) == ["Solved", "Gentle"]
 }
 
+test "a suggestion that's withdrawn from under the pointer leaves the grid too" {
+  set_time_limit(120s)
+  tab = open_bench(givens(two_ways))
+  wait(1s)
+  tab.hover(css(".offer[data-kind=cage]"))
+  expect tab.count(css(".pointed")) == 1
+  _ = open_bench(givens("11"))
+  expect tab.is_visible("Contradiction") and tab.count(css(".pointed")) == 0
+}
+
 test "other ideas are different ones" {
   tab = open_tab("/")
   wait(1s)

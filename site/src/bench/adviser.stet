@@ -2,6 +2,7 @@
 import worker
 import /site/src/advice/review { Question, Review }
 import /site/src/advice/spare { Spare }
+import /site/src/rules/clue { Clue }
 import ./work
 
 var seed = Random.below(1_000_000)
@@ -17,6 +18,7 @@ pub live findings: Review? = if @latest is some((asked, found)) and asked == @qu
 }
 
 pub live spares: List<Spare> = if @findings is some(:finished(found, _)) { found } else { [] }
+pub live offered: List<Clue> = if @findings is some(:stalled(_, offers)) { offers.map(it => it.clue) } else { [] }
 
 pub fn think_again() { @seed += 1 }
 

@@ -8,6 +8,7 @@ import /site/src/rules/clue { Kind }
 import /site/src/rules/grid { Cell, all_cells }
 import /site/src/rules/wording { list_digits }
 import /site/src/solver/board { Board }
+import ./adviser
 import ./hand
 import ./walkthrough
 import ./work
@@ -47,7 +48,7 @@ pub view Sheet() {
     <Clues clues={work.clues}/>
     if walkthrough.shown_step is some(step) { <Conclusion step={step}/> }
     <g class="draft"><Highlight kind={hand.draft.kind} cells={hand.draft.cells}/></g>
-    if hand.pointed is some(clue) {
+    if hand.pointed is some(clue) and (work.clues.has(clue) or adviser.offered.has(clue)) {
       <g class="pointed">
         <Highlight kind={clue.kind()} cells={clue.cells}/>
         if not work.clues.has(clue) { <ClueShape clue={clue}/> }
