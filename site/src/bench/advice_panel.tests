@@ -82,3 +82,25 @@ test "trimming removes as many clues as it says, and leaves a finished puzzle wi
   expect tab.is_visible("{33 - promised} clues") and tab.is_visible("Solved")
   expect tab.is_visible("None. The solver needs every clue.")
 }
+
+test "a suggestion rules out as many candidates as it says" {
+  set_time_limit(120s)
+  tab = open_tab("/")
+  wait(1s)
+  promise = tab.texts(css(".offer[data-kind=cage] small"))
+  tab.click(css(".offer[data-kind=cage]"))
+  gone = drawn(tab, ".marks").size * 6 - drawn(tab, ".marks text").size
+  expect promise == ["Rules out {gone} candidates"]
+}
+
+test "the advice is for the chosen skill" {
+  set_time_limit(120s)
+  tab = open_tab("/")
+  tab.click("Open Small Change")
+  wait(1s)
+  expect tab.count(css("li.spare")) > 0
+  tab.type("The solver's skill", "Up to gentle")
+  wait(1s)
+  expect tab.count(css("li.spare")) == 0 and tab.count(css(".offer")) > 0
+  expect tab.has_text(css(".advice"), "just one answer, but these techniques can't reach it")
+}

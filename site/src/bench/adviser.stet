@@ -18,7 +18,12 @@ pub live findings: Review? = if @latest is some((asked, found)) and asked == @qu
 }
 
 pub live spares: List<Spare> = if @findings is some(:finished(found, _)) { found } else { [] }
-pub live offered: List<Clue> = if @findings is some(:stalled(_, offers)) { offers.map(it => it.clue) } else { [] }
+
+pub live offered: List<Clue> = if @findings is some(:stalled(_, offers)) {
+  offers.map(it => it.clue)
+} else {
+  []
+}
 
 pub fn think_again() { @seed += 1 }
 

@@ -1,6 +1,6 @@
 import test_tabs { css, wait }
 import /site/src/driving { cell, open_bench }
-import /site/src/rules/notation { givens }
+import /site/src/rules/notation { cage, givens }
 
 with test_tabs
 
@@ -24,4 +24,15 @@ test "the cells gained are counted afresh for each cell that's picked" {
   expect tab.texts(css(".choice small")).all(text => text.is_empty())
   wait(1s)
   expect tab.texts(css(".choice small")) == ["", "+1", "+1", "+1", "+1", "+1"]
+}
+
+test "the forecast is for the chosen skill" {
+  set_time_limit(120s)
+  tab = open_bench(givens("..24") + [cage(4, "A1 B1")])
+  tab.click(cell("E1"))
+  wait(1s)
+  expect tab.attribute("5", "data-tip") == "Decides 2 more cells"
+  tab.type("The solver's skill", "Up to gentle")
+  wait(1s)
+  expect tab.attribute("5", "data-tip") == "Decides 1 more cell"
 }

@@ -34,3 +34,11 @@ test "a title that's typed after copying makes a new link, and is kept after Esc
   tab.click("Share")
   expect tab.value("Title") == "For Ada"
 }
+
+test "it warns if the puzzle is harder than the chosen skill" {
+  tab = open_tab("/")
+  tab.click("Open Small Change")
+  tab.type("The solver's skill", "Up to steady")
+  tab.click("Share")
+  expect tab.is_visible("That's harder than the skill that you chose.")
+}

@@ -48,3 +48,9 @@ test "the solver uses only the techniques that its skill allows, and remembers t
   expect tab.count(css(".techniques li")) == 4 and tab.count(css(".used")) == 0
   expect drawn(tab, ".marks[data-cell=C1] text").is_empty()
 }
+
+test "a wave is marked with the hardest technique that led to it" {
+  tab = open_bench(givens("..245") + [cage(4, "A1 B1")])
+  expect tab.attribute(css(".bar"), "aria-label") == "Wave 1: 1 cell, by Cage combinations"
+  expect tab.attribute(css(".bar .dot"), "data-level") == "steady"
+}
