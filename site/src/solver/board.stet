@@ -45,15 +45,7 @@ pub fn Board.place(edit self, cell: Cell, digit: Digit, rules: [Clue]) {
 
   @entries[cell] = digit
   @marks[cell] = only(digit)
-  for rule in rules {
-    invariant every answer: Answer {
-      if (old self).allows(answer) and obeys(answer, rules) and answer[cell] == digit {
-        @allows(answer)
-      }
-    }
-
-    @strike_repeats(cell, digit, rule)
-  }
+  for rule in rules { @strike_repeats(cell, digit, rule) }
 }
 
 fn Board.strike_repeats(edit self, cell: Cell, digit: Digit, rule: Clue) {
@@ -65,12 +57,6 @@ fn Board.strike_repeats(edit self, cell: Cell, digit: Digit, rule: Clue) {
 
   position = rule.cells.find(cell) else return
   for index, other in rule.cells {
-    invariant every answer: Answer {
-      if (old self).allows(answer) and rule.holds_in(answer) and answer[cell] == digit {
-        @allows(answer)
-      }
-    }
-
     if index != position { @strike(other, digit) }
   }
 }

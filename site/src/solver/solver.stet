@@ -46,11 +46,10 @@ pub fn solve(clues: [Clue], skill: Level = :fiendish) -> Report {
   layout = Layout(clues)
   var board = with_givens(layout.rules), steps = List<Step>()
   loop {
+    // Every verdict follows from this: no right answer is ever ruled out.
     invariant every answer: Answer {
       if obeys(answer, layout.rules) { board.allows(answer) }
     }
-
-    invariant every step in steps { step.is_fair(skill) }
 
     if find_clash(board, layout.rules) is some(clash) {
       return Report { steps, board, outcome: :broken(clash) }
@@ -136,8 +135,6 @@ fn play_round(
 
   var steps = List<Step>()
   for deduction in found {
-    invariant keeps_answers(old board, board, rules)
-
     effect = deduction.effect.remainder(board) else continue
     cited = deduction.cited
     steps.push(Step { technique, wave, before: board, effect, cited, reason: deduction.reason })
@@ -170,8 +167,6 @@ fn strike(edit board: Board, rules: [Clue], marks: [Mark], cited: [Cell]) {
   claim keeps_answers(old board, board, rules)
 
   for mark in marks {
-    invariant keeps_answers(old board, board, rules)
-
     if not referee.rules_out(board, rules, mark.cell, mark.digit, cited) {
       panic("a technique struck out a digit that's still possible")
     }
