@@ -48,7 +48,7 @@
 
 .undecided { fill: url(#hatching); }
 .picture .found { fill: #26222eb8; font: italic 40px var(--font-heading); }
-.clash { fill: #ffd9d6; stroke: var(--alarm); stroke-width: 6; }
+.clash { fill: #ff7d73; }
 
 .faded { fill: var(--paper); opacity: 0.6; }
 .ring { fill: var(--pen); }
