@@ -1,8 +1,8 @@
 import /site/src/rules/clue { solves }
 import /site/src/rules/grid { Cell, Entries, all_digits, cell_count }
 import /site/src/rules/notation { cage }
-import /site/src/rules/puzzle { Puzzle, boxes }
-import /site/src/solver/trials { random_answer, random_clue }
+import /site/src/rules/puzzle { boxes }
+import /site/src/solver/trials { Frame, random_answer, random_clue, random_start }
 
 // Counts up to two answers the slow way, with no pencil marks and no help from the solver.
 fn count_plainly(edit entries: Entries, rules: [Clue], from: Int = 0) -> Int {
@@ -21,8 +21,9 @@ fn count_plainly(edit entries: Entries, rules: [Clue], from: Int = 0) -> Int {
 
 test "it agrees with a plain count, as clues are added until no answer is left" {
   set_time_limit(120s)
-  var rng = random.new(each(0..25)), mixed = Puzzle(clues: boxes)
-  var source = random_answer(edit rng)
+  var rng = random.new(each(0..25))
+  (start, first) = random_start(edit rng, each(Frame.boxed, Frame.jigsaw))
+  var mixed = copy start, source = copy first
 
   // With the first two rows given, the plain count is quick.
   for cell in 0..12 {
@@ -40,7 +41,7 @@ test "it agrees with a plain count, as clues are added until no answer is left" 
     }
 
     if expected == 0 { break }
-    if expected == 1 { source = random_answer(edit rng) }
+    if expected == 1 { source = random_answer(edit rng, start.clues) }
     mixed = mixed.plus(random_clue(edit rng, source))
   }
 }

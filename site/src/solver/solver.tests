@@ -1,7 +1,7 @@
 import random
 import /site/src/rules/notation { answer, at, cage, cells, chain, givens, region }
 import /site/src/rules/puzzle { boxes }
-import ./trials { random_answer, random_clue, random_puzzle }
+import ./trials { Frame, random_answer, random_clue, random_jigsaw, random_puzzle, random_start }
 
 const full = "123456 456123 231564 564231 312645 645312"
 
@@ -81,8 +81,10 @@ test "replaying the recorded steps gives each board in turn" {
 
 test "clues that are taken from two different answers never trip the referee" {
   set_time_limit(120s)
-  var rng = random.new(each(0..60)), mixed = puzzle.Puzzle(clues: boxes)
-  answers = [random_answer(edit rng), random_answer(edit rng)]
+  var rng = random.new(each(0..60))
+  (start, first) = random_start(edit rng, each(Frame.bare, Frame.boxed, Frame.jigsaw))
+  answers = [first, random_answer(edit rng, start.clues)]
+  var mixed = copy start
   while solve(mixed.clues).outcome is :undecided {
     source = answers[rng.below(2)]
     mixed = mixed.plus(random_clue(edit rng, source))
@@ -90,4 +92,17 @@ test "clues that are taken from two different answers never trip the referee" {
 
   // The verdict doesn't depend on the order in which the clues were drawn.
   expect solve(mixed.clues.reversed()).is_solved() == solve(mixed.clues).is_solved()
+}
+
+// A setter can draw regions that have no answer, and clues that have nothing to do with them.
+test "clues that are taken from no answer never trip the referee" (seed: Int) {
+  set_time_limit(120s)
+  var rng = random.new(seed)
+  var drawn = puzzle.Puzzle(clues: random_jigsaw(edit rng))
+  while solve(drawn.clues).outcome is :undecided {
+    source = random_answer(edit rng, [])
+    drawn = drawn.plus(random_clue(edit rng, source))
+  }
+
+  expect solve(drawn.clues.reversed()).is_solved() == solve(drawn.clues).is_solved()
 }
