@@ -36,9 +36,7 @@ pub fn solve(clues: [Clue], skill: Level = :fiendish) -> Report {
   }
 
   // It only stalls when none of the techniques that it knows finds anything.
-  claim if result.outcome is :undecided {
-    easiest_deductions(result.board, Layout(clues), skill) is none
-  }
+  claim if result.outcome is :undecided { is_stuck(result.board, Layout(clues), skill) }
 
   // Each step uses a technique that's within the skill, and really changes something.
   claim every step in result.steps { step.is_fair(skill) }
@@ -83,8 +81,30 @@ fn find(technique: Technique, board: Board, layout: Layout) -> List<Deduction> {
   }
 }
 
+spec fn applies(technique: Technique, board: Board, layout: Layout) -> Bool {
+  any deduction in find(technique, board, layout) { deduction.effect.changes(board) }
+}
+
+spec fn is_stuck(board: Board, layout: Layout, skill: Level) -> Bool {
+  every technique: Technique {
+    if skill.knows(technique) { not applies(technique, board, layout) }
+  }
+}
+
+spec fn nothing_easier_applies(technique: Technique, board: Board, layout: Layout) -> Bool {
+  every easier: Technique {
+    if Int(easier) < Int(technique) { not applies(easier, board, layout) }
+  }
+}
+
 fn easiest_deductions(board: Board, layout: Layout, skill: Level) -> (Technique, List<Deduction>)? {
-  claim if result is some((technique, _)) { skill.knows(technique) }
+  claim (result is none) == is_stuck(board, layout, skill)
+  claim if result is some((technique, found)) {
+    skill.knows(technique)
+      and nothing_easier_applies(technique, board, layout)
+      and found == find(technique, board, layout).filter(it => it.effect.changes(board))
+      and not found.is_empty()
+  }
 
   for technique in Technique.all {
     if not skill.knows(technique) { break }
