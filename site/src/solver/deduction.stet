@@ -1,3 +1,4 @@
+import /site/src/rules/clue { Clue }
 import /site/src/rules/digits { Digits }
 import /site/src/rules/grid { Cell, Digit, cell_name }
 import /site/src/rules/wording { list_cells, list_digits }
@@ -32,6 +33,24 @@ pub fn Effect.changes(self, board: Board) -> Bool {
   match self {
     :place(mark) => mark.is_on(board)
     :strike(marks) => marks.any(mark => mark.is_on(board))
+  }
+}
+
+// The effect is the only difference between these boards.
+pub spec fn Effect.leads(self, before: Board, after: Board, rules: [Clue]) -> Bool {
+  opaque
+  match self {
+    :place(mark) => before.is_inked_to(after, mark.cell, mark.digit, rules)
+    :strike(marks) => loses_just(before, after, marks)
+  }
+}
+
+pub spec fn loses_just(before: Board, after: Board, marks: [Mark]) -> Bool {
+  after.entries == before.entries and every cell: Cell {
+    every digit: Digit {
+      after.marks[cell].has(digit)
+        == (before.marks[cell].has(digit) and not marks.has(Mark { cell, digit }))
+    }
   }
 }
 

@@ -1,4 +1,5 @@
 // The record of a solve, and the figures that the page takes from it.
+import /site/src/rules/clue { Clue }
 import /site/src/rules/grid { Answer, Cell }
 import ./board { Board }
 import ./clash { Clash }
@@ -22,6 +23,18 @@ pub data Report { steps: List<Step>, board: Board, outcome: Outcome }
 
 pub spec fn Step.is_fair(self, skill: Level) -> Bool {
   skill.knows(@technique) and @effect.changes(@before)
+}
+
+// The board as it was after this many of the steps.
+pub spec fn board_after(count: Int, steps: [Step], end: Board) -> Board {
+  if 0 <= count < steps.size { steps[count].before } else { end }
+}
+
+// The steps account for every change from one board to the other, so none has gone unrecorded.
+pub spec fn is_whole_record(steps: [Step], start: Board, end: Board, rules: [Clue]) -> Bool {
+  board_after(0, steps, end) == start and every index in 0..steps.size {
+    steps[index].effect.leads(steps[index].before, board_after(index + 1, steps, end), rules)
+  }
 }
 
 pub fn Step.decided_cell(self) -> Cell? {

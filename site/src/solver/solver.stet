@@ -1,15 +1,15 @@
 // Solves a puzzle as a person would, with no guessing. In each round it takes the easiest technique
 // that finds anything, and uses it everywhere that it applies.
-import /site/src/rules/clue { Clue, solves }
+import /site/src/rules/clue { Clue, lines, solves }
 import /site/src/rules/grid { Answer, Cell, cell_count, side }
 import ./board { Board, obeys }
 import ./chains
 import ./clash { find_clash }
-import ./deduction { Deduction, Effect, Mark }
+import ./deduction { Deduction, Effect, Mark, loses_just }
 import ./layout { Layout }
 import ./patterns
 import ./referee
-import ./report { Outcome, Report, Step }
+import ./report { Outcome, Report, Step, board_after, is_whole_record }
 import ./singles
 import ./sums
 import ./technique { Level, Technique }
@@ -41,6 +41,11 @@ pub fn solve(clues: [Clue], skill: Level = :fiendish) -> Report {
   // Each step uses a technique that's within the skill, and really changes something.
   claim every step in result.steps { step.is_fair(skill) }
 
+  // It starts from the givens alone, and changes nothing after that without recording a step.
+  spec start = board_after(0, result.steps, result.board)
+  claim start.has_only_givens(lines + clues)
+  claim is_whole_record(result.steps, start, result.board, lines + clues)
+
   layout = Layout(clues)
   var board = with_givens(layout.rules), steps = List<Step>()
   loop {
@@ -48,6 +53,8 @@ pub fn solve(clues: [Clue], skill: Level = :fiendish) -> Report {
     invariant every answer: Answer {
       if obeys(answer, layout.rules) { board.allows(answer) }
     }
+
+    invariant is_whole_record(steps, with_givens(layout.rules), board, layout.rules)
 
     if find_clash(board, layout.rules) is some(clash) {
       return Report { steps, board, outcome: :broken(clash) }
@@ -123,12 +130,14 @@ fn next_wave(steps: [Step]) -> Int {
 }
 
 fn with_givens(rules: [Clue]) -> Board {
+  claim result.has_only_givens(rules)
   claim every answer: Answer {
     if obeys(answer, rules) { result.allows(answer) }
   }
 
   var board = Board {}
   for rule in rules {
+    invariant board.has_only_givens(rules)
     invariant every answer: Answer {
       if obeys(answer, rules) { board.allows(answer) }
     }
@@ -149,12 +158,15 @@ fn play_round(
   wave: Int,
 ) -> List<Step> {
   claim keeps_answers(old board, board, rules)
+  claim is_whole_record(result, old board, board, rules)
   claim every step in result {
     step.technique == technique and step.effect.changes(step.before)
   }
 
   var steps = List<Step>()
   for deduction in found {
+    invariant is_whole_record(steps, old board, board, rules)
+
     effect = deduction.effect.remainder(board) else continue
     cited = deduction.cited
     steps.push(Step { technique, wave, before: board, effect, cited, reason: deduction.reason })
@@ -174,6 +186,7 @@ spec fn keeps_answers(before: Board, after: Board, rules: [Clue]) -> Bool {
 }
 
 fn place(edit board: Board, rules: [Clue], mark: Mark, cited: [Cell]) {
+  claim (old board).is_inked_to(board, mark.cell, mark.digit, rules)
   claim keeps_answers(old board, board, rules)
 
   if not referee.forces(board, rules, mark.cell, mark.digit, cited) {
@@ -184,6 +197,7 @@ fn place(edit board: Board, rules: [Clue], mark: Mark, cited: [Cell]) {
 }
 
 fn strike(edit board: Board, rules: [Clue], marks: [Mark], cited: [Cell]) {
+  claim loses_just(old board, board, marks)
   claim keeps_answers(old board, board, rules)
 
   for mark in marks {
