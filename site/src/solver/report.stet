@@ -3,7 +3,7 @@ import /site/src/rules/clue { Clue }
 import /site/src/rules/grid { Answer, Cell }
 import ./board { Board }
 import ./clash { Clash }
-import ./deduction { Effect }
+import ./deduction { Deduction, Effect }
 import ./technique { Level, Technique }
 
 pub type Outcome = solved(Answer) | undecided | broken(Clash)
@@ -23,6 +23,12 @@ pub data Report { steps: List<Step>, board: Board, outcome: Outcome }
 
 pub spec fn Step.is_fair(self, skill: Level) -> Bool {
   skill.knows(@technique) and @effect.changes(@before)
+}
+
+pub spec fn Step.carries_out(self, deduction: Deduction) -> Bool {
+  deduction.effect.remainder(@before) == @effect
+    and @cited == deduction.cited
+    and @reason == deduction.reason
 }
 
 // The board as it was after this many of the steps.

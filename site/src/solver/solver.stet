@@ -46,6 +46,14 @@ pub fn solve(clues: [Clue], skill: Level = :fiendish) -> Report {
   claim start.has_only_givens(lines + clues)
   claim is_whole_record(result.steps, start, result.board, lines + clues)
 
+  // Each step was found by the technique that it names, which was the easiest as its round began.
+  claim are_named_truly(result.steps, Layout(clues))
+
+  // The grade isn't overstated: at some point in the solve, nothing easier would do.
+  claim if result.grade() is some(grade) {
+    any step in result.steps { nothing_easier_applies(grade, step.before, Layout(clues)) }
+  }
+
   layout = Layout(clues)
   var board = with_givens(layout.rules), steps = List<Step>()
   loop {
@@ -55,6 +63,7 @@ pub fn solve(clues: [Clue], skill: Level = :fiendish) -> Report {
     }
 
     invariant is_whole_record(steps, with_givens(layout.rules), board, layout.rules)
+    invariant are_named_truly(steps, layout)
 
     if find_clash(board, layout.rules) is some(clash) {
       return Report { steps, board, outcome: :broken(clash) }
@@ -102,6 +111,21 @@ spec fn nothing_easier_applies(technique: Technique, board: Board, layout: Layou
   every easier: Technique {
     if Int(easier) < Int(technique) { not applies(easier, board, layout) }
   }
+}
+
+spec fn are_named_truly(steps: [Step], layout: Layout) -> Bool {
+  every step in steps {
+    any opening in steps { is_from_round(step, opening, layout) }
+  }
+}
+
+// `opening` is the first step of a round, so it has the board on which all of them were found.
+spec fn is_from_round(step: Step, opening: Step, layout: Layout) -> Bool {
+  step.technique == opening.technique
+    and nothing_easier_applies(step.technique, opening.before, layout)
+    and any deduction in find(step.technique, opening.before, layout) {
+      step.carries_out(deduction)
+    }
 }
 
 fn easiest_deductions(board: Board, layout: Layout, skill: Level) -> (Technique, List<Deduction>)? {
@@ -161,6 +185,10 @@ fn play_round(
   claim is_whole_record(result, old board, board, rules)
   claim every step in result {
     step.technique == technique and step.effect.changes(step.before)
+  }
+
+  claim every step in result {
+    any deduction in found { step.carries_out(deduction) }
   }
 
   var steps = List<Step>()
