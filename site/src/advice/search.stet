@@ -1,13 +1,26 @@
 // Looks for answers by trial and error. That's no human technique, so it never decides a verdict.
 // It gives suggestions an answer to agree with, and tells the setter why a solve has stalled.
 import random { Rng }
-import /site/src/rules/clue { Clue, lines }
+import /site/src/rules/clue { Clue, lines, solves }
 import /site/src/rules/grid { Answer, all_cells }
-import /site/src/solver/board { Board }
+import /site/src/solver/board { Board, obeys }
 import /site/src/solver/clash { find_clash }
 import /site/src/solver/solver { solve }
 
 pub type Answers = impossible | one(Answer) | several(Answer) | unknown
+
+// What the page tells the setter in each case.
+pub spec fn Answers.is_true_of(self, clues: [Clue]) -> Bool {
+  match self {
+    :impossible => every answer: Answer { not solves(answer, clues) }
+    :one(found) => solves(found, clues) and every other: Answer {
+      if solves(other, clues) { other == found }
+    }
+    :several(found) => solves(found, clues)
+      and any other: Answer { solves(other, clues) and other != found }
+    :unknown => true
+  }
+}
 
 pub fn Answers.example(self) -> Answer? {
   match self {
@@ -17,11 +30,15 @@ pub fn Answers.example(self) -> Answer? {
 }
 
 // One bad guess early on can waste any budget, so several short tries come before the long ones.
-const budgets = [100, 100, 200, 200, 400, 800, 4000]
+const usual_budgets: List<Size> = [100, 100, 200, 200, 400, 800, 4000]
 
-type Search { rules: List<Clue>, rng: Rng, guesses_left: Int = 0, found: List<Answer> = [] }
+type Search { rules: List<Clue>, rng: Rng, guesses_left: Size = 0, found: List<Answer> = [] }
+  claim every answer in @found { obeys(answer, @rules) }
+  claim if @found.size > 1 { @found[0] != @found[1] }
 
-pub fn find_answers(clues: [Clue], seed: Int) -> Answers {
+pub fn find_answers(clues: [Clue], seed: Int, budgets: [Size] = usual_budgets) -> Answers {
+  claim result.is_true_of(clues)
+
   start = solve(clues).board
   var search = Search { rules: lines + clues, rng: random.new(seed) }
   for budget in budgets {
@@ -37,6 +54,16 @@ pub fn find_answers(clues: [Clue], seed: Int) -> Answers {
 }
 
 fn Search.explore(edit self, board: Board) {
+  claim @rules == old @rules and @guesses_left <= old @guesses_left
+  claim (old @found).is_prefix_of(@found)
+
+  // Unless it's cut short, it finds every answer that the board allows.
+  claim if @guesses_left > 0 and @found.size <= 1 {
+    every answer: Answer {
+      if obeys(answer, @rules) and board.allows(answer) { @found.has(answer) }
+    }
+  }
+
   if find_clash(board, @rules) is not none { return }
   cell = board.open_among(all_cells).min_by(it => board.marks[it].count()) else {
     answer = grid.completed(board.entries) else panic("no cell is open")
@@ -46,7 +73,17 @@ fn Search.explore(edit self, board: Board) {
 
   var guesses = board.marks[cell].list()
   @rng.shuffle(edit guesses)
-  for digit in guesses {
+  for tried, digit in guesses {
+    invariant @rules == old @rules and @guesses_left <= old @guesses_left
+    invariant (old @found).is_prefix_of(@found)
+    invariant if @guesses_left > 0 and @found.size <= 1 {
+      every answer: Answer {
+        if obeys(answer, @rules) and board.allows(answer) and guesses[..tried].has(answer[cell]) {
+          @found.has(answer)
+        }
+      }
+    }
+
     if @guesses_left == 0 or @found.size > 1 { return }
     @guesses_left -= 1
     var next = copy board

@@ -1,6 +1,6 @@
 import /site/src/rules/clue { solves }
 import /site/src/rules/grid { Cell, Entries, all_digits, cell_count }
-import /site/src/rules/notation { cage }
+import /site/src/rules/notation { cage, givens, jigsaw }
 import /site/src/rules/puzzle { boxes }
 import /site/src/solver/trials { Frame, random_answer, random_clue, random_start }
 
@@ -17,6 +17,13 @@ fn count_plainly(edit entries: Entries, rules: [Clue], from: Int = 0) -> Int {
 
   entries[cell] = none
   min(count, 2)
+}
+
+table count_of(answers: Answers) -> Int? {
+  :impossible => 0
+  :one(_)     => 1
+  :several(_) => 2
+  :unknown    => none
 }
 
 test "it agrees with a plain count, as clues are added until no answer is left" {
@@ -40,6 +47,12 @@ test "it agrees with a plain count, as clues are added until no answer is left" 
       :unknown => panic("these are small enough to search")
     }
 
+    // With few guesses it may give up, but it never says anything else.
+    for budget in [0, 1, 5, 20] {
+      hurried = find_answers(mixed.clues, 1, budgets: [Size(budget)])
+      expect hurried is :unknown or count_of(hurried) == expected
+    }
+
     if expected == 0 { break }
     if expected == 1 { source = random_answer(edit rng, start.clues) }
     mixed = mixed.plus(random_clue(edit rng, source))
@@ -58,3 +71,23 @@ test "it finds a contradiction that's beyond the solver" {
 }
 
 expect find_answers([], 1) is :several(_)
+
+test "running out of guesses is never taken for having no answer, or just one" {
+  // Each of this puzzle's two answers takes four guesses to reach.
+  two_ways = givens(".23.56 .56.23 231564 564231 312645 645312")
+  expect find_answers(two_ways, 1, budgets: [Size(each(0..8))]) is :unknown
+  expect find_answers(two_ways, 1, budgets: [8]) is :several(_)
+}
+
+test "an answer that's found again in a later try isn't counted twice" {
+  two_ways = givens(".23.56 .56.23 231564 564231 312645 645312")
+  outcomes = List.filled_by(20, seed => find_answers(two_ways, seed, budgets: [4, 4]))
+  expect outcomes.any(it => it is :unknown) and outcomes.any(it => it is :several(_))
+}
+
+test "it gives up on regions that take too long to rule out" {
+  set_time_limit(120s)
+  crooked = jigsaw("aaaadd abbbbd accbbd eccccd effffd eeeeff")
+  expect find_answers(crooked, 1) is :unknown
+  expect find_answers(crooked + givens("123456"), 1) is :impossible
+}

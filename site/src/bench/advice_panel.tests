@@ -1,6 +1,6 @@
 import test_tabs { css, open_tab, wait }
 import /site/src/driving { drawn, open_bench }
-import /site/src/rules/notation { cage, chain, given, givens }
+import /site/src/rules/notation { cage, chain, given, givens, jigsaw }
 import /site/src/rules/puzzle { boxes }
 
 with test_tabs
@@ -55,6 +55,19 @@ test "a contradiction that the solver can't see stays undecided, with a warning 
   wait(1s)
   expect tab.is_visible("Undecided") and tab.count(css(".offer")) == 0
   expect tab.has_text(css(".advice"), "no grid fits these clues")
+}
+
+test "a search that gives up says so, and a puzzle with two answers says that" {
+  set_time_limit(120s)
+  tab = open_bench(jigsaw("aaaadd abbbbd accbbd eccccd effffd eeeeff"))
+  wait(1s)
+  expect tab.is_visible("Undecided") and tab.count(css(".offer")) == 0
+  expect tab.texts(css(".advice p"))
+    == ["Trial and error gave up on these clues, which may contradict each other."]
+
+  _ = open_bench(givens(two_ways))
+  wait(1s)
+  expect tab.texts(css(".advice p")) == ["So far there's more than one answer."]
 }
 
 test "when one of two spare clues goes, the other is never again called spare" {

@@ -44,10 +44,19 @@ pub spec fn agrees(entries: Entries, answer: Answer) -> Bool {
   every cell in 0..cell_count { entries[cell] is none or entries[cell] == answer[cell] }
 }
 
+pub spec fn spells_out(entries: Entries, answer: Answer) -> Bool {
+  every cell in 0..cell_count { entries[cell] == answer[cell] }
+}
+
 // Whether the digits written so far already go against this clue.
 pub fn Clue.is_broken_by(self, entries: Entries) -> Bool {
   claim every answer: Answer {
     if agrees(entries, answer) and @holds_in(answer) { not result }
+  }
+
+  // In a full grid, it misses nothing.
+  claim every answer: Answer {
+    if spells_out(entries, answer) and not result { @holds_in(answer) }
   }
 
   for later, cell in @cells {
@@ -56,6 +65,24 @@ pub fn Clue.is_broken_by(self, entries: Entries) -> Bool {
     for earlier in 0..later {
       before = entries[@cells[earlier]] else continue
       if before == digit or (@rule is :chain and before > digit) { return true }
+    }
+  }
+
+  prove every later in 0..@cells.size {
+    if entries[@cells[later]] is some(digit) and @rule is :given(given) { digit == given }
+  }
+
+  prove every later in 0..@cells.size {
+    every earlier in 0..later {
+      if entries[@cells[later]] is some(digit) and entries[@cells[earlier]] is some(before) {
+        before != digit and (@rule is not :chain or before < digit)
+      }
+    }
+  }
+
+  prove every answer: Answer {
+    if spells_out(entries, answer) {
+      @cells.sum(cell => Int(entries[cell] else 0)) == @cells.sum(cell => Int(answer[cell]))
     }
   }
 

@@ -1,4 +1,4 @@
-import /site/src/rules/clue { Clue }
+import /site/src/rules/clue { Clue, spells_out }
 import /site/src/rules/grid { Answer, Cell, all_digits, cell_name, side }
 import /site/src/rules/wording { capitalized }
 import ./board { Board, obeys }
@@ -10,6 +10,11 @@ pub data Clash { cells: List<Cell>, reason: Text }
 pub fn find_clash(board: Board, rules: [Clue]) -> Clash? {
   claim every answer: Answer {
     if obeys(answer, rules) and board.allows(answer) { result is none }
+  }
+
+  // A full grid with no clash is an answer.
+  claim every answer: Answer {
+    if spells_out(board.entries, answer) and result is none { obeys(answer, rules) }
   }
 
   for rule in rules {
