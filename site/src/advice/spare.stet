@@ -6,7 +6,7 @@ import /site/src/solver/technique { Level, Technique }
 // `grade` is what the puzzle's grade would be without the clue.
 pub data Spare { clue: Clue, grade: Technique? }
 
-fn finishes(puzzle: Puzzle, skill: Level) -> Bool { solve(puzzle.clues, skill).is_solved() }
+pub fn finishes(puzzle: Puzzle, skill: Level) -> Bool { solve(puzzle.clues, skill).is_solved() }
 
 // Each of these could go, though perhaps not two of them together.
 pub fn spare_clues(puzzle: Puzzle, skill: Level) -> List<Spare> {
@@ -26,6 +26,10 @@ pub fn spare_clues(puzzle: Puzzle, skill: Level) -> List<Spare> {
     result.is_empty()
   }
 
+  claim every spare in result {
+    spare.grade == solve(puzzle.minus(spare.clue).clues, skill).grade()
+  }
+
   var spares = List<Spare>()
   if not finishes(puzzle, skill) { return spares }
   for clue in puzzle.clues {
@@ -41,13 +45,58 @@ pub fn spare_clues(puzzle: Puzzle, skill: Level) -> List<Spare> {
 pub fn trimmed(puzzle: Puzzle, skill: Level) -> Puzzle {
   claim if finishes(puzzle, skill) { finishes(result, skill) }
   claim every clue in result.clues { puzzle.clues.has(clue) }
+  claim result.title == puzzle.title
+  claim every clue in puzzle.clues {
+    if clue.rule is :region { result.clues.has(clue) }
+  }
 
+  // If anything but a region is spare, it removes something.
+  claim every clue in puzzle.clues {
+    if clue.rule is not :region and finishes(puzzle.minus(clue), skill) {
+      result.clues.size < puzzle.clues.size
+    }
+  }
+
+  // Apart from the regions, it only keeps a clue that the solver needed when its turn came.
+  claim every clue in result.clues {
+    clue.rule is :region or was_needed(clue, puzzle, result, skill)
+  }
+
+  order = puzzle.clues.sorted_by(clue => Int(clue.kind()))
   var kept = copy puzzle
-  for clue in puzzle.clues.sorted_by(clue => Int(clue.kind())) {
+  for turn, clue in order {
+    invariant kept.is_within(puzzle)
+    invariant every earlier in order[..turn] {
+      if kept.clues.has(earlier) {
+        earlier.rule is :region or was_needed(earlier, puzzle, kept, skill)
+      }
+    }
+
+    invariant kept.clues.size < puzzle.clues.size
+      or (kept == puzzle and every earlier in order[..turn] {
+        earlier.rule is :region or not finishes(puzzle.minus(earlier), skill)
+      })
+
     if clue.rule is :region { continue }
     fewer = kept.minus(clue)
+    proof needs_carry_over(puzzle, kept, fewer, skill)
+    prove finishes(fewer, skill) or was_needed(clue, puzzle, kept, skill)
     if finishes(fewer, skill) { kept = fewer }
   }
 
   kept
+}
+
+spec fn was_needed(clue: Clue, whole: Puzzle, kept: Puzzle, skill: Level) -> Bool {
+  opaque
+  any stage: Puzzle {
+    kept.is_within(stage) and stage.is_within(whole) and not finishes(stage.minus(clue), skill)
+  }
+}
+
+proof fn needs_carry_over(whole: Puzzle, kept: Puzzle, fewer: Puzzle, skill: Level) {
+  require fewer.is_within(kept)
+  claim every clue: Clue {
+    if was_needed(clue, whole, kept, skill) { was_needed(clue, whole, fewer, skill) }
+  }
 }

@@ -1,5 +1,4 @@
 import /site/src/rules/notation { chain, given, givens }
-import /site/src/rules/puzzle { boxes }
 import /site/src/solver/trials { random_puzzle }
 
 // A1, D1, A2 and D2 can swap their 1s and 4s, so it takes one more clue to finish this.
@@ -36,10 +35,12 @@ test "nothing is spare in a puzzle that's undecided or contradictory" {
   expect spare_clues(Puzzle(clues: wrong), :fiendish).is_empty()
 }
 
-test "trimming keeps the answer and the regions, and leaves nothing else spare" {
-  (built, answer) = random_puzzle(each(0..12), it => finishes(it, :fiendish))
-  lean = trimmed(built, :fiendish)
-  expect solve(lean.clues).outcome == :solved(answer)
-  expect boxes.all(box => lean.clues.has(box) == built.clues.has(box))
-  expect spare_clues(lean, :fiendish).all(it => it.clue.rule is :region)
+test "trimming keeps the answer, the title and the regions, and leaves nothing else spare" {
+  set_time_limit(120s)
+  skill = each(Level.gentle, Level.fiendish)
+  (built, answer) = random_puzzle(each(0..12), it => finishes(it, skill))
+  lean = trimmed(built.titled("For Ada"), skill)
+  expect solve(lean.clues, skill).outcome == :solved(answer) and lean.title == "For Ada"
+  expect lean.clues.filter(it => it.rule is :region) == built.clues.filter(it => it.rule is :region)
+  expect spare_clues(lean, skill).all(it => it.clue.rule is :region)
 }

@@ -45,6 +45,7 @@ fn Puzzle.add(edit self, clue: Clue) {
 }
 
 pub fn Puzzle.minus(self, clue: Clue) -> Puzzle {
+  claim result.title == @title
   claim every other: Clue {
     result.clues.has(other) == (@clues.has(other) and other != clue)
   }
@@ -58,6 +59,10 @@ pub fn Puzzle.plus(self, clue: Clue) -> Puzzle {
   // allow(slow-guard): A clue has six cells at most.
   puzzle.add(clue)
   puzzle
+}
+
+pub spec fn Puzzle.is_within(self, other: Puzzle) -> Bool {
+  every clue in @clues { other.clues.has(clue) }
 }
 
 pub fn Puzzle.titled(self, title: Str) -> Puzzle { Puzzle { title, clues: @clues } }
