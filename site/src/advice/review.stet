@@ -3,7 +3,7 @@ import /site/src/rules/puzzle { Puzzle }
 import /site/src/solver/solver { solve }
 import /site/src/solver/technique { Level }
 import ./search { Answers, find_answers }
-import ./spare { Spare, spare_clues }
+import ./spare { Spare, finishes, spare_clues }
 import ./suggest { Suggestion, suggestions }
 
 // Another seed gives other suggestions.
@@ -15,6 +15,29 @@ pub type Review =
   | broken
 
 pub fn Question.review(self) -> Review {
+  claim (result is :finished(_, _)) == finishes(@puzzle, @skill)
+  claim (result is :stalled(_, _)) == (solve(@puzzle.clues, @skill).outcome is :undecided)
+  claim if result is :finished(spares, lean) {
+    spares == spare_clues(@puzzle, @skill) and lean == spare.trimmed(@puzzle, @skill)
+  }
+
+  claim if result is :stalled(answers, offers) {
+    answers.is_true_of(@puzzle.clues)
+      and every offer in offers { offer.is_true_of(@puzzle, @skill) }
+  }
+
+  // Erasing a clue that's called spare, or trimming, never stalls the solver that the setter chose.
+  claim if result is :finished(spares, lean) {
+    finishes(lean, @skill) and every it in spares { finishes(@puzzle.minus(it.clue), @skill) }
+  }
+
+  // Taking a suggestion never costs the setter a clue, or leaves the puzzle with no answer.
+  claim if result is :stalled(answers, offers) {
+    every offer in offers {
+      answers.example() is some(answer) and offer.does_no_harm(@puzzle, answer)
+    }
+  }
+
   match solve(@puzzle.clues, @skill).outcome {
     :solved(_) => :finished(spare_clues(@puzzle, @skill), spare.trimmed(@puzzle, @skill))
     :undecided => {

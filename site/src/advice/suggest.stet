@@ -5,6 +5,7 @@ import /site/src/rules/grid { Answer, Cell, all_cells, side }
 import /site/src/rules/puzzle { Puzzle, compete }
 import /site/src/rules/shape { is_well_formed }
 import /site/src/solver/board { Board }
+import /site/src/solver/report { Report }
 import /site/src/solver/solver { solve }
 import /site/src/solver/technique { Level, Technique }
 
@@ -13,9 +14,28 @@ const tries_for_each_kind = 18
 // How much further the solver gets with the clue. It has a grade if the solver then finishes.
 pub data Suggestion { clue: Clue, cells_gained: Int, marks_cleared: Int, grade: Technique? }
 
+// Its figures are what the solver really does with the clue, at this skill.
+pub spec fn Suggestion.is_true_of(self, puzzle: Puzzle, skill: Level) -> Bool {
+  @measures(solve(puzzle.clues, skill).board, solve(puzzle.plus(@clue).clues, skill))
+}
+
+spec fn Suggestion.measures(self, before: Board, after: Report) -> Bool {
+  @cells_gained == after.board.decided_count() - before.decided_count()
+    and @marks_cleared == mark_count(before) - mark_count(after.board)
+    and @grade == after.grade()
+}
+
+pub spec fn Suggestion.does_no_harm(self, puzzle: Puzzle, answer: Answer) -> Bool {
+  if puzzle.plus(@clue) returns after { puzzle.is_within(after) and solves(answer, after.clues) }
+}
+
 // The best clue that was found of each kind, with the most helpful first.
 pub fn suggestions(puzzle: Puzzle, skill: Level, answer: Answer, seed: Int) -> List<Suggestion> {
   claim every offer in result { is_safe(offer.clue, puzzle, answer) and offer.is_helpful() }
+  claim every offer in result { offer.is_true_of(puzzle, skill) }
+  claim every offer in result {
+    if solves(answer, puzzle.clues) { offer.does_no_harm(puzzle, answer) }
+  }
 
   before = solve(puzzle.clues, skill).board
   open = before.open_among(all_cells)
@@ -26,11 +46,20 @@ pub fn suggestions(puzzle: Puzzle, skill: Level, answer: Answer, seed: Int) -> L
   }
 
   offers.sort_by(rank)
+  prove every offer in offers {
+    if solves(answer, puzzle.clues) { offer.does_no_harm(puzzle, answer) }
+  } by {
+    suggestions_do_no_harm(offer.clue, puzzle, answer)
+  }
+
   offers
 }
 
 fn best_of(clues: [Clue], puzzle: Puzzle, skill: Level, before: Board) -> Suggestion? {
   claim if result is some(best) { clues.has(best.clue) and best.is_helpful() }
+  claim if result is some(best) {
+    best.measures(before, solve(puzzle.plus(best.clue).clues, skill))
+  }
 
   var helpful = List<Suggestion>()
   for clue in clues.first_items(tries_for_each_kind) {
@@ -57,6 +86,7 @@ pub proof fn suggestions_do_no_harm(clue: Clue, puzzle: Puzzle, answer: Answer) 
 
 fn try_out(clue: Clue, puzzle: Puzzle, skill: Level, before: Board) -> Suggestion {
   claim result.clue == clue
+  claim result.measures(before, solve(puzzle.plus(clue).clues, skill))
 
   after = solve(puzzle.plus(clue).clues, skill)
   Suggestion {
