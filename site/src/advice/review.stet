@@ -50,3 +50,20 @@ pub fn Question.review(self) -> Review {
     :broken(_) => :broken
   }
 }
+
+// A review that's kept for later. It can only be read by asking the same question again.
+pub type Reviewed { question: Question, findings: Review }
+  claim @findings == @question.review()
+
+pub fn Reviewed.new(question: Question) -> Reviewed {
+  claim result.question == question
+
+  Reviewed { question, findings: question.review() }
+}
+
+pub fn Reviewed.reply_to(self, question: Question) -> Review? {
+  claim (result is not none) == (question == @question)
+  claim if result is some(findings) { findings == question.review() }
+
+  if question == @question { @findings } else { none }
+}

@@ -2,6 +2,7 @@ import test_tabs { css, open_tab, wait }
 import /site/src/driving { drawn, open_bench }
 import /site/src/rules/notation { cage, chain, given, givens, jigsaw }
 import /site/src/rules/puzzle { boxes }
+import ./examples
 
 with test_tabs
 
@@ -116,4 +117,20 @@ test "the advice is for the chosen skill" {
   wait(1s)
   expect tab.count(css("li.spare")) == 0 and tab.count(css(".offer")) > 0
   expect tab.has_text(css(".advice"), "just one answer, but these techniques can't reach it")
+}
+
+test "a clue that a lower skill needs is never called spare once that skill is chosen" {
+  set_time_limit(120s)
+
+  // This example is tricky, and the 3 makes it steady.
+  tab = open_bench(examples.all[1].clues + [given(3, "A1")])
+  wait(1s)
+  spare_three = css("li.spare", showing: "3 at A1")
+  expect tab.is_visible(spare_three) and tab.is_visible("Trim 1 clue")
+
+  tab.type("The solver's skill", "Up to steady")
+  expect tab.count(css("li.spare")) == 0 and tab.count(css(".advice button")) == 0
+  expect tab.is_visible("Trying things out…")
+  always(() => not tab.is_visible(spare_three), () => wait(1s))
+  expect tab.is_visible("Solved") and tab.count(css("li.spare")) > 0
 }

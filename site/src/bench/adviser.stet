@@ -1,21 +1,17 @@
 // Reviews the puzzle after each edit, on another thread, so that drawing never has to wait.
 import worker
-import /site/src/advice/review { Question, Review }
+import /site/src/advice/review { Question, Review, Reviewed }
 import /site/src/advice/spare { Spare }
 import /site/src/rules/clue { Clue }
 import ./work
 
 var seed = Random.below(1_000_000)
-var latest: (Question, Review)? = none
+var latest: Reviewed? = none
 
 live question = Question { puzzle: work.current, skill: work.skill, seed: @seed }
 
-// This is none from the moment of an edit, so that old advice is never shown for a new puzzle.
-pub live findings: Review? = if @latest is some((asked, found)) and asked == @question {
-  found
-} else {
-  none
-}
+// This is none from the moment of an edit or a change of skill, so old advice is never shown.
+pub live findings: Review? = @latest?.reply_to(@question)
 
 pub live spares: List<Spare> = if @findings is some(:finished(found, _)) { found } else { [] }
 
@@ -33,7 +29,6 @@ pub view AtWork() {
     restart on @question
 
     asked = @question
-    found = await worker.run(() => asked.review()) else asked.review()
-    @latest = (asked, found)
+    @latest = await worker.run(() => Reviewed(asked)) else Reviewed(asked)
   }
 }

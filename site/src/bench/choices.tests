@@ -33,6 +33,7 @@ test "the forecast is for the chosen skill" {
   wait(1s)
   expect tab.attribute("5", "data-tip") == "Decides 2 more cells"
   tab.type("The solver's skill", "Up to gentle")
+  expect tab.attribute("5", "data-tip") is none
   wait(1s)
   expect tab.attribute("5", "data-tip") == "Decides 1 more cell"
 }
