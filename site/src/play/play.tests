@@ -1,5 +1,5 @@
 import test_tabs { css, open_tab }
-import /site/src/driving { cell, cells_with, drawn, open_bench, press_keys }
+import /site/src/driving { cell, cells_with, drawn, open_bench, points_of, press_keys }
 import /site/src/rules/clue { Clue }
 import /site/src/rules/notation { chain, givens }
 
@@ -16,6 +16,18 @@ test "a link shows the title, the grade and just the rules that apply, and hides
   expect tab.texts(css(".rules li")).map(rule => rule.first_bytes(11))
     == ["Fill every ", "The black d", "Digits rise"]
   expect drawn(tab, ":is(.written, .found, .marks text)").is_empty()
+}
+
+test "an address that has already been sent draws the clues that it was made from" {
+  tab = open_tab(
+    "/#play=gmwtFsBRRsO8ciBab8OrICMxIPCfjoKlAvgS_bxBI8GdTgZDDgcAwGLDQgQKwZq4C0IeH8Bn_UEVwZ1OAQ"
+  )
+  expect tab.texts(css("h1")) == ["Für Zoë #1 🎂"]
+  expect drawn(tab, ".given[data-cell=D4]") == ["1"] and drawn(tab, ".given[data-cell=F6]") == ["6"]
+  expect cells_with(tab, "given") == "D4 F6" and drawn(tab, ".cage-total") == ["11"]
+  expect points_of(tab, ".chain polyline") == "250,250 150,150 50,50"
+  expect points_of(tab, ".cage") == "489,11 489,189 411,189 411,11"
+  expect points_of(tab, ".region") == "199,501 199,599 1,599 1,501"
 }
 
 test "a full grid wins only when it obeys the chain too" {

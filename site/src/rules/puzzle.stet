@@ -65,7 +65,11 @@ pub spec fn Puzzle.is_within(self, other: Puzzle) -> Bool {
   every clue in @clues { other.clues.has(clue) }
 }
 
-pub fn Puzzle.titled(self, title: Str) -> Puzzle { Puzzle { title, clues: @clues } }
+pub fn Puzzle.titled(self, title: Str) -> Puzzle {
+  claim result.title == title and result.clues == @clues
+
+  Puzzle { title, clues: @clues }
+}
 
 pub fn Puzzle.clues_at(self, cell: Cell) -> List<Clue> { @clues.filter(it => it.cells.has(cell)) }
 
