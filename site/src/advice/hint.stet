@@ -1,6 +1,7 @@
 // Help for a friend who's stuck, starting from the digits that they've written.
-import /site/src/rules/clue { Clue, solves }
+import /site/src/rules/clue { Clue, agrees, lines, solves }
 import /site/src/rules/grid { Answer, Cell, Entries, all_cells }
+import /site/src/solver/board { obeys }
 import /site/src/solver/report { Step }
 import /site/src/solver/solver { solve }
 
@@ -15,6 +16,22 @@ pub fn find_hint(clues: [Clue], entries: Entries) -> Hint {
     }
   }
 
+  // At a dead end, no answer has the player's digits. Otherwise, its steps are true of any that
+  // does.
+  claim every answer: Answer {
+    if solves(answer, clues) and agrees(entries, answer) { result is not :dead_end }
+  }
+
+  claim if result is :steps(steps) {
+    every answer: Answer {
+      if solves(answer, clues) and agrees(entries, answer) {
+        every step in steps { step.effect.is_true_of(answer) }
+      }
+    }
+  }
+
+  claim if result is :steps(steps) { steps.last()?.effect is some(:place(_)) }
+
   from_clues = solve(clues)
   if from_clues.outcome is :broken(_) { return :dead_end }
   for cell in all_cells {
@@ -24,7 +41,12 @@ pub fn find_hint(clues: [Clue], entries: Entries) -> Hint {
   }
 
   written = all_cells.filter_map(cell => Clue { rule: :given(try entries[cell]), cells: [cell] })
-  from_here = solve(clues + written)
+  known = clues + written
+  prove every answer: Answer {
+    if solves(answer, clues) and agrees(entries, answer) { obeys(answer, lines + known) }
+  }
+
+  from_here = solve(known)
   if from_here.outcome is :broken(_) { return :dead_end }
   last = from_here.steps.find_where(step => step.effect is :place(_)) else return :no_idea
   :steps(from_here.steps[..last + 1].list())

@@ -31,3 +31,10 @@ test "clues are named by where they are" {
   expect cage(7, "C2 B2").name() == "the 7 cage at B2"
   expect chain("C2 B2").name() == "the chain from C2"
 }
+
+// Every claim about answers rests on these, so no proof would notice if one went missing.
+test "the lines are the six rows and the six columns" {
+  across = "123456".chars.list().map(n => region("A{n} B{n} C{n} D{n} E{n} F{n}"))
+  down = "ABCDEF".chars.list().map(c => region("{c}1 {c}2 {c}3 {c}4 {c}5 {c}6"))
+  expect lines == across + down
+}

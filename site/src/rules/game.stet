@@ -1,8 +1,8 @@
 // What a friend has written while playing a puzzle.
 import json { Json }
-import ./clue { Clue, lines, solves }
+import ./clue { Clue, agrees, lines, solves, spells_out }
 import ./digits { Digits, no_digits, only }
-import ./grid { Cell, Digit, Entries, all_cells, cell_count }
+import ./grid { Answer, Cell, Digit, Entries, all_cells, cell_count }
 import ./puzzle { Puzzle }
 
 pub data Game is Json {
@@ -38,13 +38,24 @@ pub fn Game.entries(self, puzzle: Puzzle) -> Entries {
 
 // Any grid that obeys the clues wins, even if the setter left room for more than one.
 pub fn is_won(entries: Entries, clues: [Clue]) -> Bool {
+  claim result == any answer: Answer { spells_out(entries, answer) and solves(answer, clues) }
+
   grid.completed(entries) is some(answer) and solves(answer, clues)
 }
 
 // The cells whose digits visibly break a rule. This gives nothing away about the answer.
 pub fn conflicts(entries: Entries, clues: [Clue]) -> List<Cell> {
+  claim every answer: Answer {
+    if solves(answer, clues) and agrees(entries, answer) { result.is_empty() }
+  }
+
   broken = (lines + clues).filter(rule => rule.is_broken_by(entries))
+  prove every answer: Answer {
+    if solves(answer, clues) and agrees(entries, answer) { broken.is_empty() }
+  }
+
   at_fault = broken.flat_map(rule => culprits(entries, rule))
+  prove if broken.is_empty() { at_fault.is_empty() }
   all_cells.filter(cell => at_fault.has(cell))
 }
 

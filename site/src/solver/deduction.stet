@@ -1,6 +1,6 @@
 import /site/src/rules/clue { Clue }
 import /site/src/rules/digits { Digits }
-import /site/src/rules/grid { Cell, Digit, cell_name }
+import /site/src/rules/grid { Answer, Cell, Digit, cell_name }
 import /site/src/rules/wording { list_cells, list_digits }
 import ./board { Board }
 
@@ -33,6 +33,13 @@ pub fn Effect.changes(self, board: Board) -> Bool {
   match self {
     :place(mark) => mark.is_on(board)
     :strike(marks) => marks.any(mark => mark.is_on(board))
+  }
+}
+
+pub spec fn Effect.is_true_of(self, answer: Answer) -> Bool {
+  match self {
+    :place(mark) => answer[mark.cell] == mark.digit
+    :strike(marks) => every mark in marks { answer[mark.cell] != mark.digit }
   }
 }
 

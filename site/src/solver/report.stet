@@ -1,7 +1,7 @@
 // The record of a solve, and the figures that the page takes from it.
 import /site/src/rules/clue { Clue }
 import /site/src/rules/grid { Answer, Cell }
-import ./board { Board }
+import ./board { Board, obeys }
 import ./clash { Clash }
 import ./deduction { Deduction, Effect }
 import ./technique { Level, Technique }
@@ -29,6 +29,13 @@ pub spec fn Step.carries_out(self, deduction: Deduction) -> Bool {
   deduction.effect.remainder(@before) == @effect
     and @cited == deduction.cited
     and @reason == deduction.reason
+}
+
+pub spec fn Step.is_sound(self, rules: [Clue]) -> Bool {
+  opaque
+  every answer: Answer {
+    if obeys(answer, rules) { @effect.is_true_of(answer) }
+  }
 }
 
 // The board as it was after this many of the steps.

@@ -41,6 +41,9 @@ pub fn solve(clues: [Clue], skill: Level = :fiendish) -> Report {
   // Each step uses a technique that's within the skill, and really changes something.
   claim every step in result.steps { step.is_fair(skill) }
 
+  // What each step concludes is true of every answer.
+  claim every step in result.steps { step.is_sound(lines + clues) }
+
   // It starts from the givens alone, and changes nothing after that without recording a step.
   spec start = board_after(0, result.steps, result.board)
   claim start.has_only_givens(lines + clues)
@@ -64,6 +67,7 @@ pub fn solve(clues: [Clue], skill: Level = :fiendish) -> Report {
 
     invariant is_whole_record(steps, with_givens(layout.rules), board, layout.rules)
     invariant are_named_truly(steps, layout)
+    invariant every step in steps { step.is_sound(layout.rules) }
 
     if find_clash(board, layout.rules) is some(clash) {
       return Report { steps, board, outcome: :broken(clash) }
@@ -189,6 +193,12 @@ fn play_round(
 
   claim every step in result {
     any deduction in found { step.carries_out(deduction) }
+  }
+
+  claim every answer: Answer {
+    if obeys(answer, rules) and (old board).allows(answer) {
+      every step in result { step.effect.is_true_of(answer) }
+    }
   }
 
   var steps = List<Step>()
