@@ -1,6 +1,7 @@
 import random
 import /site/src/rules/notation { answer, at, cage, cells, chain, givens, region }
 import /site/src/rules/puzzle { boxes }
+import ./textbook { Position }
 import ./trials { Frame, random_answer, random_clue, random_jigsaw, random_puzzle, random_start }
 
 const full = "123456 456123 231564 564231 312645 645312"
@@ -105,4 +106,32 @@ test "clues that are taken from no answer never trip the referee" (seed: Int) {
   }
 
   expect solve(drawn.clues.reversed()).is_solved() == solve(drawn.clues).is_solved()
+}
+
+// A solve only reaches a hard technique when the easier ones fail, so this tries all twelve on each
+// board. The claims on `solve` take it for granted that `find` gives what a technique's name says.
+test "each technique finds just what its definition does, and the referee accepts it" {
+  set_time_limit(5m)
+  var useful = Set<Technique>()
+  for seed in 0..24 {
+    (built, _) = random_puzzle(seed, it => solve(it.clues).is_solved())
+    layout = Layout(built.clues)
+    for run in solve(built.clues).steps.chunks_by(step => step.technique) {
+      board = run[0].before
+      for technique in Technique.all {
+        found = find(technique, board, layout)
+        marks = Set.of(found.flat_map(it => it.effect.marks())).keys()
+        expected = Position { board, rules: layout.rules }.marks_for(technique)
+        expect (seed, technique, marks.sorted_by(it => (it.cell, it.digit)))
+          == (seed, technique, expected)
+
+        var played = copy board
+        if not play_round(edit played, layout.rules, technique, found, 1).is_empty() {
+          useful.add(technique)
+        }
+      }
+    }
+  }
+
+  expect useful.size == Technique.all.size
 }
