@@ -68,7 +68,7 @@ pub fn Effect.marks(self) -> List<Mark> {
   }
 }
 
-fn Mark.is_on(self, board: Board) -> Bool {
+pub fn Mark.is_on(self, board: Board) -> Bool {
   board.is_open(@cell) and board.marks[@cell].has(@digit)
 }
 

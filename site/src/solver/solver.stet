@@ -8,6 +8,7 @@ import ./clash { find_clash }
 import ./deduction { Deduction, Effect, Mark, loses_just }
 import ./layout { Layout }
 import ./patterns
+import ./progress { marks_left, uses_up_a_mark }
 import ./referee
 import ./report { Outcome, Report, Step, board_after, is_whole_record }
 import ./singles
@@ -15,6 +16,8 @@ import ./sums
 import ./technique { Level, Technique }
 
 pub fn solve(clues: [Clue], skill: Level = :fiendish) -> Report {
+  claim terminates
+
   // It never inks in a digit, or strikes one out, that any right answer disagrees with.
   claim every answer: Answer {
     if solves(answer, clues) { result.board.allows(answer) }
@@ -60,6 +63,8 @@ pub fn solve(clues: [Clue], skill: Level = :fiendish) -> Report {
   layout = Layout(clues)
   var board = with_givens(layout.rules), steps = List<Step>()
   loop {
+    decreases marks_left(board)
+
     // Every verdict follows from this: no right answer is ever ruled out.
     invariant every answer: Answer {
       if obeys(answer, layout.rules) { board.allows(answer) }
@@ -187,6 +192,11 @@ fn play_round(
 ) -> List<Step> {
   claim keeps_answers(old board, board, rules)
   claim is_whole_record(result, old board, board, rules)
+  claim marks_left(board) + result.size <= marks_left(old board)
+  claim if found.first() is some(first) and first.effect.changes(old board) {
+    not result.is_empty()
+  }
+
   claim every step in result {
     step.technique == technique and step.effect.changes(step.before)
   }
@@ -204,6 +214,7 @@ fn play_round(
   var steps = List<Step>()
   for deduction in found {
     invariant is_whole_record(steps, old board, board, rules)
+    invariant marks_left(board) + steps.size <= marks_left(old board)
 
     effect = deduction.effect.remainder(board) else continue
     cited = deduction.cited
@@ -212,6 +223,8 @@ fn play_round(
       :place(mark) => place(edit board, rules, mark, cited)
       :strike(marks) => strike(edit board, rules, marks, cited)
     }
+
+    proof uses_up_a_mark(effect, steps[steps.size - 1].before, board, rules)
   }
 
   steps

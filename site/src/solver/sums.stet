@@ -97,6 +97,8 @@ fn inked_total(board: Board, cells: [Cell]) -> Int {
 
 // Each way to give these cells different candidates that make the total.
 fn fillings(board: Board, cells: [Cell], total: Int, chosen: [Digit] = []) -> List<List<Digit>> {
+  decreases cells.size - chosen.size
+
   if chosen.size == cells.size {
     return if total == 0 { [chosen.list()] } else { [] }
   }
