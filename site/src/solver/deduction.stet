@@ -20,6 +20,14 @@ pub fn marks_among(board: Board, cells: [Cell], wanted: Digits) -> List<Mark> {
 // What's left to do of this effect, since an earlier one may have done some or all of it.
 pub fn Effect.remainder(self, board: Board) -> Effect? {
   claim if result is some(effect) { effect.changes(board) }
+  claim match (self, result) {
+    (:place(mark), some(rest)) => rest == :place(mark)
+    (:strike(marks), some(rest)) => rest is :strike(left)
+      and every mark in left { marks.has(mark) and mark.is_on(board) }
+    (_, none) => every mark in @marks() {
+      board.entries[mark.cell] is not none or not board.marks[mark.cell].has(mark.digit)
+    }
+  }
 
   effect: Effect = match self {
     :place(mark) => :place(mark)
