@@ -74,8 +74,6 @@ fn Search.explore(edit self, board: Board) {
   var guesses = board.marks[cell].list()
   @rng.shuffle(edit guesses)
   for tried, digit in guesses {
-    invariant @rules == old @rules and @guesses_left <= old @guesses_left
-    invariant (old @found).is_prefix_of(@found)
     invariant if @guesses_left > 0 and @found.size <= 1 {
       every answer: Answer {
         if obeys(answer, @rules) and board.allows(answer) and guesses[..tried].has(answer[cell]) {

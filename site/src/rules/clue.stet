@@ -69,20 +69,10 @@ pub fn Clue.is_broken_by(self, entries: Entries) -> Bool {
   }
 
   prove every later in 0..@cells.size {
-    if entries[@cells[later]] is some(digit) and @rule is :given(given) { digit == given }
-  }
-
-  prove every later in 0..@cells.size {
     every earlier in 0..later {
       if entries[@cells[later]] is some(digit) and entries[@cells[earlier]] is some(before) {
         before != digit and (@rule is not :chain or before < digit)
       }
-    }
-  }
-
-  prove every answer: Answer {
-    if spells_out(entries, answer) {
-      @cells.sum(cell => Int(entries[cell] else 0)) == @cells.sum(cell => Int(answer[cell]))
     }
   }
 

@@ -26,7 +26,6 @@ pub proof fn uses_up_a_mark(effect: Effect, before: Board, after: Board, rules: 
   require effect.changes(before) and effect.leads(before, after, rules)
   claim marks_left(after) < marks_left(before)
 
-  unfold effect.leads(before, after, rules)
   prove every mark: Mark {
     if mark.is_on(after) { mark.is_on(before) }
   }

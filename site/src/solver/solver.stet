@@ -72,7 +72,6 @@ pub fn solve(clues: [Clue], skill: Level = :fiendish) -> Report {
 
     invariant is_whole_record(steps, with_givens(layout.rules), board, layout.rules)
     invariant are_named_truly(steps, layout)
-    invariant every step in steps { step.is_sound(layout.rules) }
 
     if find_clash(board, layout.rules) is some(clash) {
       return Report { steps, board, outcome: :broken(clash) }
@@ -171,9 +170,6 @@ fn with_givens(rules: [Clue]) -> Board {
   var board = Board {}
   for rule in rules {
     invariant board.has_only_givens(rules)
-    invariant every answer: Answer {
-      if obeys(answer, rules) { board.allows(answer) }
-    }
 
     if rule.rule is :given(digit) {
       place(edit board, rules, Mark { cell: rule.corner(), digit }, [])
@@ -214,7 +210,6 @@ fn play_round(
   var steps = List<Step>()
   for deduction in found {
     invariant is_whole_record(steps, old board, board, rules)
-    invariant marks_left(board) + steps.size <= marks_left(old board)
 
     effect = deduction.effect.remainder(board) else continue
     cited = deduction.cited
