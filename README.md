@@ -48,27 +48,34 @@ Your bench, and a friend's progress, are kept in the browser. Undo lasts until t
 
 ## The rules that it keeps
 
-These are proved, for every call that returns. That the solver always ends isn't proved.
+These are proved, for every call that returns. A solve is proved to end, though it could end in a panic.
 
-| Rule | Where, in site/src |
-|-|-|
-| A clue is called spare only if the solver still finishes without it, and in a solved puzzle no such clue is missed. A trimmed puzzle still finishes. | advice/spare.stet |
-| A solve that leaves a cell blank is Undecided, unless it reports a Contradiction. It's only Undecided once the solver's techniques find nothing more. | solver/solver.stet |
-| A link's code reads back as exactly the same clues and title. | rules/link.stet |
-| The grade is the hardest technique among the recorded steps, and each of those steps places a digit or strikes a candidate that was still there. | solver/report.stet, solver/solver.stet |
-| A suggestion replaces none of your clues, and is true of the answer that it was made from. Finding that answer is only tested. | advice/suggest.stet |
-| A hint never points to a digit as a mistake if some answer has it there. | advice/hint.stet |
+| Proved | Where the proof stops | In site/src |
+|-|-|-|
+| A clue is called spare only if the solver, at the chosen skill, still finishes without it. In a solved puzzle no such clue is missed. | That the page asks about the puzzle and the skill on the bench is tested. | advice/spare.stet, advice/review.stet |
+| A trimmed puzzle still finishes at that skill, gains no clue, and keeps its title and regions. If any other clue is spare, Trim removes something, and each one that it keeps was needed when its turn came. | That only regions are spare afterward is tested. | advice/spare.stet, advice/review.stet |
+| Spare clues and suggestions that were kept can only be read back for the same puzzle and skill. | The same rule for the figures on digits and totals is tested. | advice/review.stet |
+| A solve that leaves a cell blank is Undecided, unless it reports a Contradiction. It's only Undecided when every technique within the skill finds nothing. | That a technique finds all that it should is tested. | solver/solver.stet |
+| A solve starts from the givens alone, and its steps account for every change after that. Each step changes something, and comes from the technique that it names, which was the easiest to find anything as its round began. | That a technique does what its name says, and explains it truly, is tested. | solver/solver.stet |
+| The grade is the hardest technique among those steps. It's within the skill, and at some point nothing easier found anything. | That a skill below the grade stalls, and any other gives the same grade, is tested. | solver/report.stet, solver/solver.stet |
+| When the search finds that there's more than one answer, just one or none, that's true. | The proof lets it give up on any puzzle. That it settles ordinary ones is tested. | advice/search.stet |
+| A suggestion replaces none of your clues, and leaves the puzzle an answer. Its figures, and those on digits and totals, are what the solver does with that clue at the chosen skill. | That any are offered, and their order, is tested. | advice/suggest.stet, advice/review.stet, advice/forecast.stet |
+| A link's code reads back as exactly the same clues and title, and giving a title changes no clue. | Putting a code into an address and taking it out is tested. So is reading links that were already sent, with fixed codes for every kind of clue. | rules/link.stet, rules/puzzle.stet |
+| A hint never calls a digit a mistake if some answer has it there. If some answer has all the player's digits, a hint's steps are true of it, and there's no dead end or conflict. A grid wins exactly when it's full and obeys the clues. | That real mistakes and conflicts are pointed out is tested. | advice/hint.stet, rules/game.stet |
 
-**The verdict is checked on every solve.** The techniques themselves are only tested. Each deduction goes
-to a small proved referee, which tries every way to fill the cells that it cites, and a finished grid is
-checked against the clues. If either check failed, the solver would panic and give no verdict. Given those
-checks, it's proved that Solved means there's exactly one answer, which is the one found, that
-Contradiction means there's none, and that no digit of any answer is ever struck out.
+**The verdict is checked on every solve.** Each deduction goes to a small proved referee, which tries
+every way to fill the cells that it cites, and a finished grid is checked against the clues. If either
+check failed, the solver would panic and give no verdict. Given those checks, it's proved that Solved
+means there's exactly one answer, which is the one found, that Contradiction means there's none, and that
+no digit of any answer is ever struck out. The rules on the search and on hints rest on them too.
 
-These are only tested: that each technique finds what its name says and explains it truly, that every
-step is recorded, the waves and their colors, the search, the figures on suggestions and choices, the
-rules of play, putting a code into an address and taking it out, and everything that the page draws or
-does with the pointer, the keys and storage. That includes never showing advice from before an edit.
+**The techniques themselves are only tested,** and so is never tripping the referee. Each is compared with
+a plain definition, in solver/textbook.tests, on boards from random solves. The random puzzles have fresh
+grids, with boxes, a full set of irregular regions or neither, and clues of every kind and size.
+
+These are only tested too: the definitions that the claims use (a right answer, and the techniques' order
+and levels), the waves and their colors, writing and rubbing out in play, and everything that the page
+draws or does with the pointer, the keys and storage.
 
 ## The code
 
