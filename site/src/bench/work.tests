@@ -26,3 +26,22 @@ test "a look at a friend's answer in another tab doesn't cost the setter their o
   fetch_back(own)
   expect drawn(own, ".given") == ["1", "2"]
 }
+
+test "however another puzzle is opened, the setter's own outlasts the tab's history" {
+  set_time_limit(5m)
+  tab = open_bench(givens("12"))
+  way_in = each("Empty grid", "Example: Warm Spell", edit_it)
+  if way_in == edit_it { tab.visit(friends_address()) } else { tab.click("New") }
+  tab.click(way_in)
+  expect drawn(tab, ".given") != ["1", "2"]
+
+  // A reload clears the history, and so does any change in another tab.
+  if each(true, false) {
+    tab.reload()
+  } else {
+    open_tab("/").type("The solver's skill", "Up to gentle")
+  }
+
+  fetch_back(tab)
+  expect drawn(tab, ".given") == ["1", "2"]
+}
