@@ -22,7 +22,9 @@ Every row and column holds 1 to 6. The rest is up to you.
 - **Lower the solver's skill** to set an easier puzzle. The verdict and the advice follow it.
 - **Trim** the spare clues once it's solved, and **Share** it. The link holds the whole puzzle.
 
-Your bench, and a friend's progress, are kept in the browser. Undo lasts until the page is reloaded.
+Your bench, and a friend's progress, are kept in the browser. When you open another puzzle, the one that you
+had waits in the **New** menu, until you go back to it and throw it away. Undo lasts until the page is
+reloaded, or another tab makes a change.
 
 ## What was decided where the brief is silent
 

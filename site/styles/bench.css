@@ -7,6 +7,8 @@
 .draft, .pointed { --ink: var(--pen); }
 :is(.draft, .pointed) .chain { opacity: 0.5; }
 
+.new-menu [role=menuitem] { flex: none; height: auto; white-space: normal; overflow-wrap: anywhere; }
+
 .tray { min-height: 7.5rem; }
 .tray .link { align-self: start; }
 .choices { display: grid; grid-template-columns: repeat(auto-fit, minmax(2.35rem, 1fr)); gap: 0.3rem; }

@@ -36,7 +36,7 @@ pub const all: List<Puzzle> = [warm_spell, small_change, crooked_house]
 pub view Examples() {
   <div class="examples">
     for example in all key example.title {
-      <button class="plain" aria-label="Open {example.title}" on.click={hand.change_to(example)}>
+      <button class="plain" aria-label="Open {example.title}" on.click={hand.start_from(example)}>
         <Thumbnail example={example}/>
         {example.title}
       </button>

@@ -55,10 +55,11 @@ pub fn change_to(next: Puzzle) {
 
 pub fn start_from(next: Puzzle) {
   if not work.clues.is_empty() and next != work.current {
-    toasts.show("Undo brings back the puzzle that you had.")
+    toasts.show("Undo, or the New menu, brings back the puzzle that you had.")
   }
 
-  change_to(next)
+  work.open(next)
+  put_down()
 }
 
 pub fn undo() {

@@ -45,7 +45,7 @@ pub view Masthead() {
 }
 
 view NewMenu() {
-  <menus.Menu class="ghost">
+  <menus.Menu class="ghost" popup_class="new-menu">
     view label() { "New" <Icon name={icons.chevron_down}/> }
     <menus.MenuItem on.click={hand.start_from(Puzzle())}>"Empty grid"</menus.MenuItem>
     for example in examples.all key example.title {
@@ -53,5 +53,16 @@ view NewMenu() {
         "Example: {example.title}"
       </menus.MenuItem>
     }
+    for index, kept in work.shelf if not examples.all.has(kept) key index {
+      <menus.MenuItem on.click={hand.start_from(kept)}>"Back to: {describe(kept)}"</menus.MenuItem>
+    }
+    if not work.clues.is_empty() {
+      <menus.MenuItem on.click={hand.change_to(Puzzle())}>"Throw this puzzle away"</menus.MenuItem>
+    }
   </menus.Menu>
+}
+
+fn describe(kept: Puzzle) -> Text {
+  name = if kept.title.is_blank() { "Untitled" } else { kept.title[..] }
+  "{name} ({kept.clues.size.with_noun("clue", "clues")})"
 }

@@ -45,3 +45,35 @@ test "however another puzzle is opened, the setter's own outlasts the tab's hist
   fetch_back(tab)
   expect drawn(tab, ".given") == ["1", "2"]
 }
+
+test "each puzzle that was put aside is listed once, until it's thrown away" {
+  set_time_limit(120s)
+  tab = open_bench(givens("12"))
+  tab.visit(friends_address())
+  for button in [edit_it, "New", "Example: Warm Spell", "New", "Empty grid", "New"] {
+    tab.click(button)
+  }
+
+  shelved = css("[role=menuitem]", showing: "Back to")
+  expect tab.texts(shelved) == ["Back to: From Bo (3 clues)", "Back to: Untitled (2 clues)"]
+
+  // Undo puts a puzzle back on the shelf that it was taken from.
+  for button in ["Back to: Untitled (2 clues)", "Undo", "New"] { tab.click(button) }
+  for button in ["Back to: From Bo (3 clues)", "New", "Throw this puzzle away", "New"] {
+    tab.click(button)
+  }
+
+  expect tab.texts(shelved) == ["Back to: Untitled (2 clues)"]
+}
+
+test "a full shelf with long titles fits a phone, and its oldest puzzle can be reached" {
+  set_time_limit(120s)
+  tab = open_tab("/")
+  tab.resize(340, 700)
+  many = List.filled_by(40, number => Puzzle("{number}" + "W".repeat(58), givens("1")))
+  tab.store(:local, "bench", json.encode(Saved { shelf: many + [Puzzle(clues: givens("12"))] }))
+  tab.click("New")
+  expect not tab.overflows_horizontally(css("[role=menu]"))
+  tab.click("Back to: Untitled (2 clues)")
+  expect drawn(tab, ".given") == ["1", "2"]
+}
