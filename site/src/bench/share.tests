@@ -42,3 +42,13 @@ test "it warns if the puzzle is harder than the chosen skill" {
   tab.click("Share")
   expect tab.is_visible("That's harder than the skill that you chose.")
 }
+
+test "closing the dialog leaves alone a title that was given in another tab" {
+  set_time_limit(120s)
+  (first, second) = (open_bench([given(1, "A1")]), open_tab("/"))
+  for tab in [first, second] { tab.click("Share") }
+  second.type("Title", "For Ada")
+  for tab in [second, first] { tab.click("Close") }
+  second.click("Share")
+  expect second.value("Title") == "For Ada"
+}
