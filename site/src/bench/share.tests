@@ -1,6 +1,7 @@
 import test_tabs { css, open_tab }
 import /site/src/driving { cells_with, drawn, open_bench, points_of }
 import /site/src/rules/notation { cage, chain, given, region }
+import /site/src/rules/puzzle
 
 with test_tabs
 
@@ -51,4 +52,23 @@ test "closing the dialog leaves alone a title that was given in another tab" {
   for tab in [second, first] { tab.click("Close") }
   second.click("Share")
   expect second.value("Title") == "For Ada"
+}
+
+test "whatever follows typing a title, every tab and every link has it" {
+  set_time_limit(5m)
+  (typist, other) = (open_bench([given(1, "A1")]), open_tab("/"))
+  for tab in [typist, other] { tab.click("Share") }
+  typist.type("Title", "For Ada")
+  match each("nothing", "reload", "enter", "escape") {
+    "nothing" => {}
+    "reload" => typist.reload()
+    key => typist.press(key)
+  }
+
+  for tab in [typist, other] {
+    if tab.count(css(".share")) == 0 { tab.click("Share") }
+    code = tab.value("Link").cut_text("#play=").1 else panic("it should have a code")
+    expect tab.value("Title") == "For Ada"
+    expect link.decode(code) == puzzle.Puzzle("For Ada", [given(1, "A1")])
+  }
 }
