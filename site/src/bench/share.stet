@@ -10,10 +10,10 @@ import ./work
 
 pub view ShareDialog(on.close) {
   var page_address: Text = window.location.href.cut('#').0
-  var title = work.current.title
+  var has_typed = false
   var copied: (Text, Bool)? = none
 
-  live code = link.encode(work.current.titled(@title.trim()))
+  live code = link.encode(work.current)
   live address = "{@page_address}#play={@code}"
 
   action copy_link() {
@@ -23,14 +23,14 @@ pub view ShareDialog(on.close) {
     @copied = (text, await Clipboard.write(text))
   }
 
-  fn save_title() { work.change_to(work.current.titled(@title.trim())) }
-
-  fn close() {
-    save_title()
-    on.close()
+  // Each keystroke is saved, but together they're one step for Undo.
+  fn retitle(title: Str) {
+    next = work.current.titled(title)
+    if @has_typed { work.amend(next) } else { work.change_to(next) }
+    @has_typed = true
   }
 
-  <dialog.Dialog class="stack share" aria-label="Share your puzzle" on.close={close()}>
+  <dialog.Dialog class="stack share" aria-label="Share your puzzle" on.close={on.close()}>
     <h2>"Share your puzzle"</h2>
     <Preview/>
     <label>
@@ -38,8 +38,8 @@ pub view ShareDialog(on.close) {
       <input
         maxlength="60"
         placeholder="A puzzle for you"
-        value={edit @title}
-        on.change={save_title()}
+        value={work.current.title}
+        on.input={retitle(value)}
       />
     </label>
     <label>
@@ -60,7 +60,7 @@ pub view ShareDialog(on.close) {
     <div class="row">
       <button class="primary" on.click={copy_link()}><Icon name={icons.link}/>"Copy link"</button>
       <a class="button" href="#play={@code}" target="_blank">"Play it"</a>
-      <button class="ghost end" on.click={close()}>"Close"</button>
+      <button class="ghost end" on.click={on.close()}>"Close"</button>
     </div>
   </dialog.Dialog>
 }

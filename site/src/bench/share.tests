@@ -1,5 +1,5 @@
 import test_tabs { css, open_tab }
-import /site/src/driving { cells_with, drawn, open_bench, points_of }
+import /site/src/driving { cells_with, drawn, open_bench, points_of, press_keys }
 import /site/src/rules/notation { cage, chain, given, region }
 import /site/src/rules/puzzle
 
@@ -71,4 +71,17 @@ test "whatever follows typing a title, every tab and every link has it" {
     expect tab.value("Title") == "For Ada"
     expect link.decode(code) == puzzle.Puzzle("For Ada", [given(1, "A1")])
   }
+}
+
+test "a title that's typed key by key is one step for Undo" {
+  set_time_limit(120s)
+  tab = open_bench([given(1, "A1")])
+  tab.click("Share")
+  tab.focus("Title")
+  press_keys(tab, "h i space 2")
+  expect tab.value("Title") == "hi 2"
+  for button in ["Close", "Undo"] { tab.click(button) }
+  expect tab.is_disabled("Undo")
+  tab.click("Share")
+  expect tab.value("Title") == ""
 }

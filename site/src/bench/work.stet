@@ -26,6 +26,9 @@ live whole = Desk { puzzle: @current, shelf: @shelf }
 // Edits the puzzle on the bench. To go to a different one, use `open`.
 pub fn change_to(next: Puzzle) { take_step(Desk { puzzle: next, shelf: @shelf }) }
 
+// Makes an edit part of the last step.
+pub fn amend(next: Puzzle) { save(Desk { puzzle: next, shelf: @shelf }) }
+
 pub fn open(next: Puzzle) {
   var opened = copy @whole
   opened.open(next)
