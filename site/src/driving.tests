@@ -47,3 +47,10 @@ pub fn open_bench(clues: [Clue]) -> BrowserTab {
   tab.store(:local, "bench", `{"puzzle":` + json.encode(Puzzle(clues: clues)) + "}")
   tab
 }
+
+// Swipes up the grid from C5, which scrolls the page if the window is short.
+pub fn swipe_up(tab: BrowserTab) {
+  tab.finger_down(css("#grid"), 250.0, 450.0)
+  tab.finger_move(css("#grid"), 250.0, 150.0)
+  tab.finger_up()
+}

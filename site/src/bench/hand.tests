@@ -1,6 +1,6 @@
 import test_tabs { css, open_tab }
 import /site/src/driving {
-  cell, cells_with, click_cells, drag_through, drawn, hold_through, points_of,
+  cell, cells_with, click_cells, drag_through, drawn, hold_through, points_of, swipe_up,
 }
 
 with test_tabs
@@ -91,6 +91,17 @@ test "a touch that turns into a scroll picks no cell" {
   tab.finger_move(css("#grid"), 250.0, 150.0)
   tab.finger_up()
   expect tab.is_visible("Click a cell to give its digit.")
+}
+
+test "scrolling with the eraser in hand erases nothing, and a tap does" {
+  set_time_limit(120s)
+  tab = open_tab("/")
+  for button in ["Start with sudoku boxes", "Erase"] { tab.click(button) }
+  tab.resize(390, 600)
+  swipe_up(tab)
+  expect tab.count(css("#grid .region")) == 6
+  tab.tap(cell("C5"))
+  expect tab.count(css("#grid .region")) == 5
 }
 
 test "the eraser takes one clue at a time, and the digit first" {
