@@ -1,8 +1,6 @@
 .bench { display: grid; grid-template-columns: 18.5rem minmax(0, 1fr) 20rem; gap: 1rem; align-items: start; }
 .bench .middle { justify-self: center; width: min(100%, max(26rem, 100dvh - 11rem)); }
 
-/* A finger draws with these tools, and scrolls the page with the others. */
-.surface:is([data-tool=region], [data-tool=cage], [data-tool=chain]) { touch-action: none; }
 .picture .highlight { fill: #0b748026; stroke: var(--pen); stroke-width: 5; }
 .draft, .pointed { --ink: var(--pen); }
 :is(.draft, .pointed) .chain { opacity: 0.5; }

@@ -29,6 +29,7 @@
 .picture .marks text { fill: var(--pencil); font-size: 18px; }
 
 .surface { outline: none; }
+.surface.drawn-on { touch-action: none; }
 .target { fill: transparent; cursor: pointer; }
 
 /* These dashes leave just the four corners. */

@@ -86,11 +86,10 @@ test "a touch that turns into a scroll picks no cell" {
   set_time_limit(120s)
   tab = open_tab("/")
   tab.resize(390, 600)
-  tab.finger_down(css("#grid"), 250.0, 450.0)
-  expect tab.is_visible("Which digit goes in C5?")
-  tab.finger_move(css("#grid"), 250.0, 150.0)
-  tab.finger_up()
+  swipe_up(tab)
   expect tab.is_visible("Click a cell to give its digit.")
+  tab.tap(cell("C5"))
+  expect tab.is_visible("Which digit goes in C5?")
 }
 
 test "scrolling with the eraser in hand erases nothing, and a tap does" {

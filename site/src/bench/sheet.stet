@@ -17,7 +17,7 @@ pub view Sheet() {
   live board = walkthrough.shown_step?.before else work.solve.board
 
   <Surface
-    data-tool={hand.tool.name}
+    is_drawn_on={hand.tool is :region | :cage | :chain}
     cursor={hand.cursor}
     descriptions={all_cells.map(cell => describe(cell))}
     on.press={

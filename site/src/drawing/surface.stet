@@ -5,10 +5,12 @@ import ./geometry { cell_size, margin, picture_size }
 import ./picture { Paper, Square }
 
 // `descriptions` says what's in each cell, for a screen reader. A drag is a press, any number of
-// sweeps, and then either a release or, if the browser interrupts it, an abandon.
+// sweeps, and then either a release or, if the browser interrupts it, an abandon. Unless the grid
+// `is_drawn_on`, a finger's drag scrolls the page, and only its taps are passed on.
 pub view Surface(
   cursor: Cell,
   descriptions: [Text],
+  is_drawn_on: Bool = false,
   children: view(),
   on.press: Cell,
   on.sweep: Cell,
@@ -20,21 +22,34 @@ pub view Surface(
   // Only one pointer draws at a time, so a second finger can't disturb the first.
   var pointer: Int? = none
 
-  fn press(cell: Cell, down: PointerEvent) {
+  // Where a finger came down, until it turns out to be a tap or a scroll.
+  var touched: Cell? = none
+
+  fn lower(cell: Cell, down: PointerEvent) {
     if down.button != 0 or (@pointer is some(held) and held != down.id) { return }
     @pointer = down.id
+    @touched = none
+    if (down.touch or down.pen) and not is_drawn_on { @touched = cell } else { press(cell) }
+  }
+
+  fn press(cell: Cell) {
     Window.focus("grid")
     on.press(cell)
   }
 
   fn sweep(move: PointerEvent) {
-    if @pointer != move.id { return }
+    if @pointer != move.id or @touched is not none { return }
     on.sweep(geometry.cell_reached(move.x / move.width, move.y / move.height) else return)
   }
 
   fn lift(up: PointerEvent, is_interrupted: Bool) {
     if @pointer != up.id { return }
     @pointer = none
+    if @touched.take() is some(cell) {
+      if is_interrupted { return }
+      press(cell)
+    }
+
     if is_interrupted { on.abandon() } else { on.release() }
   }
 
@@ -48,6 +63,7 @@ pub view Surface(
   <svg
     id="grid"
     class="picture surface"
+    class.drawn-on={is_drawn_on}
     viewBox="{-margin} {-margin} {picture_size} {picture_size}"
     role="grid"
     aria-label="The puzzle"
@@ -75,7 +91,7 @@ pub view Surface(
             role="gridcell"
             aria-label={cell_name(cell)}
             aria-description={descriptions[cell]}
-            on.pointerdown={press(cell, event)}
+            on.pointerdown={lower(cell, event)}
             on.pointermove={}
           />
         }
