@@ -1,5 +1,6 @@
 import test_tabs { css, open_tab }
-import /site/src/driving { drawn, hold_through, press_keys }
+import /site/src/driving { drawn, hold_through, open_bench, press_keys }
+import /site/src/rules/notation { givens }
 
 with test_tabs
 
@@ -43,4 +44,11 @@ test "keys don't reach the grid from behind the help" {
   expect tab.is_visible("Cage tool")
   press_keys(tab, "3 escape")
   expect not tab.is_visible("Cage tool") and tab.is_disabled("Undo")
+}
+
+test "Delete on one clue in the list doesn't erase another" {
+  tab = open_bench(givens("12"))
+  tab.focus("Remove the 2 at B1")
+  tab.press("delete")
+  expect drawn(tab, ".given").has("1")
 }
