@@ -52,3 +52,23 @@ test "Delete on one clue in the list doesn't erase another" {
   tab.press("delete")
   expect drawn(tab, ".given").has("1")
 }
+
+test "a key changes the cursor's cell only while the grid has the focus, and so shows the cursor" {
+  set_time_limit(5m)
+  tab = open_bench(givens("12"))
+  key = each("delete", "backspace", "3")
+  for control in ["Remove the 2 at B1", "Digit", "Other ideas", "Share", "New"] {
+    tab.press_in(control, key)
+    expect drawn(tab, ".given") == ["1", "2"]
+  }
+
+  tab.press_in(css("#grid"), key)
+  expect drawn(tab, ".given").join("") == if key == "3" { "23" } else { "2" }
+}
+
+test "a clue that's half drawn takes its number from anywhere" {
+  tab = open_tab("/")
+  tab.press_in(css("#grid"), "right")
+  tab.press_in("Cancel", "3")
+  expect tab.texts(css(".clue-list li")) == ["3 at B1"]
+}
