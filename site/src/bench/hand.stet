@@ -135,8 +135,6 @@ pub fn move_to(cell: Cell) {
 }
 
 pub fn type_digit(digit: Int) {
-  if @tool is :digit { @draft.press(@cursor) }
-
   // No cage adds up to 1 or 2, so those can only begin a longer total.
   if @tool is :cage and @tens == 0 and 1 <= digit <= 2 {
     @tens = digit

@@ -25,14 +25,21 @@ fn command(id: Shortcut, label: Str, keys: Str) -> Command<Shortcut> { Command {
 pub fn press(key: KeyEvent) {
   if @listener.press(key, @commands) is some(shortcut) { return run(shortcut) }
   if key.in_text_field or key.ctrl or key.meta or key.alt { return }
-  if key.key == "Backspace" { hand.erase() }
-  if key.key.parse_digits(10) is some(number) { hand.type_digit(number) }
+  if key.key == "Backspace" and shows_cursor() { hand.erase() }
+  number = key.key.parse_digits(10) else return
+  if hand.tool is :digit and shows_cursor() { hand.move_to(hand.cursor) }
+  hand.type_digit(number)
+}
+
+// The cursor is hidden unless the grid has the focus, and then no key may act on its cell.
+fn shows_cursor() -> Bool {
+  Window.find("#grid", "id").any(((_, has_focus)) => has_focus)
 }
 
 fn run(shortcut: Shortcut) {
   match shortcut {
     :take_tool(tool) => hand.pick_up(tool)
-    :erase => hand.erase()
+    :erase => if shows_cursor() { hand.erase() }
     :cancel => hand.put_down()
     :undo => hand.undo()
     :redo => hand.redo()
