@@ -1,6 +1,7 @@
 import test_tabs { css, open_tab }
 import /site/src/driving { drawn, hold_through, open_bench, press_keys }
 import /site/src/rules/notation { givens }
+import /site/src/rules/puzzle { boxes }
 
 with test_tabs
 
@@ -71,4 +72,11 @@ test "a clue that's half drawn takes its number from anywhere" {
   tab.press_in(css("#grid"), "right")
   tab.press_in("Cancel", "3")
   expect tab.texts(css(".clue-list li")) == ["3 at B1"]
+}
+
+test "Backspace takes back half a total, and not the region under the cage" {
+  tab = open_bench(boxes)
+  tab.focus(css("#grid"))
+  press_keys(tab, "c space right space 1 backspace 7")
+  expect tab.count(css("#grid .region")) == 6 and drawn(tab, ".cage-total") == ["7"]
 }
