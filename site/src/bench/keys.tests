@@ -1,6 +1,7 @@
 import test_tabs { css, open_tab }
 import /site/src/driving { drawn, hold_through, open_bench, press_keys }
-import /site/src/rules/notation { givens }
+import /site/src/rules/clue { Clue }
+import /site/src/rules/notation { cage, givens, region }
 import /site/src/rules/puzzle { boxes }
 
 with test_tabs
@@ -79,4 +80,27 @@ test "Backspace takes back half a total, and not the region under the cage" {
   tab.focus(css("#grid"))
   press_keys(tab, "c space right space 1 backspace 7")
   expect tab.count(css("#grid .region")) == 6 and drawn(tab, ".cage-total") == ["7"]
+}
+
+test "a slip in a total that's been backspaced leaves no trace" {
+  set_time_limit(5m)
+  under: List<Clue> = if each(false, true) { [region("A1 B1"), cage(3, "A1 B1")] } else { [] }
+  tab = open_bench(under)
+  tab.focus(css("#grid"))
+  for slip in ["1", "2", "0", "1 5"] {
+    for (keys, total) in [("7", "7"), ("1 0", "10")] {
+      // This picks up the cage if it's there, and otherwise draws it.
+      press_keys(
+        tab,
+        if drawn(tab, ".cage-total").is_empty() { "c space right space" } else { "c space" },
+      )
+      press_keys(tab, slip + " backspace".repeat(slip.words().list().size) + " {keys}")
+      expect drawn(tab, ".cage-total") == [total]
+      expect tab.count(css("#grid .region")) == under.count(it => it.rule is :region)
+    }
+  }
+
+  // With nothing typed, Backspace erases the cage that's been picked up.
+  press_keys(tab, "space backspace")
+  expect drawn(tab, ".cage-total").is_empty()
 }
