@@ -23,8 +23,9 @@ pub var cursor: Cell = 0
 pub var draft = Sketch { kind: :given }
 var gesture: Gesture? = none
 
-// The first digit of a total that's half typed.
-var tens = 0
+// Once typing a total has begun, this is its first digit, or 0 if that's still to come.
+var tens: Int? = none
+pub live is_typing_total = @tens is not none
 
 // The clue that the setter is pointing at in a list, which the grid picks out.
 pub var pointed: Clue? = none
@@ -42,7 +43,7 @@ pub fn pick_up(next: Tool) {
 pub fn put_down() {
   @draft.cells = []
   @gesture = none
-  @tens = 0
+  @tens = none
   @pointed = none
 }
 
@@ -78,7 +79,7 @@ pub fn add_boxes() { change_to(Puzzle(work.current.title, work.clues + boxes)) }
 
 pub fn press(cell: Cell) {
   @cursor = cell
-  @tens = 0
+  @tens = none
   if @tool is :erase { erase() }
   if @tool.draws is none { return }
   @gesture = Gesture { earlier: @draft.cells }
@@ -131,17 +132,16 @@ fn clue_under_cursor(kind: Kind) -> Clue? {
 
 pub fn move_to(cell: Cell) {
   @cursor = cell
+  @tens = none
   if @tool is :digit { @draft.press(cell) }
 }
 
 pub fn type_digit(digit: Int) {
-  // No cage adds up to 1 or 2, so those can only begin a longer total.
-  if @tool is :cage and @tens == 0 and 1 <= digit <= 2 {
-    @tens = digit
-    return
-  }
+  typed = (@tens else 0) * 10 + digit
+  if @choices.first_where(clue => clue.number() == typed) is some(clue) { return add(clue) }
 
-  typed = @tens * 10 + digit
-  @tens = 0
-  if @choices.first_where(clue => clue.number() == typed) is some(clue) { add(clue) }
+  // No cage adds up to 1 or 2, so those can only begin a longer total.
+  if @tool is :cage and not @choices.is_empty() { @tens = if typed <= 2 { typed } else { 0 } }
 }
+
+pub fn restart_total() { @tens = 0 }

@@ -25,7 +25,10 @@ fn command(id: Shortcut, label: Str, keys: Str) -> Command<Shortcut> { Command {
 pub fn press(key: KeyEvent) {
   if @listener.press(key, @commands) is some(shortcut) { return run(shortcut) }
   if key.in_text_field or key.ctrl or key.meta or key.alt { return }
-  if key.key == "Backspace" and shows_cursor() { hand.erase() }
+  if key.key == "Backspace" {
+    if hand.is_typing_total { hand.restart_total() } else if shows_cursor() { hand.erase() }
+  }
+
   number = key.key.parse_digits(10) else return
   if hand.tool is :digit and shows_cursor() { hand.move_to(hand.cursor) }
   hand.type_digit(number)
