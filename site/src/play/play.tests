@@ -100,3 +100,9 @@ test "a damaged link says so" {
   tab.click("Go to the bench")
   expect tab.is_visible("0 of 36 cells")
 }
+
+test "the bench's key for Redo doesn't take back another move" {
+  tab = open_tab(address_of([]))
+  press_keys(tab, "1 right 2 ctrl+z ctrl+shift+z")
+  expect drawn(tab, ".written") == ["1", "2"]
+}
