@@ -106,3 +106,20 @@ test "the bench's key for Redo doesn't take back another move" {
   press_keys(tab, "1 right 2 ctrl+z ctrl+shift+z")
   expect drawn(tab, ".written") == ["1", "2"]
 }
+
+test "every kind of move that's undone can be redone" {
+  set_time_limit(120s)
+  tab = open_tab(address_of([]))
+  var sheets: List<List<Text>> = [drawn(tab, ":is(.written, .marks text)")]
+  for keys in ["1", "2", "right n 3", "4", "backspace", "left delete"] {
+    press_keys(tab, keys)
+    sheets.push(drawn(tab, ":is(.written, .marks text)"))
+  }
+
+  for (key, in_turn) in [("ctrl+z", sheets.reversed()), ("ctrl+shift+z", sheets)] {
+    for sheet in in_turn {
+      expect drawn(tab, ":is(.written, .marks text)") == sheet
+      tab.press(key)
+    }
+  }
+}
