@@ -50,6 +50,12 @@ pub view Play(puzzle: Puzzle) {
     if @history.undo(edit restored) { @saved.set(restored) }
   }
 
+  fn put_back() {
+    @help = none
+    var restored = copy @saved.value
+    if @history.redo(edit restored) { @saved.set(restored) }
+  }
+
   // Asking again moves on through a hint's steps. The cursor goes to the cell that it's about.
   fn ask_for_hint() {
     next = @help?.continued() else find_hint(puzzle.clues, @entries)
@@ -60,7 +66,7 @@ pub view Play(puzzle: Puzzle) {
   fn press_key(key: KeyEvent) {
     if key.alt { return }
     match (key.ctrl or key.meta, key.key.lower_ascii()) {
-      (true, "z") => take_back()
+      (true, "z") => if key.shift { put_back() } else { take_back() }
       (true, _) => return
       (_, "backspace" | "delete") => make(:rub_out)
       (_, "n") => @is_noting = not @is_noting
