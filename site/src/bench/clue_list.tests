@@ -1,4 +1,4 @@
-import test_tabs { css, open_tab }
+import test_tabs { css, open_tab, wait }
 import /site/src/driving { drawn, open_bench, points_of }
 import /site/src/rules/notation { cage, chain, given, region }
 
@@ -26,4 +26,18 @@ test "an example opens, and clearing it can be undone" {
   expect tab.is_visible("0 of 36 cells") and tab.has_text(css(".toasts"), "Undo")
   tab.click("Undo")
   expect tab.is_visible("11 clues")
+}
+
+test "the pointer and the keyboard can both find what a spare clue does to the grade" {
+  set_time_limit(120s)
+  tab = open_bench(examples.all[1].clues + [given(3, "A1")])
+  wait(1s)
+  if each("pointer", "keyboard") == "pointer" {
+    tab.hover("Remove the 3 at A1")
+  } else {
+    tab.press_in("Explain", "tab")
+  }
+
+  wait(1s)
+  expect tab.is_visible("Without it, the hardest technique is Rule of 21.")
 }
