@@ -1,4 +1,4 @@
-import test_tabs { css, open_tab }
+import test_tabs { css, open_tab, wait }
 import ./bench/examples
 import ./driving { cell }
 
@@ -25,4 +25,17 @@ test "clicking at random breaks neither screen" with test_tabs {
   tab = open_tab(each("/", "/#play={link.encode(examples.all[0])}"))
   tab.run_random_steps(40)
   expect tab.count(css("#grid")) == 1
+}
+
+test "every tip on the bench is on something that the keyboard can reach" with test_tabs {
+  set_time_limit(120s)
+  tab = open_tab("/")
+  tab.click("Open Small Change")
+  tab.type("The solver's skill", each("Up to fiendish", "Up to gentle"))
+  for key in ["right", "x"] {
+    tab.press_in(css("#grid"), key)
+    wait(1s)
+    expect tab.count(css("button[data-tip]")) > 0
+    expect tab.texts(css("[data-tip]:not(button):not(:has(button[data-tip]))")) == []
+  }
 }
