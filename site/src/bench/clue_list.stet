@@ -42,12 +42,11 @@ view ClueGroup(kind: Kind) {
 
 view ClueTag(clue: Clue) {
   live spare = adviser.spares.first_where(it => it.clue == clue)
+  live tip = (@spare?.grade).map(grade => "Without it, the hardest technique is {grade.label}.")
 
   <li
     class.spare={@spare is not none}
-    data-tip={
-      if @spare?.grade is some(grade) { "Without it, the hardest technique is {grade.label}." }
-    }
+    data-tip={@tip}
     on.pointerenter={hand.point_out(clue)}
     on.pointerleave={hand.point_out(none)}
     on.focusin={hand.point_out(clue)}
@@ -55,7 +54,12 @@ view ClueTag(clue: Clue) {
   >
     <span>{short_name(clue)}</span>
     if @spare is not none { <em>" spare"</em> }
-    <button class="plain" aria-label="Remove {clue.name()}" on.click={hand.remove(clue)}>
+    <button
+      class="plain"
+      aria-label="Remove {clue.name()}"
+      data-tip={@tip}
+      on.click={hand.remove(clue)}
+    >
       <Icon name={icons.x}/>
     </button>
   </li>
