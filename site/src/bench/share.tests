@@ -100,3 +100,22 @@ test "it warns that a puzzle can't be solved, when only the search has found tha
   wait(1s)
   expect tab.has_text(css(".preview"), "can't solve this")
 }
+
+test "it says that a puzzle can't be solved just when the bench finds that no grid fits" {
+  set_time_limit(5m)
+  tab = open_bench(each(two_rows_of_cages(13), two_rows_of_cages(14), [
+    cage(3, "A1 B1"), cage(3, "C1 D1"),
+  ]))
+  tab.type("The solver's skill", each("Up to gentle", "Up to fiendish"))
+  wait(1s)
+  has_no_answer = tab.has_text(css(".bench"), "grid fits")
+  tab.click("Share")
+  always(
+    () => tab.has_text(css(".preview"), "can't solve this") == has_no_answer,
+    () => {
+      tab.type("Title", "For Ada")
+      wait(1s)
+    },
+  )
+  expect tab.has_text(css(".preview"), "may have to guess") == not has_no_answer
+}
