@@ -1,4 +1,6 @@
 // Everything about a puzzle that takes many solves to find out.
+import /site/src/rules/clue { Clue, solves }
+import /site/src/rules/grid { Answer }
 import /site/src/rules/puzzle { Puzzle }
 import /site/src/solver/solver { solve }
 import /site/src/solver/technique { Level }
@@ -54,6 +56,7 @@ pub fn Question.review(self) -> Review {
 // A review that's kept for later. It can only be read by asking the same question again.
 pub type Reviewed { question: Question, findings: Review }
   claim @findings == @question.review()
+  claim if @findings is :stalled(answers, _) { answers.is_true_of(@question.puzzle.clues) }
 
 pub fn Reviewed.new(question: Question) -> Reviewed {
   claim result.question == question
@@ -66,4 +69,13 @@ pub fn Reviewed.reply_to(self, question: Question) -> Review? {
   claim if result is some(findings) { findings == question.review() }
 
   if question == @question { @findings } else { none }
+}
+
+// This much of a review holds whatever the title and the skill are.
+pub fn Reviewed.shows_no_answer_to(self, clues: [Clue]) -> Bool {
+  claim if result {
+    every answer: Answer { not solves(answer, clues) }
+  }
+
+  @question.puzzle.clues == clues and @findings is :stalled(:impossible, _)
 }

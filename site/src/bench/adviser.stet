@@ -21,6 +21,8 @@ pub live offered: List<Clue> = if @findings is some(:stalled(_, offers)) {
   []
 }
 
+pub live has_no_answer = @latest?.shows_no_answer_to(work.clues) else false
+
 pub fn think_again() { @seed += 1 }
 
 // The adviser works for as long as this is drawn.

@@ -6,6 +6,7 @@ import /site/src/drawing/picture { Clues, Paper }
 import /site/src/drawing/symbols { LevelBadge }
 import /site/src/rules/link
 import /site/src/solver/solver { solve }
+import ./adviser
 import ./work
 
 pub view ShareDialog(on.close) {
@@ -93,8 +94,10 @@ view Preview() {
         <p class="warning">
           match @report.outcome {
             :solved(_) => "Every cell is given, so your friend will have nothing to do."
-            :undecided => "This puzzle is still undecided, so your friend may have to guess."
-            :broken(_) => "These clues contradict each other, so your friend can't solve this."
+            :undecided
+              if not adviser.has_no_answer => "This puzzle is still undecided, so your friend may have to guess."
+            :undecided
+              | :broken(_) => "These clues contradict each other, so your friend can't solve this."
           }
         </p>
       }

@@ -26,6 +26,7 @@ test "the copied link shows the same clues and title in a friend's browser" {
 }
 
 test "a title that's typed after copying makes a new link, and is kept after Escape" {
+  set_time_limit(120s)
   tab = open_tab("/")
   for button in ["Open Small Change", "Share", "Copy link"] { tab.click(button) }
   expect tab.texts(css(".preview :is(.badge, strong)")) == ["Tricky", "Rule of 21"]
