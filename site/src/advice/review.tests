@@ -1,3 +1,5 @@
+import /site/src/rules/notation { cage }
+import /site/src/rules/puzzle { boxes }
 import /site/src/solver/trials { random_puzzle }
 
 test "the spare clues and Trim are for the chosen skill" {
@@ -9,4 +11,15 @@ test "the spare clues and Trim are for the chosen skill" {
   expect spares.map(it => it.clue)
     == built.clues.filter(gone => solve(built.clues.filter(it => it != gone), skill).is_solved())
   expect solve(lean.clues, skill).is_solved()
+}
+
+test "a search that finds an answer, and then runs out of guesses, still leads to suggestions" {
+  set_time_limit(120s)
+  cages = [
+    cage(21, "F6 F5 F4 F3 F2 E4"), cage(21, "B6 B5 B4 A5 A6 B3"), cage(16, "A2 A3 A4 A1"),
+    cage(8, "D3 D4"), cage(11, "C2 B2 C3"), cage(5, "D6 E6"), cage(7, "E3 E2"),
+  ]
+  asked = Question { puzzle: Puzzle(clues: boxes + cages), skill: :fiendish, seed: 1 }
+  :stalled(answers, offers) = asked.review() else panic("it's undecided")
+  expect answers.example() is not none and not offers.is_empty()
 }
