@@ -44,13 +44,20 @@ pub fn find_answers(clues: [Clue], seed: Int, budgets: [Size] = usual_budgets) -
   for budget in budgets {
     search.guesses_left = budget
     search.explore(start)
-    if search.found.size > 1 { return :several(search.found[0]) }
-    if search.guesses_left > 0 {
-      return if search.found.first() is some(answer) { :one(answer) } else { :impossible }
-    }
+    if search.found.size > 1 or search.guesses_left > 0 { break }
   }
 
-  :unknown
+  search.conclusion()
+}
+
+fn Search.conclusion(self) -> Answers {
+  // Once any answer has been found, the clues aren't doubted, and suggestions have one to agree
+  // with.
+  claim (result.example() is none) == @found.is_empty()
+
+  if @found.size > 1 { return :several(@found[0]) }
+  if @guesses_left == 0 { return :unknown }
+  if @found.first() is some(answer) { :one(answer) } else { :impossible }
 }
 
 fn Search.explore(edit self, board: Board) {

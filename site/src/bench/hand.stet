@@ -141,7 +141,9 @@ pub fn type_digit(digit: Int) {
   if @choices.first_where(clue => clue.number() == typed) is some(clue) { return add(clue) }
 
   // No cage adds up to 1 or 2, so those can only begin a longer total.
-  if @tool is :cage and not @choices.is_empty() { @tens = if typed <= 2 { typed } else { 0 } }
+  if @tool is :cage and not @choices.is_empty() {
+    @tens = if typed <= 2 { typed } else { 0 }
+  }
 }
 
 pub fn restart_total() { @tens = 0 }
