@@ -7,7 +7,7 @@ import /site/src/solver/board { Board, obeys }
 import /site/src/solver/clash { find_clash }
 import /site/src/solver/solver { solve }
 
-pub type Answers = impossible | one(Answer) | several(Answer) | unknown
+pub type Answers = impossible | one(Answer) | at_least_one(Answer) | several(Answer) | unknown
 
 // What the page tells the setter in each case.
 pub spec fn Answers.is_true_of(self, clues: [Clue]) -> Bool {
@@ -16,6 +16,7 @@ pub spec fn Answers.is_true_of(self, clues: [Clue]) -> Bool {
     :one(found) => solves(found, clues) and every other: Answer {
       if solves(other, clues) { other == found }
     }
+    :at_least_one(found) => solves(found, clues)
     :several(found) => solves(found, clues)
       and any other: Answer { solves(other, clues) and other != found }
     :unknown => true
@@ -24,7 +25,7 @@ pub spec fn Answers.is_true_of(self, clues: [Clue]) -> Bool {
 
 pub fn Answers.example(self) -> Answer? {
   match self {
-    :one(answer) | :several(answer) => answer
+    :one(answer) | :at_least_one(answer) | :several(answer) => answer
     :impossible | :unknown => none
   }
 }
@@ -47,6 +48,10 @@ pub fn find_answers(clues: [Clue], seed: Int, budgets: [Size] = usual_budgets) -
     if search.found.size > 1 or search.guesses_left > 0 { break }
   }
 
+  prove if search.found.size > 1 {
+    solves(search.found[1], clues) and search.found[1] != search.found[0]
+  }
+
   search.conclusion()
 }
 
@@ -55,9 +60,12 @@ fn Search.conclusion(self) -> Answers {
   // with.
   claim (result.example() is none) == @found.is_empty()
 
-  if @found.size > 1 { return :several(@found[0]) }
-  if @guesses_left == 0 { return :unknown }
-  if @found.first() is some(answer) { :one(answer) } else { :impossible }
+  was_cut_short = @guesses_left == 0
+  match @found.size {
+    0 => if was_cut_short { :unknown } else { :impossible }
+    1 => if was_cut_short { :at_least_one(@found[0]) } else { :one(@found[0]) }
+    else => :several(@found[0])
+  }
 }
 
 fn Search.explore(edit self, board: Board) {

@@ -20,10 +20,10 @@ fn count_plainly(edit entries: Entries, rules: [Clue], from: Int = 0) -> Int {
 }
 
 table count_of(answers: Answers) -> Int? {
-  :impossible => 0
-  :one(_)     => 1
-  :several(_) => 2
-  :unknown    => none
+  :impossible                  => 0
+  :one(_)                      => 1
+  :several(_)                  => 2
+  :at_least_one(_) or :unknown => none
 }
 
 test "it agrees with a plain count, as clues are added until no answer is left" {
@@ -44,13 +44,17 @@ test "it agrees with a plain count, as clues are added until no answer is left" 
       :impossible => expect expected == 0
       :one(answer) => expect expected == 1 and solves(answer, mixed.clues)
       :several(answer) => expect expected == 2 and solves(answer, mixed.clues)
-      :unknown => panic("these are small enough to search")
+      :at_least_one(_) | :unknown => panic("these are small enough to search")
     }
 
     // With few guesses it may give up, but it never says anything else.
     for budget in [0, 1, 5, 20] {
       hurried = find_answers(mixed.clues, 1, budgets: [Size(budget)])
-      expect hurried is :unknown or count_of(hurried) == expected
+      if hurried is :at_least_one(answer) {
+        expect solves(answer, mixed.clues)
+      } else {
+        expect hurried is :unknown or count_of(hurried) == expected
+      }
     }
 
     if expected == 0 { break }
@@ -75,14 +79,15 @@ expect find_answers([], 1) is :several(_)
 test "running out of guesses is never taken for having no answer, or just one" {
   // Each of this puzzle's two answers takes four guesses to reach.
   two_ways = givens(".23.56 .56.23 231564 564231 312645 645312")
-  expect find_answers(two_ways, 1, budgets: [Size(each(0..8))]) is :unknown
+  expect find_answers(two_ways, 1, budgets: [Size(each(0..4))]) is :unknown
+  expect find_answers(two_ways, 1, budgets: [Size(each(4..8))]) is :at_least_one(_)
   expect find_answers(two_ways, 1, budgets: [8]) is :several(_)
 }
 
 test "an answer that's found again in a later try isn't counted twice" {
   two_ways = givens(".23.56 .56.23 231564 564231 312645 645312")
   outcomes = List.filled_by(20, seed => find_answers(two_ways, seed, budgets: [4, 4]))
-  expect outcomes.any(it => it is :unknown) and outcomes.any(it => it is :several(_))
+  expect outcomes.any(it => it is :at_least_one(_)) and outcomes.any(it => it is :several(_))
 }
 
 test "it gives up on regions that take too long to rule out" {

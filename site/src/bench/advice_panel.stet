@@ -43,10 +43,11 @@ view Offers(answers: Answers, offers: [Suggestion]) {
 }
 
 table diagnosis(answers: Answers) -> Str {
-  :several(_) => "So far there's more than one answer."
-  :one(_)     => "Trial and error finds just one answer, but these techniques can't reach it."
-  :impossible => "Trial and error finds that no grid fits these clues, so another won't help. Undo or erase one."
-  :unknown    => "Trial and error gave up on these clues, which may contradict each other."
+  :several(_)      => "So far there's more than one answer."
+  :at_least_one(_) => "Trial and error found an answer, and gave up looking for another."
+  :one(_)          => "Trial and error finds just one answer, but these techniques can't reach it."
+  :impossible      => "Trial and error finds that no grid fits these clues, so another won't help. Undo or erase one."
+  :unknown         => "Trial and error gave up on these clues, which may contradict each other."
 }
 
 view Offer(offer: Suggestion) {
