@@ -11,6 +11,19 @@ It's written in Stet, whose pages are experimental. It has only been tried in Ch
     stet test           # runs the tests, some of them in Chromium
     stet release        # writes the site to site/dist, which works from any folder of a static host
 
+## Open questions for the owner
+
+- **Should the search try harder?** When it gives up without finding an answer, there are no suggestions.
+  That's so for about 1 in 200 unfinished puzzles made of cages, and for some regions that have no answer.
+  **Other ideas** tries afresh, and sometimes helps. A longer or cleverer search would take more time.
+- **Should a link have a checksum?** One that's cut short is refused, but about 1 in 100 with a single
+  wrong character opens as a different puzzle. A checksum needs a second format, beside the links that
+  were already sent.
+- **Should saved work outlast a browser's crash?** A crash can lose the last minute of edits. Stet's
+  `:unsent` storage would keep them, but what's already saved would have to be moved there.
+- **Should the friend's page search too?** It calls a puzzle undecided if only the search can tell that it
+  has no answer, though the setter is told that.
+
 ## Using it
 
 Every row and column holds 1 to 6. The rest is up to you.
@@ -31,6 +44,8 @@ reloaded, or another tab makes a change.
 - A region, a cage or a chain has two to six cells, and never repeats a digit. Regions and cages join
   at edges, and a chain may also go through corners.
 - Two clues of one kind can't share a cell, so a new one replaces those that it overlaps.
+- On the bench, keys act on the cursor's cell only while the grid has the focus. A finger draws with the
+  Region, Cage and Chain tools. Otherwise its drag scrolls the page, and changes nothing.
 - The solver takes the easiest technique that finds anything, and uses it everywhere at once. The cells
   that fall together are a wave, and share a color.
 
@@ -44,7 +59,8 @@ reloaded, or another tab makes a change.
 - Only a solved puzzle has a grade or spare clues. Each spare clue can go alone, but perhaps not with
   another, so Trim checks again after each one. It leaves the regions.
 - When the solver stalls, a limited search by trial and error says whether there are several answers,
-  one or none, or that it gave up. The verdict stays Undecided whatever that finds.
+  one or none, or that it gave up, with or without finding one. The verdict stays Undecided whatever
+  that finds.
 - An undecided or contradictory puzzle can be shared, and both you and your friend are warned. The
   friend's page grades with all twelve techniques, and any grid that obeys the clues wins.
 
@@ -55,15 +71,16 @@ These are proved, for every call that returns. A solve is proved to end, though 
 | Proved | Where the proof stops | In site/src |
 |-|-|-|
 | A clue is called spare only if the solver, at the chosen skill, still finishes without it. In a solved puzzle no such clue is missed. | That the page asks about the puzzle and the skill on the bench is tested. | advice/spare.stet, advice/review.stet |
-| A trimmed puzzle still finishes at that skill, gains no clue, and keeps its title and regions. If any other clue is spare, Trim removes something, and each one that it keeps was needed when its turn came. | That only regions are spare afterward is tested. | advice/spare.stet, advice/review.stet |
+| A trimmed puzzle still finishes at that skill, gains no clue, and keeps its title and regions. If any other clue is spare, Trim removes something, and each one that it keeps was needed at some stage between the whole puzzle and the trimmed one. | That only regions are spare afterward is tested. | advice/spare.stet, advice/review.stet |
 | Spare clues and suggestions that were kept can only be read back for the same puzzle and skill. | The same rule for the figures on digits and totals is tested. | advice/review.stet |
 | A solve that leaves a cell blank is Undecided, unless it reports a Contradiction. It's only Undecided when every technique within the skill finds nothing. | That a technique finds all that it should is tested. | solver/solver.stet |
 | A solve starts from the givens alone, and its steps account for every change after that. Each step changes something, and comes from the technique that it names, which was the easiest to find anything as its round began. | That a technique does what its name says, and explains it truly, is tested. | solver/solver.stet |
 | The grade is the hardest technique among those steps. It's within the skill, and at some point nothing easier found anything. | That a skill below the grade stalls, and any other gives the same grade, is tested. | solver/report.stet, solver/solver.stet |
-| When the search finds that there's more than one answer, just one or none, that's true. | The proof lets it give up on any puzzle. That it settles ordinary ones is tested. | advice/search.stet |
+| When the search finds that there's more than one answer, at least one, just one or none, that's true. If it found any answer, it reports one. | The proof lets it give up on any puzzle. That it settles ordinary ones is tested. | advice/search.stet |
 | A suggestion replaces none of your clues, and leaves the puzzle an answer. Its figures, and those on digits and totals, are what the solver does with that clue at the chosen skill. | That any are offered, and their order, is tested. | advice/suggest.stet, advice/review.stet, advice/forecast.stet |
 | A link's code reads back as exactly the same clues and title, and giving a title changes no clue. | Putting a code into an address and taking it out is tested. So is reading links that were already sent, with fixed codes for every kind of clue. | rules/link.stet, rules/puzzle.stet |
-| A hint never calls a digit a mistake if some answer has it there. If some answer has all the player's digits, a hint's steps are true of it, and there's no dead end or conflict. A grid wins exactly when it's full and obeys the clues. | That real mistakes and conflicts are pointed out is tested. | advice/hint.stet, rules/game.stet |
+| A hint never calls a digit a mistake if some answer has it there. If some answer has all the player's digits, a hint's steps are true of it, and there's no dead end or conflict. A grid wins exactly when it's full and obeys the clues. | That real mistakes and conflicts are pointed out, and that hints lead to a win, is tested. | advice/hint.stet, rules/game.stet |
+| Opening another puzzle loses none that has a clue, on the bench or in the New menu. | That the page always opens puzzles that way, saves them and lists them is tested. | rules/desk.stet |
 
 **The verdict is checked on every solve.** Each deduction goes to a small proved referee, which tries
 every way to fill the cells that it cites, and a finished grid is checked against the clues. If either
