@@ -53,7 +53,7 @@ pub fn Question.review(self) -> Review {
   }
 }
 
-// A review that's kept for later. It can only be read by asking the same question again.
+// A review that's kept for later. Its advice can only be read by asking the same question again.
 pub type Reviewed { question: Question, findings: Review }
   claim @findings == @question.review()
   claim if @findings is :stalled(answers, _) { answers.is_true_of(@question.puzzle.clues) }

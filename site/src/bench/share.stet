@@ -92,12 +92,12 @@ view Preview() {
         }
       } else {
         <p class="warning">
-          match @report.outcome {
-            :solved(_) => "Every cell is given, so your friend will have nothing to do."
-            :undecided
-              if not adviser.has_no_answer => "This puzzle is still undecided, so your friend may have to guess."
-            :undecided
-              | :broken(_) => "These clues contradict each other, so your friend can't solve this."
+          if @report.is_solved() {
+            "Every cell is given, so your friend will have nothing to do."
+          } else if @report.outcome is :broken(_) or adviser.has_no_answer {
+            "These clues contradict each other, so your friend can't solve this."
+          } else {
+            "This puzzle is still undecided, so your friend may have to guess."
           }
         </p>
       }
