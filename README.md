@@ -11,19 +11,6 @@ It's written in Stet, whose pages are experimental. It has only been tried in Ch
     stet test           # runs the tests, some of them in Chromium
     stet release        # writes the site to site/dist, which works from any folder of a static host
 
-## Open questions for the owner
-
-- **Should the search try harder?** When it gives up without finding an answer, there are no suggestions.
-  That's so for about 1 in 200 unfinished puzzles made of cages, and for some regions that have no answer.
-  **Other ideas** tries afresh, and sometimes helps. A longer or cleverer search would take more time.
-- **Should a link have a checksum?** One that's cut short is refused, but about 1 in 100 with a single
-  wrong character opens as a different puzzle. A checksum needs a second format, beside the links that
-  were already sent.
-- **Should saved work outlast a browser's crash?** A crash can lose the last minute of edits. Stet's
-  `:unsent` storage would keep them, but what's already saved would have to be moved there.
-- **Should the friend's page search too?** It calls a puzzle undecided if only the search can tell that it
-  has no answer, though the setter is told that.
-
 ## Using it
 
 Every row and column holds 1 to 6. The rest is up to you.
@@ -36,8 +23,17 @@ Every row and column holds 1 to 6. The rest is up to you.
 - **Trim** the spare clues once it's solved, and **Share** it. The link holds the whole puzzle.
 
 Your bench, and a friend's progress, are kept in the browser. When you open another puzzle, the one that you
-had waits in the **New** menu, until you go back to it and throw it away. Undo lasts until the page is
-reloaded, or another tab makes a change.
+had waits in the **New** menu, with a small picture of its clues, until you go back to it and throw it away.
+Only the puzzle on the bench can be thrown away, by an item that stands apart from the drafts. Undo lasts
+until the page is reloaded, or another tab makes a change.
+
+## Limits
+
+- **Links have no checksum,** since they're copied and not retyped, and one format is simpler. One that's
+  cut short is refused, but about 1 in 100 with a single wrong character opens as a different puzzle.
+- **Saved work may not outlast a browser's crash,** which can lose the last minute of edits.
+- **The search by trial and error can give up,** and the bench then says so. If it found no answer, there
+  are no suggestions. **Other ideas** tries afresh, and sometimes helps.
 
 ## What was decided where the brief is silent
 
