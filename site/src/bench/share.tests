@@ -1,7 +1,7 @@
 import test_tabs { css, open_tab, wait }
 import /site/src/driving { cells_with, drawn, open_bench, points_of, press_keys }
 import /site/src/rules/clue { Clue, Total }
-import /site/src/rules/notation { cage, chain, given, region }
+import /site/src/rules/notation { cage, chain, given, jigsaw, region }
 import /site/src/rules/puzzle
 
 with test_tabs
@@ -119,4 +119,24 @@ test "it says that a puzzle can't be solved just when the bench finds that no gr
     },
   )
   expect tab.has_text(css(".preview"), "may have to guess") == not has_no_answer
+}
+
+test "the bench and Share both say that an impossible jigsaw can't be solved" {
+  set_time_limit(120s)
+  tab = open_bench(
+    jigsaw(
+      each(
+        "aaaadd abbbbd accbbd eccccd effffd eeeeff",
+        "aaaddd aaadff ccddbf ccccbf eeebbf eeebbf",
+        "caaaaa cabbdd cbbbbd ceeddd ccefff eeefff",
+        "aaaabb accbbd accbfd eccbfd eeeffd eeffdd",
+      )
+    )
+  )
+  expect tab.is_visible("Undecided") and tab.is_visible("Trying things out…")
+  wait(1s)
+  expect tab.has_text(css(".advice"), "no grid fits these clues")
+  expect tab.is_visible("Undecided") and tab.count(css(".offer")) == 0
+  tab.click("Share")
+  expect tab.has_text(css(".preview"), "your friend can't solve this")
 }
