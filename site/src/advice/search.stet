@@ -2,7 +2,7 @@
 // It gives suggestions an answer to agree with, and tells the setter why a solve has stalled.
 import random { Rng }
 import /site/src/rules/clue { Clue, lines, solves }
-import /site/src/rules/grid { Answer, all_cells }
+import /site/src/rules/grid { Answer, all_cells, side }
 import /site/src/solver/board { Board, obeys }
 import /site/src/solver/clash { find_clash }
 import /site/src/solver/solver { solve }
@@ -40,6 +40,9 @@ type Search { rules: List<Clue>, rng: Rng, guesses_left: Size = 0, found: List<A
 pub fn find_answers(clues: [Clue], seed: Int, budgets: [Size] = usual_budgets) -> Answers {
   claim result.is_true_of(clues)
 
+  // It never gives up on a jigsaw.
+  claim if is_bare_jigsaw(clues) { result is :impossible | :several(_) }
+
   start = solve(clues).board
   var search = Search { rules: lines + clues, rng: random.new(seed) }
   for budget in budgets {
@@ -53,6 +56,11 @@ pub fn find_answers(clues: [Clue], seed: Int, budgets: [Size] = usual_budgets) -
   }
 
   search.conclusion()
+}
+
+// Six regions of six cells, and no other clue.
+fn is_bare_jigsaw(clues: [Clue]) -> Bool {
+  clues.size == side and clues.all(it => it.rule is :region and it.cells.size == side)
 }
 
 fn Search.conclusion(self) -> Answers {
