@@ -55,8 +55,8 @@ until the page is reloaded, or another tab makes a change.
 - Only a solved puzzle has a grade or spare clues. Each spare clue can go alone, but perhaps not with
   another, so Trim checks again after each one. It leaves the regions.
 - When the solver stalls, a limited search by trial and error says whether there are several answers,
-  one or none, or that it gave up, with or without finding one. The verdict stays Undecided whatever
-  that finds.
+  one or none, or that it gave up, with or without finding one. For six regions of six cells and no other
+  clue, it has no limit. The verdict stays Undecided whatever that finds.
 - An undecided or contradictory puzzle can be shared, and both you and your friend are warned. The
   friend's page grades with all twelve techniques, and any grid that obeys the clues wins.
 
@@ -72,7 +72,7 @@ These are proved, for every call that returns. A solve is proved to end, though 
 | A solve that leaves a cell blank is Undecided, unless it reports a Contradiction. It's only Undecided when every technique within the skill finds nothing. | That a technique finds all that it should is tested. | solver/solver.stet |
 | A solve starts from the givens alone, and its steps account for every change after that. Each step changes something, and comes from the technique that it names, which was the easiest to find anything as its round began. | That a technique does what its name says, and explains it truly, is tested. | solver/solver.stet |
 | The grade is the hardest technique among those steps. It's within the skill, and at some point nothing easier found anything. | That a skill below the grade stalls, and any other gives the same grade, is tested. | solver/report.stet, solver/solver.stet |
-| When the search finds that there's more than one answer, at least one, just one or none, that's true. If it found any answer, it reports one. | The proof lets it give up on any puzzle. That it settles ordinary ones is tested. | advice/search.stet |
+| When the search finds that there's more than one answer, at least one, just one or none, that's true. If it found any answer, it reports one. For six regions of six cells and no other clue, it never gives up: it says that no grid fits, or that several do. | That it ends, and soon, is tested. The proof lets it give up on any other puzzle. That it settles ordinary ones is tested. | advice/search.stet, advice/renaming.stet |
 | A suggestion replaces none of your clues, and leaves the puzzle an answer. Its figures, and those on digits and totals, are what the solver does with that clue at the chosen skill. | That any are offered, and their order, is tested. | advice/suggest.stet, advice/review.stet, advice/forecast.stet |
 | A link's code reads back as exactly the same clues and title, and giving a title changes no clue. | Putting a code into an address and taking it out is tested. So is reading links that were already sent, with fixed codes for every kind of clue. | rules/link.stet, rules/puzzle.stet |
 | A hint never calls a digit a mistake if some answer has it there. If some answer has all the player's digits, a hint's steps are true of it, and there's no dead end or conflict. A grid wins exactly when it's full and obeys the clues. | That real mistakes and conflicts are pointed out, and that hints lead to a win, is tested. | advice/hint.stet, rules/game.stet |

@@ -6,6 +6,7 @@ import /site/src/rules/grid { Answer, all_cells, side }
 import /site/src/solver/board { Board, obeys }
 import /site/src/solver/clash { find_clash }
 import /site/src/solver/solver { solve }
+import ./renaming { counting_row, no_answer_is_alone, one_first_row_is_enough }
 
 pub type Answers = impossible | one(Answer) | at_least_one(Answer) | several(Answer) | unknown
 
@@ -33,7 +34,8 @@ pub fn Answers.example(self) -> Answer? {
 // One bad guess early on can waste any budget, so several short tries come before the long ones.
 const usual_budgets: List<Size> = [100, 100, 200, 200, 400, 800, 4000]
 
-type Search { rules: List<Clue>, rng: Rng, guesses_left: Size = 0, found: List<Answer> = [] }
+// `guesses_left` is none if there's no limit.
+type Search { rules: List<Clue>, rng: Rng, guesses_left: Size?, found: List<Answer> = [] }
   claim every answer in @found { obeys(answer, @rules) }
   claim if @found.size > 1 { @found[0] != @found[1] }
 
@@ -43,12 +45,36 @@ pub fn find_answers(clues: [Clue], seed: Int, budgets: [Size] = usual_budgets) -
   // It never gives up on a jigsaw.
   claim if is_bare_jigsaw(clues) { result is :impossible | :several(_) }
 
+  quick = search_within(clues, seed, budgets)
+  if not is_bare_jigsaw(clues) { return quick }
+
+  found = quick.example() else search_to_the_end(clues + counting_row, seed)
+  answer = found else {
+    prove every other: Answer { not solves(other, clues) } by {
+      if solves(other, clues) { one_first_row_is_enough(clues, other) }
+    }
+
+    return :impossible
+  }
+
+  proof no_answer_is_alone(clues, answer)
+  :several(answer)
+}
+
+// Six regions of six cells, and no other clue.
+fn is_bare_jigsaw(clues: [Clue]) -> Bool {
+  clues.size == side and clues.all(it => it.rule is :region and it.cells.size == side)
+}
+
+fn search_within(clues: [Clue], seed: Int, budgets: [Size]) -> Answers {
+  claim result.is_true_of(clues)
+
   start = solve(clues).board
-  var search = Search { rules: lines + clues, rng: random.new(seed) }
+  var search = Search { rules: lines + clues, rng: random.new(seed), guesses_left: 0 }
   for budget in budgets {
     search.guesses_left = budget
     search.explore(start)
-    if search.found.size > 1 or search.guesses_left > 0 { break }
+    if search.found.size > 1 or not search.is_cut_short() { break }
   }
 
   prove if search.found.size > 1 {
@@ -58,30 +84,37 @@ pub fn find_answers(clues: [Clue], seed: Int, budgets: [Size] = usual_budgets) -
   search.conclusion()
 }
 
-// Six regions of six cells, and no other clue.
-fn is_bare_jigsaw(clues: [Clue]) -> Bool {
-  clues.size == side and clues.all(it => it.rule is :region and it.cells.size == side)
+fn search_to_the_end(clues: [Clue], seed: Int) -> Answer? {
+  claim match result {
+    some(answer) => solves(answer, clues)
+    none => every answer: Answer { not solves(answer, clues) }
+  }
+
+  var search = Search { rules: lines + clues, rng: random.new(seed), guesses_left: none }
+  search.explore(solve(clues).board)
+  search.found.first()
 }
+
+fn Search.is_cut_short(self) -> Bool { @guesses_left == 0 }
 
 fn Search.conclusion(self) -> Answers {
   // Once any answer has been found, the clues aren't doubted, and suggestions have one to agree
   // with.
   claim (result.example() is none) == @found.is_empty()
 
-  was_cut_short = @guesses_left == 0
   match @found.size {
-    0 => if was_cut_short { :unknown } else { :impossible }
-    1 => if was_cut_short { :at_least_one(@found[0]) } else { :one(@found[0]) }
+    0 => if @is_cut_short() { :unknown } else { :impossible }
+    1 => if @is_cut_short() { :at_least_one(@found[0]) } else { :one(@found[0]) }
     else => :several(@found[0])
   }
 }
 
 fn Search.explore(edit self, board: Board) {
-  claim @rules == old @rules and @guesses_left <= old @guesses_left
+  claim @rules == old @rules and (@guesses_left is none) == (old @guesses_left is none)
   claim (old @found).is_prefix_of(@found)
 
   // Unless it's cut short, it finds every answer that the board allows.
-  claim if @guesses_left > 0 and @found.size <= 1 {
+  claim if not @is_cut_short() and @found.size <= 1 {
     every answer: Answer {
       if obeys(answer, @rules) and board.allows(answer) { @found.has(answer) }
     }
@@ -97,7 +130,7 @@ fn Search.explore(edit self, board: Board) {
   var guesses = board.marks[cell].list()
   @rng.shuffle(edit guesses)
   for tried, digit in guesses {
-    invariant if @guesses_left > 0 and @found.size <= 1 {
+    invariant if not @is_cut_short() and @found.size <= 1 {
       every answer: Answer {
         if obeys(answer, @rules) and board.allows(answer) and guesses[..tried].has(answer[cell]) {
           @found.has(answer)
@@ -105,8 +138,8 @@ fn Search.explore(edit self, board: Board) {
       }
     }
 
-    if @guesses_left == 0 or @found.size > 1 { return }
-    @guesses_left -= 1
+    if @is_cut_short() or @found.size > 1 { return }
+    if @guesses_left is some(left) { @guesses_left = left - 1 }
     var next = copy board
     next.place(cell, digit, @rules)
     @explore(next)

@@ -2,7 +2,9 @@ import /site/src/rules/clue { solves }
 import /site/src/rules/grid { Cell, Entries, all_digits, cell_count }
 import /site/src/rules/notation { cage, givens, jigsaw }
 import /site/src/rules/puzzle { boxes }
-import /site/src/solver/trials { Frame, random_answer, random_clue, random_start }
+import /site/src/solver/trials {
+  Frame, random_answer, random_clue, random_jigsaw, random_start, try_to_fill,
+}
 
 // Counts up to two answers the slow way, with no pencil marks and no help from the solver.
 fn count_plainly(edit entries: Entries, rules: [Clue], from: Int = 0) -> Int {
@@ -90,9 +92,33 @@ test "an answer that's found again in a later try isn't counted twice" {
   expect outcomes.any(it => it is :at_least_one(_)) and outcomes.any(it => it is :several(_))
 }
 
-test "it gives up on regions that take too long to rule out" {
+test "it may give up on a jigsaw that has another clue" {
   set_time_limit(120s)
   crooked = jigsaw("aaaadd abbbbd accbbd eccccd effffd eeeeff")
-  expect find_answers(crooked, 1) is :unknown
+  expect find_answers(crooked, 1) is :impossible
+  expect find_answers(crooked + [cage(7, "A1 B1")], 1) is :unknown
   expect find_answers(crooked + givens("123456"), 1) is :impossible
+}
+
+test "with no guesses to spend, it still agrees with a plain fill on whether a jigsaw has a grid" {
+  set_time_limit(120s)
+  var rng = random.new(1), impossible_count = 0
+  for seed in 0..120 {
+    regions = random_jigsaw(edit rng)
+    answers = find_answers(regions, seed, budgets: [])
+    if try_to_fill(edit rng, regions) is none {
+      expect answers is :impossible
+      impossible_count += 1
+    } else {
+      expect answers is :several(answer) and solves(answer, regions)
+    }
+  }
+
+  expect impossible_count > 0
+}
+
+test "it settles the jigsaws that take the most guesses, of all 451,206" {
+  set_time_limit(120s)
+  expect find_answers(jigsaw("aabbcc aabbcc aabbcc dddeee dffeee ddffff"), 1) is :impossible
+  expect find_answers(jigsaw("aaaaaa bbbbbb cdddee cdddee cfffee cccfff"), 1) is :several(_)
 }

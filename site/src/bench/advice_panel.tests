@@ -60,7 +60,7 @@ test "a contradiction that the solver can't see stays undecided, with a warning 
 
 test "a search that gives up says so, and a puzzle with two answers says that" {
   set_time_limit(120s)
-  tab = open_bench(jigsaw("aaaadd abbbbd accbbd eccccd effffd eeeeff"))
+  tab = open_bench(jigsaw("aaaadd abbbbd accbbd eccccd effffd eeeeff") + [cage(7, "A1 B1")])
   wait(1s)
   expect tab.is_visible("Undecided") and tab.count(css(".offer")) == 0
   expect tab.texts(css(".advice p"))
@@ -68,6 +68,14 @@ test "a search that gives up says so, and a puzzle with two answers says that" {
 
   _ = open_bench(givens(two_ways))
   wait(1s)
+  expect tab.texts(css(".advice p")) == ["So far there's more than one answer."]
+}
+
+test "a jigsaw that has answers is undecided, and gets suggestions" {
+  set_time_limit(120s)
+  tab = open_bench(jigsaw("aaaabb aacbbb ccccbd ecdddd eeeffd eeffff"))
+  wait(1s)
+  expect tab.is_visible("Undecided") and tab.count(css(".offer")) > 0
   expect tab.texts(css(".advice p")) == ["So far there's more than one answer."]
 }
 

@@ -43,7 +43,7 @@ pub fn random_answer(edit rng: Rng, regions: [Clue]) -> Answer {
   try_to_fill(edit rng, regions) else panic("these regions have no answer")
 }
 
-fn try_to_fill(edit rng: Rng, regions: [Clue]) -> Answer? {
+pub fn try_to_fill(edit rng: Rng, regions: [Clue]) -> Answer? {
   rules = lines + regions
   rivals = all_cells.map(cell => {
     rules.filter(rule => rule.cells.has(cell)).flat_map(rule => rule.cells.filter(it => it < cell))
