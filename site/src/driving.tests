@@ -2,10 +2,10 @@
 import json
 import test_tabs { BrowserTab, css, open_tab }
 import ./drawing/geometry { center }
-import ./rules/clue { Clue }
+import ./rules/clue { Clue, Total }
 import ./rules/grid { all_cells, cell_name }
-import ./rules/notation
-import ./rules/puzzle { Puzzle }
+import ./rules/notation { cage }
+import ./rules/puzzle { Puzzle, boxes }
 
 pub fn cell(name: Str) -> Text { css(".target[data-cell={name}]") }
 
@@ -53,4 +53,10 @@ pub fn swipe_up(tab: BrowserTab) {
   tab.finger_down(css("#grid"), 250.0, 450.0)
   tab.finger_move(css("#grid"), 250.0, 150.0)
   tab.finger_up()
+}
+
+// The first two rows add up to 42, so this has no answer unless the last total is 13.
+pub fn two_rows_of_cages(last: Total) -> List<Clue> {
+  boxes
+    + [cage(7, "A1 A2"), cage(7, "B1 B2"), cage(15, "C1 C2 D1 D2"), cage(last, "E1 E2 F1 F2")]
 }

@@ -1,6 +1,5 @@
 import test_tabs { css, open_tab, wait }
-import /site/src/driving { cells_with, drawn, open_bench, points_of, press_keys }
-import /site/src/rules/clue { Clue, Total }
+import /site/src/driving { cells_with, drawn, open_bench, points_of, press_keys, two_rows_of_cages }
 import /site/src/rules/notation { cage, chain, given, jigsaw, region }
 import /site/src/rules/puzzle
 
@@ -86,12 +85,6 @@ test "a title that's typed key by key is one step for Undo" {
   expect tab.is_disabled("Undo")
   tab.click("Share")
   expect tab.value("Title") == ""
-}
-
-// The first two rows add up to 42, so this has no answer unless the last total is 13.
-fn two_rows_of_cages(last: Total) -> List<Clue> {
-  puzzle.boxes
-    + [cage(7, "A1 A2"), cage(7, "B1 B2"), cage(15, "C1 C2 D1 D2"), cage(last, "E1 E2 F1 F2")]
 }
 
 test "it warns that a puzzle can't be solved, when only the search has found that" {

@@ -1,7 +1,9 @@
-import test_tabs { css, open_tab }
-import /site/src/driving { cell, cells_with, drawn, open_bench, points_of, press_keys }
+import test_tabs { css, open_tab, wait }
+import /site/src/driving {
+  cell, cells_with, drawn, open_bench, points_of, press_keys, two_rows_of_cages,
+}
 import /site/src/rules/clue { Clue }
-import /site/src/rules/notation { chain, givens }
+import /site/src/rules/notation { chain, givens, jigsaw }
 
 with test_tabs
 
@@ -122,4 +124,16 @@ test "every kind of move that's undone can be redone" {
       tab.press(key)
     }
   }
+}
+
+const crooked = jigsaw("aaaadd abbbbd accbbd eccccd effffd eeeeff")
+
+test "a friend is told when only the search finds that no grid fits" {
+  set_time_limit(120s)
+  tab = open_tab(address_of(each(two_rows_of_cages(14), crooked)))
+  wait(1s)
+  expect tab.texts(css(".heading > *")) == [
+    "For Ada",
+    "Undecided, but trial and error finds that no grid fits these clues. It can't be solved.",
+  ]
 }
