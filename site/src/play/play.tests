@@ -1,9 +1,12 @@
+import random
 import test_tabs { css, open_tab, wait }
 import /site/src/driving {
   cell, cells_with, drawn, open_bench, points_of, press_keys, two_rows_of_cages,
 }
 import /site/src/rules/clue { Clue }
-import /site/src/rules/notation { chain, givens, jigsaw }
+import /site/src/rules/notation { cage, chain, givens, jigsaw }
+import /site/src/rules/puzzle { boxes }
+import /site/src/solver/trials { random_answer, random_clue }
 
 with test_tabs
 
@@ -136,4 +139,34 @@ test "a friend is told when only the search finds that no grid fits" {
     "For Ada",
     "Undecided, but trial and error finds that no grid fits these clues. It can't be solved.",
   ]
+}
+
+// Each clue is true of a different grid, so together they may fit none.
+fn mismatched_clues(seed: Int) -> List<Clue> {
+  var rng = random.new(seed), mixed = Puzzle(clues: boxes)
+  for _ in 0..5 {
+    mixed = mixed.plus(random_clue(edit rng, random_answer(edit rng, boxes)))
+  }
+
+  mixed.clues
+}
+
+test "a friend is told that there's no answer just when the setter is, under the same verdict" {
+  set_time_limit(5m)
+  (setter, friend) = (open_tab("/"), open_tab("/", browser: "friend"))
+  by_hand = [crooked, crooked + [cage(7, "A1 B1")], two_rows_of_cages(12), nearly_done]
+  var seen = Set<(Bool, Bool)>()
+  for clues in by_hand + List.filled_by(10, it => mismatched_clues(40 + it)) {
+    open_bench(clues).close()
+    friend.visit(address_of(clues))
+    wait(1s)
+    (is_undecided, has_no_answer) =
+      (setter.is_visible("Undecided"), setter.has_text(css(".bench"), "grid fits"))
+    warning = friend.texts(css(".heading p"))[0]
+    expect warning.starts_with("Undecided") == is_undecided
+    expect (warning.contains("no grid fits") or warning.contains("no answer")) == has_no_answer
+    _ = seen.add((is_undecided, has_no_answer))
+  }
+
+  expect seen.size == 4
 }
