@@ -59,6 +59,8 @@ until the page is reloaded, or another tab makes a change.
   clue, it has no limit. The verdict stays Undecided whatever that finds.
 - An undecided or contradictory puzzle can be shared, and both you and your friend are warned. The
   friend's page grades with all twelve techniques, and any grid that obeys the clues wins.
+- If the solver stalls, the friend's page runs the bench's search while they play, and says if no grid fits.
+  The puzzle is still Undecided, with no grade, and the hints don't use the search.
 
 ## The rules that it keeps
 
@@ -73,6 +75,7 @@ These are proved, for every call that returns. A solve is proved to end, though 
 | A solve starts from the givens alone, and its steps account for every change after that. Each step changes something, and comes from the technique that it names, which was the easiest to find anything as its round began. | That a technique does what its name says, and explains it truly, is tested. | solver/solver.stet |
 | The grade is the hardest technique among those steps. It's within the skill, and at some point nothing easier found anything. | That a skill below the grade stalls, and any other gives the same grade, is tested. | solver/report.stet, solver/solver.stet |
 | When the search finds that there's more than one answer, at least one, just one or none, that's true. If it found any answer, it reports one. For six regions of six cells and no other clue, it never gives up: it says that no grid fits, or that several do. | That it ends, and soon, is tested. The proof lets it give up on any other puzzle. That it settles ordinary ones is tested. | advice/search.stet, advice/renaming.stet |
+| A search that was kept, for Share or for the friend's page, only answers that no grid fits the clues it's asked about if that's true. | That both ask about the clues on the screen, and agree with the bench, is tested. | advice/review.stet |
 | A suggestion replaces none of your clues, and leaves the puzzle an answer. Its figures, and those on digits and totals, are what the solver does with that clue at the chosen skill. | That any are offered, and their order, is tested. | advice/suggest.stet, advice/review.stet, advice/forecast.stet |
 | A link's code reads back as exactly the same clues and title, and giving a title changes no clue. | Putting a code into an address and taking it out is tested. So is reading links that were already sent, with fixed codes for every kind of clue. | rules/link.stet, rules/puzzle.stet |
 | A hint never calls a digit a mistake if some answer has it there. If some answer has all the player's digits, a hint's steps are true of it, and there's no dead end or conflict. A grid wins exactly when it's full and obeys the clues. | That real mistakes and conflicts are pointed out, and that hints lead to a win, is tested. | advice/hint.stet, rules/game.stet |

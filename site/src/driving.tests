@@ -42,6 +42,8 @@ pub fn points_of(tab: BrowserTab, selector: Str) -> Text? {
   tab.attribute(css("#grid {selector}"), "points")
 }
 
+pub fn verdict_on(tab: BrowserTab) -> Text { tab.texts(css(".verdict h2"))[0] }
+
 pub fn open_bench(clues: [Clue]) -> BrowserTab {
   tab = open_tab("/")
   tab.store(:local, "bench", `{"puzzle":` + json.encode(Puzzle(clues: clues)) + "}")

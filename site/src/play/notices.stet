@@ -1,7 +1,9 @@
 // The words round the player's grid.
 import icons { Icon }
 import router
+import worker
 import /site/src/advice/hint { Hint }
+import /site/src/advice/review { Question, Reviewed }
 import /site/src/bench/hand
 import /site/src/drawing/heat { Logo }
 import /site/src/drawing/symbols { LevelBadge, TechniqueBadge, kind_icon }
@@ -27,8 +29,20 @@ pub view EditButton(puzzle: Puzzle) {
 }
 
 pub view Heading(puzzle: Puzzle) {
+  var review: Reviewed? = none
+
   live report = solve(puzzle.clues)
+  live has_no_answer = @review?.shows_no_answer_to(puzzle.clues) else false
   live name: Text = if puzzle.title.is_blank() { "A puzzle for you" } else { puzzle.title }
+
+  // This is the bench's own review, on another thread, so that play never has to wait. Ruling out
+  // every grid takes as many guesses with one seed as with another.
+  task look_for_an_answer {
+    run while @report.outcome is :undecided
+
+    asked = Question { puzzle, skill: :fiendish, seed: 0 }
+    @review = await worker.run(() => Reviewed(asked)) else Reviewed(asked)
+  }
 
   <title>{@name}</title>
   <hgroup class="heading">
@@ -36,8 +50,12 @@ pub view Heading(puzzle: Puzzle) {
     if @report.grade() is some(grade) {
       <p><LevelBadge level={grade.level}/>" Hardest technique: {grade.label}"</p>
     } else if @report.outcome is :undecided {
-      <p class="warning">
-        "Undecided: the solver stalls on this one, so it may not have just one answer."
+      <p class={if @has_no_answer { "danger" } else { "warning" }} role="status">
+        if @has_no_answer {
+          "Undecided, but trial and error finds that no grid fits these clues. It can't be solved."
+        } else {
+          "Undecided: the solver stalls on this one, so it may not have just one answer."
+        }
       </p>
     } else if @report.outcome is :broken(_) {
       <p class="danger">"These clues contradict each other, so there's no answer."</p>

@@ -1,7 +1,7 @@
 import random
 import test_tabs { css, open_tab, wait }
 import /site/src/driving {
-  cell, cells_with, drawn, open_bench, points_of, press_keys, two_rows_of_cages,
+  cell, cells_with, drawn, open_bench, points_of, press_keys, two_rows_of_cages, verdict_on,
 }
 import /site/src/rules/clue { Clue }
 import /site/src/rules/notation { cage, chain, givens, jigsaw }
@@ -141,6 +141,38 @@ test "a friend is told when only the search finds that no grid fits" {
   ]
 }
 
+const usual_warning =
+  "Undecided: the solver stalls on this one, so it may not have just one answer."
+
+test "a friend can play while the search runs, and what it finds changes no digit or hint" {
+  set_time_limit(120s)
+  tab = open_tab(address_of(crooked))
+  for button in ["3", "Hint"] { tab.click(button) }
+  expect drawn(tab, ".written") == ["3"] and tab.is_visible(usual_warning)
+  first_hint = tab.texts(css(".hint p"))
+  wait(1s)
+  expect tab.has_text(css(".heading"), "no grid fits")
+  for button in ["Close the hint", "Hint"] { tab.click(button) }
+  expect drawn(tab, ".written") == ["3"] and tab.texts(css(".hint p")) == first_hint
+}
+
+test "that no grid fits one link is never said of the next, even if the search was still running" {
+  set_time_limit(120s)
+  tab = open_tab(address_of(two_rows_of_cages(14)))
+  has_waited = each(true, false)
+  if has_waited { wait(1s) }
+  expect tab.has_text(css(".heading"), "no grid fits") == has_waited
+  always(
+    () => not drawn(tab, ".cage-total").has("13")
+      or tab.texts(css(".heading p")) == [usual_warning],
+    () => {
+      tab.visit(address_of(two_rows_of_cages(13)))
+      wait(1s)
+    },
+  )
+  expect drawn(tab, ".cage-total").has("13")
+}
+
 // Each clue is true of a different grid, so together they may fit none.
 fn mismatched_clues(seed: Int) -> List<Clue> {
   var rng = random.new(seed), mixed = Puzzle(clues: boxes)
@@ -161,7 +193,7 @@ test "a friend is told that there's no answer just when the setter is, under the
     friend.visit(address_of(clues))
     wait(1s)
     (is_undecided, has_no_answer) =
-      (setter.is_visible("Undecided"), setter.has_text(css(".bench"), "grid fits"))
+      (verdict_on(setter) == "Undecided", setter.has_text(css(".bench"), "grid fits"))
     warning = friend.texts(css(".heading p"))[0]
     expect warning.starts_with("Undecided") == is_undecided
     expect (warning.contains("no grid fits") or warning.contains("no answer")) == has_no_answer
