@@ -1,5 +1,5 @@
 import test_tabs { css, open_tab, wait }
-import /site/src/driving { drawn, open_bench }
+import /site/src/driving { drawn, open_bench, verdict_on }
 import /site/src/rules/notation { cage, chain, given, givens, jigsaw }
 import /site/src/rules/puzzle { boxes }
 import ./examples
@@ -26,7 +26,7 @@ test "a suggestion shows on the grid first, and gives the grade that it promised
   offer = ".offer[data-kind=cage]"
   expect tab.texts(css("{offer} :is(small, .badge)")) == ["Finishes the puzzle", "Gentle"]
   tab.hover(css(offer))
-  expect drawn(tab, ".pointed .cage-total").size == 1 and tab.is_visible("Undecided")
+  expect drawn(tab, ".pointed .cage-total").size == 1 and verdict_on(tab) == "Undecided"
   tab.click(css(offer))
   expect tab.texts(css(".verdict :is(h2, .badge)")) == ["Solved", "Gentle"]
 }
@@ -54,7 +54,7 @@ test "a contradiction that the solver can't see stays undecided, with a warning 
   cages = [cage(7, "A1 A2"), cage(7, "B1 B2"), cage(15, "C1 C2 D1 D2"), cage(14, "E1 E2 F1 F2")]
   tab = open_bench(boxes + cages)
   wait(1s)
-  expect tab.is_visible("Undecided") and tab.count(css(".offer")) == 0
+  expect verdict_on(tab) == "Undecided" and tab.count(css(".offer")) == 0
   expect tab.has_text(css(".advice"), "no grid fits these clues")
 }
 
@@ -62,7 +62,7 @@ test "a search that gives up says so, and a puzzle with two answers says that" {
   set_time_limit(120s)
   tab = open_bench(jigsaw("aaaadd abbbbd accbbd eccccd effffd eeeeff") + [cage(7, "A1 B1")])
   wait(1s)
-  expect tab.is_visible("Undecided") and tab.count(css(".offer")) == 0
+  expect verdict_on(tab) == "Undecided" and tab.count(css(".offer")) == 0
   expect tab.texts(css(".advice p"))
     == ["Trial and error gave up on these clues, which may contradict each other."]
 
@@ -75,7 +75,7 @@ test "a jigsaw that has answers is undecided, and gets suggestions" {
   set_time_limit(120s)
   tab = open_bench(jigsaw("aaaabb aacbbb ccccbd ecdddd eeeffd eeffff"))
   wait(1s)
-  expect tab.is_visible("Undecided") and tab.count(css(".offer")) > 0
+  expect verdict_on(tab) == "Undecided" and tab.count(css(".offer")) > 0
   expect tab.texts(css(".advice p")) == ["So far there's more than one answer."]
 }
 

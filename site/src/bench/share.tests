@@ -1,5 +1,7 @@
 import test_tabs { css, open_tab, wait }
-import /site/src/driving { cells_with, drawn, open_bench, points_of, press_keys, two_rows_of_cages }
+import /site/src/driving {
+  cells_with, drawn, open_bench, points_of, press_keys, two_rows_of_cages, verdict_on,
+}
 import /site/src/rules/notation { cage, chain, given, jigsaw, region }
 import /site/src/rules/puzzle
 
@@ -126,10 +128,10 @@ test "the bench and Share both say that an impossible jigsaw can't be solved" {
       )
     )
   )
-  expect tab.is_visible("Undecided") and tab.is_visible("Trying things out…")
+  expect verdict_on(tab) == "Undecided" and tab.is_visible("Trying things out…")
   wait(1s)
   expect tab.has_text(css(".advice"), "no grid fits these clues")
-  expect tab.is_visible("Undecided") and tab.count(css(".offer")) == 0
+  expect verdict_on(tab) == "Undecided" and tab.count(css(".offer")) == 0
   tab.click("Share")
   expect tab.has_text(css(".preview"), "your friend can't solve this")
 }
