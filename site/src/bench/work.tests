@@ -1,5 +1,5 @@
-import test_tabs { BrowserTab, css, open_tab }
-import /site/src/driving { drawn, open_bench }
+import test_tabs { BrowserTab, css, open_blank_tab, open_tab, wait }
+import /site/src/driving { cells_with, drawn, open_bench }
 import /site/src/rules/link
 import /site/src/rules/notation { givens }
 
@@ -76,4 +76,33 @@ test "a full shelf with long titles fits a phone, and its oldest puzzle can be r
   expect not tab.overflows_horizontally(css("[role=menu]"))
   tab.click("Back to: Untitled (2 clues)")
   expect drawn(tab, ".given") == ["1", "2"]
+}
+
+const one_draft = `{"shelf":[{"title":"","clues":[{"rule":{"given":2},"cells":[35]}]}]}`
+const off_the_grid = one_draft.replace("35", "36")
+
+fn open_with_saved(text: Str?, address: Str = "/") -> BrowserTab {
+  tab = open_blank_tab()
+  tab.store(:local, "bench", text)
+  tab.visit(address)
+  tab
+}
+
+fn shows_notice(tab: BrowserTab) -> Bool {
+  tab.count(css("[role=alert]"), showing: "Your saved puzzles couldn't be read") > 0
+}
+
+test "saved work that can't be read gets a notice, which stays until it's dismissed" {
+  set_time_limit(120s)
+  tab = open_with_saved(off_the_grid)
+  expect shows_notice(tab)
+  tab.press_in(css("#grid"), "5")
+  wait(1h)
+  expect shows_notice(tab) and drawn(tab, ".given") == ["5"]
+  tab.click("Dismiss")
+  expect not shows_notice(tab)
+  tab.reload()
+  expect not shows_notice(tab)
+    and drawn(tab, ".given") == ["5"]
+    and cells_with(tab, "given") == "A1"
 }
