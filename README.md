@@ -42,6 +42,9 @@ until the page is reloaded, or another tab makes a change.
 - Two clues of one kind can't share a cell, so a new one replaces those that it overlaps.
 - On the bench, keys act on the cursor's cell only while the grid has the focus. A finger draws with the
   Region, Cage and Chain tools. Otherwise its drag scrolls the page, and changes nothing.
+- If the saved puzzles can't be read, the bench opens empty, under a notice that outlasts edits and reloads
+  until it's dismissed. The first edit moves the unreadable text to the storage key `bench.unread`. Until
+  then it's left alone, so each visit tries it again, and shows the notice again.
 - The solver takes the easiest technique that finds anything, and uses it everywhere at once. The cells
   that fall together are a wave, and share a color.
 
@@ -107,5 +110,6 @@ draws or does with the pointer, the keys and storage.
 
 The first three have no vars or views. The page uses Stet's look, icons, dialogs, menus, toasts, tooltips,
 shortcuts and undo. It leaves out extra/data_table, since the clues and techniques are short lists with
-nothing to sort, and tabs, since every panel should stay in sight while you draw. Digits, and the player's
-few keys, are read directly, since they're entry and not commands to list.
+nothing to sort, and tabs, since every panel should stay in sight while you draw. The notice of unreadable
+work isn't a toast, which would cover part of the bench for as long as it stayed. Digits, and the player's few
+keys, are read directly, since they're entry and not commands to list.

@@ -5,6 +5,10 @@
 .draft, .pointed { --ink: var(--pen); }
 :is(.draft, .pointed) .chain { opacity: 0.5; }
 
+.loss-notice { display: flex; align-items: center; justify-content: space-between; gap: 1rem; margin-bottom: 1rem; }
+.loss-notice p { margin: 0; }
+.loss-notice button { flex: none; }
+
 .new-menu [role=menuitem] { flex: none; height: auto; white-space: normal; overflow-wrap: anywhere; }
 
 .tray { min-height: 7.5rem; }

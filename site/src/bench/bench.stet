@@ -4,6 +4,7 @@ import widgets/tooltips
 import ./advice_panel { AdvicePanel }
 import ./clue_list { ClueList }
 import ./keys
+import ./loss_notice { LossNotice }
 import ./masthead { Masthead }
 import ./sheet { Sheet }
 import ./tools { Tools, Tray }
@@ -12,6 +13,7 @@ import ./verdict { Techniques, Verdict, Waves }
 pub view Bench() {
   <div class="screen" on.keydown={keys.press(event)}>
     <Masthead/>
+    <LossNotice/>
     <main class="bench">
       <div class="side left">
         <Tools/>

@@ -7,11 +7,22 @@ import /site/src/rules/puzzle { Puzzle }
 import /site/src/solver/solver
 import /site/src/solver/technique { Level }
 
-data Saved is Json { puzzle: Puzzle = Puzzle(), skill: Level = :fiendish, shelf: List<Puzzle> = [] }
+data Saved is Json {
+  puzzle: Puzzle = Puzzle(),
+  skill: Level = :fiendish,
+  shelf: List<Puzzle> = [],
+  // This was saved over work that couldn't be read, and the notice of that is yet to be dismissed.
+  owes_notice: Bool = false,
+}
 
 // Undo mustn't erase what another tab has done.
 live saved = storage.slot("bench", Saved {}, on.outside_change: @history.clear())
 var history = undo.History<Desk>.new()
+
+// Dismissing the notice saves nothing over unreadable work, which another version might still read.
+var has_dismissed = false
+live has_new_loss = @saved.is_unreadable and not @has_dismissed
+pub live owes_notice = @has_new_loss or @saved.value.owes_notice
 
 pub live current = @saved.value.puzzle
 pub live shelf = @saved.value.shelf
@@ -52,11 +63,30 @@ pub fn step_forward() {
   if @history.redo(edit restored) { save(restored) }
 }
 
-pub fn set_skill(level: Level) { @saved.change(it => it.skill = level) }
+pub fn set_skill(level: Level) { change_saved(it => it.skill = level) }
+
+pub fn dismiss_notice() {
+  @has_dismissed = @saved.is_unreadable
+  if @saved.value.owes_notice { change_saved(it => it.owes_notice = false) }
+}
 
 fn save(next: Desk) {
-  @saved.change(it => {
+  change_saved(it => {
     it.puzzle = next.puzzle
     it.shelf = next.shelf
   })
+}
+
+fn change_saved(make_change: pure fn(edit Saved)) {
+  hides_a_loss = @has_new_loss
+  @saved.change(it => {
+    make_change(edit it)
+    if hides_a_loss { it.owes_notice = true }
+  })
+}
+
+task watch_for_the_next_loss {
+  run while not @saved.is_unreadable
+
+  @has_dismissed = false
 }

@@ -142,3 +142,17 @@ test "whatever is saved over unreadable work, every visit has the notice until i
   later.click("Dismiss")
   expect not shows_notice(later) and not shows_notice(tab)
 }
+
+test "dismissing the notice leaves unreadable work alone, and doesn't hide a later loss" {
+  set_time_limit(120s)
+  tab = open_with_saved(off_the_grid)
+  for digit in ["5", "4"] {
+    tab.click("Dismiss")
+    expect not shows_notice(tab) and tab.stored(:local, "bench") == off_the_grid
+    tab.press(digit)
+    expect drawn(tab, ".given") == [digit]
+    expect not shows_notice(tab) and not shows_notice(open_tab("/"))
+    tab.store(:local, "bench", off_the_grid)
+    expect shows_notice(tab)
+  }
+}
