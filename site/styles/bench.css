@@ -10,6 +10,16 @@
 .loss-notice button { flex: none; }
 
 .new-menu [role=menuitem] { flex: none; height: auto; white-space: normal; overflow-wrap: anywhere; }
+.new-menu hr { flex: none; margin-block: 0.6rem; }
+.shelved { padding-block: 0.35rem; }
+.shelved .picture { flex: none; order: -1; width: 5.5rem; height: 5.5rem; outline: 1px solid var(--pencil); }
+
+/* At this size, a clue needs thicker lines and larger figures to be made out. */
+.shelved .grid-line { stroke-width: 6; }
+.shelved .region { stroke-width: 10; }
+.shelved .cage { stroke-width: 6; stroke-dasharray: 12 16; }
+.shelved .given { font-size: 90px; }
+.shelved :is(.cage-tag, .cage-total) { transform: translate(19px, 15px) scale(2.5); transform-box: fill-box; transform-origin: center; }
 
 .tray { min-height: 7.5rem; }
 .tray .link { align-self: start; }

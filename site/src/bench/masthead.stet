@@ -1,6 +1,7 @@
 import icons { Icon }
 import widgets/menus
 import /site/src/drawing/heat { Logo }
+import /site/src/drawing/picture { Miniature }
 import /site/src/rules/puzzle { Puzzle }
 import ./examples
 import ./hand
@@ -54,10 +55,17 @@ view NewMenu() {
       </menus.MenuItem>
     }
     for index, kept in work.shelf if not examples.all.has(kept) key index {
-      <menus.MenuItem on.click={hand.start_from(kept)}>"Back to: {describe(kept)}"</menus.MenuItem>
+      <menus.MenuItem class="shelved" on.click={hand.start_from(kept)}>
+        <span>"Back to: {describe(kept)}"</span>
+        <Miniature clues={kept.clues} aria-hidden="true"/>
+      </menus.MenuItem>
     }
     if not work.clues.is_empty() {
-      <menus.MenuItem on.click={hand.change_to(Puzzle())}>"Throw this puzzle away"</menus.MenuItem>
+      <hr/>
+      <menus.MenuItem on.click={hand.change_to(Puzzle())}>
+        <Icon name={icons.trash_2}/>
+        "Throw away the puzzle on the bench"
+      </menus.MenuItem>
     }
   </menus.Menu>
 }

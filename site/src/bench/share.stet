@@ -1,8 +1,7 @@
 import browser
 import icons { Icon }
 import widgets/dialog
-import /site/src/drawing/geometry { grid_size }
-import /site/src/drawing/picture { Clues, Paper }
+import /site/src/drawing/picture { Miniature }
 import /site/src/drawing/symbols { LevelBadge }
 import /site/src/rules/link
 import /site/src/solver/solver { solve }
@@ -71,15 +70,7 @@ view Preview() {
   live report = solve(work.clues)
 
   <div class="preview">
-    <svg
-      class="picture"
-      viewBox="0 0 {grid_size} {grid_size}"
-      role="img"
-      aria-label="What your friend will see"
-    >
-      <Paper/>
-      <Clues clues={work.clues}/>
-    </svg>
+    <Miniature clues={work.clues} role="img" aria-label="What your friend will see"/>
     <div class="stack">
       if @report.grade() is some(grade) {
         <p><LevelBadge level={grade.level}/></p>

@@ -1,11 +1,12 @@
 import test_tabs { BrowserTab, css, open_blank_tab, open_tab, wait }
-import /site/src/driving { cells_with, drawn, open_bench }
+import /site/src/driving { cell, cells_with, drawn, open_bench }
 import /site/src/rules/link
 import /site/src/rules/notation { givens }
 
 with test_tabs
 
 const edit_it = "Edit on the bench (shows the answer)"
+const throw_away = "Throw away the puzzle on the bench"
 
 fn friends_address() -> Text { "/#play={link.encode(Puzzle("From Bo", givens("654")))}" }
 
@@ -54,14 +55,12 @@ test "each puzzle that was put aside is listed once, until it's thrown away" {
     tab.click(button)
   }
 
-  shelved = css("[role=menuitem]", showing: "Back to")
+  shelved = css("[role=menuitem] span", showing: "Back to")
   expect tab.texts(shelved) == ["Back to: From Bo (3 clues)", "Back to: Untitled (2 clues)"]
 
   // Undo puts a puzzle back on the shelf that it was taken from.
   for button in ["Back to: Untitled (2 clues)", "Undo", "New"] { tab.click(button) }
-  for button in ["Back to: From Bo (3 clues)", "New", "Throw this puzzle away", "New"] {
-    tab.click(button)
-  }
+  for button in ["Back to: From Bo (3 clues)", "New", throw_away, "New"] { tab.click(button) }
 
   expect tab.texts(shelved) == ["Back to: Untitled (2 clues)"]
 }
@@ -76,6 +75,48 @@ test "a full shelf with long titles fits a phone, and its oldest puzzle can be r
   expect not tab.overflows_horizontally(css("[role=menu]"))
   tab.click("Back to: Untitled (2 clues)")
   expect drawn(tab, ".given") == ["1", "2"]
+}
+
+test "each draft in the New menu has a picture of its own clues, with the latest first" {
+  set_time_limit(120s)
+  tab = open_tab("/")
+  for (name, digit) in [("A1", "2"), ("F6", "3")] {
+    tab.click(cell(name))
+    tab.press(digit)
+    for button in ["New", "Empty grid"] { tab.click(button) }
+  }
+
+  tab.click("New")
+  expect tab.texts(css(".shelved span"))
+    == ["Back to: Untitled (1 clue)", "Back to: Untitled (1 clue)"]
+  expect tab.texts(css(".shelved .picture")) == ["3", "2"]
+  expect tab.texts(css(".shelved .given[data-cell=F6]")) == ["3"]
+  expect tab.texts(css(".shelved .given[data-cell=A1]")) == ["2"]
+  expect not tab.is_visible(throw_away)
+  tab.click(css(".shelved + .shelved"))
+  expect drawn(tab, ".given") == ["2"]
+}
+
+test "on a phone, the keys reach every item past 40 drafts, and throwing away stands apart" {
+  set_time_limit(5m)
+  many = List.filled_by(40, number => Puzzle("W".repeat(number), givens("1")))
+  tab = open_with_saved(json.encode(Saved { puzzle: Puzzle(clues: givens("12")), shelf: many }))
+  tab.resize(360, 640)
+  tab.press_in("New", "enter")
+  for item in 0..45 {
+    if item > 0 { tab.press("down") }
+    box = tab.bounding_box(css("[role=menuitem]:focus"))
+    expect box.x >= 0.0
+      and box.x + box.width <= 360.0
+      and box.y >= 0.0
+      and box.y + box.height <= 640.0
+  }
+
+  expect not tab.overflows_horizontally(css("[role=menu]"))
+  expect tab.texts(css(".shelved + hr + :focus")) == [throw_away]
+  tab.press("enter")
+  tab.click("New")
+  expect drawn(tab, ".given").is_empty() and tab.count(css(".shelved .picture")) == 40
 }
 
 const one_draft = `{"shelf":[{"title":"","clues":[{"rule":{"given":2},"cells":[35]}]}]}`

@@ -23,6 +23,14 @@ pub view Paper() {
   <rect class="paper" width={grid_size} height={grid_size}/>
 }
 
+// A whole picture of a puzzle, with nothing solved.
+pub view Miniature(clues: [Clue], ...svg) {
+  <svg class="picture" viewBox="0 0 {grid_size} {grid_size}" ...>
+    <Paper/>
+    <Clues clues={clues}/>
+  </svg>
+}
+
 // The grid's lines, with the clues over them.
 pub view Clues(clues: [Clue]) {
   for line in 0..=side {
