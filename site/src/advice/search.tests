@@ -3,7 +3,7 @@ import /site/src/rules/grid { Cell, Entries, all_digits, cell_count }
 import /site/src/rules/notation { cage, givens, jigsaw }
 import /site/src/rules/puzzle { boxes }
 import /site/src/solver/trials {
-  Frame, random_answer, random_clue, random_jigsaw, random_start, try_to_fill,
+  Frame, random_answer, random_caged_start, random_clue, random_jigsaw, random_start, try_to_fill,
 }
 
 // Counts up to two answers the slow way, with no pencil marks and no help from the solver.
@@ -121,4 +121,11 @@ test "it settles the jigsaws that take the most guesses, of all 451,206" {
   set_time_limit(120s)
   expect find_answers(jigsaw("aabbcc aabbcc aabbcc dddeee dffeee ddffff"), 1) is :impossible
   expect find_answers(jigsaw("aaaaaa bbbbbb cdddee cdddee cfffee cccfff"), 1) is :several(_)
+}
+
+test "the usual budgets settle ordinary unfinished puzzles" {
+  set_time_limit(120s)
+  for seed in 0..400 {
+    expect find_answers(random_caged_start(seed).clues, seed) is :one(_) | :several(_)
+  }
 }

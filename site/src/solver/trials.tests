@@ -124,6 +124,19 @@ pub fn random_puzzle(seed: Int, is_enough: fn(Puzzle) -> Bool) -> (Puzzle, Answe
   (growing, answer)
 }
 
+// The boxes and a few small cages, which is how a setter often begins.
+pub fn random_caged_start(seed: Int) -> Puzzle {
+  var rng = random.new(seed)
+  (start, answer) = random_start(edit rng, :boxed)
+  var growing = copy start
+  for _ in 0..rng.between(2, 8) {
+    drawn = try_to_draw(edit rng, :cage, rng.between(2, 4), answer) else continue
+    growing = growing.plus(drawn)
+  }
+
+  growing
+}
+
 test "the random puzzles have many grids, whole jigsaws, and clues of every kind and size" {
   built = List.filled_by(40, seed => random_puzzle(seed, it => it.clues.size >= 12))
   expect built.all(((drawn, answer)) => solves(answer, drawn.clues))
