@@ -129,3 +129,10 @@ test "the usual budgets settle ordinary unfinished puzzles" {
     expect find_answers(random_caged_start(seed).clues, seed) is :one(_) | :several(_)
   }
 }
+
+test "a puzzle on which about half of the tries go astray is settled, seed after seed" {
+  set_time_limit(120s)
+  cages = [cage(12, "A4 B4 A5"), cage(16, "C2 D2 E2 F2"), cage(5, "C5 D5"), cage(11, "B5 A6 B6")]
+  outcomes = List.filled_by(300, seed => find_answers(boxes + cages, seed))
+  expect outcomes.count(it => it is not :several(_)) == 0
+}

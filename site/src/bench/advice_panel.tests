@@ -142,3 +142,15 @@ test "a clue that a lower skill needs is never called spare once that skill is c
   always(() => not tab.is_visible(spare_three), () => wait(1s))
   expect tab.is_visible("Solved") and tab.count(css("li.spare")) > 0
 }
+
+test "an ordinary puzzle of cages gets suggestions, however often other ideas are asked for" {
+  set_time_limit(5m)
+  cages = [cage(12, "A4 B4 A5"), cage(16, "C2 D2 E2 F2"), cage(5, "C5 D5"), cage(11, "B5 A6 B6")]
+  tab = open_bench(boxes + cages)
+  for presses in 0..=20 {
+    if presses > 0 { tab.click("Other ideas") }
+    wait(1s)
+    expect tab.texts(css(".advice p")) == ["So far there's more than one answer."]
+    expect tab.count(css(".offer")) > 0
+  }
+}
