@@ -32,7 +32,8 @@ pub fn Answers.example(self) -> Answer? {
 }
 
 // One bad guess early on can waste any budget, so several short tries come before the long ones.
-const usual_budgets: List<Size> = [100, 100, 200, 200, 400, 800, 4000]
+// If those fail too, many fresh starts are likelier to find an answer than a still longer try.
+const usual_budgets: List<Size> = [100, 100, 200, 200, 400, 800, 4000] + List.filled(15, Size(200))
 
 // `guesses_left` is none if there's no limit.
 type Search { rules: List<Clue>, rng: Rng, guesses_left: Size?, found: List<Answer> = [] }
