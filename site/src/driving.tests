@@ -59,6 +59,5 @@ pub fn swipe_up(tab: BrowserTab) {
 
 // The first two rows add up to 42, so this has no answer unless the last total is 13.
 pub fn two_rows_of_cages(last: Total) -> List<Clue> {
-  boxes
-    + [cage(7, "A1 A2"), cage(7, "B1 B2"), cage(15, "C1 C2 D1 D2"), cage(last, "E1 E2 F1 F2")]
+  boxes + [cage(7, "A1 A2"), cage(7, "B1 B2"), cage(15, "C1 C2 D1 D2"), cage(last, "E1 E2 F1 F2")]
 }

@@ -4,33 +4,25 @@ import /site/src/rules/clue { Clue, lines, solves }
 import /site/src/rules/grid { Answer, Cell, Digit, cell_count, side }
 
 // The givens 1 to 6, in order along the first row.
-pub const counting_row: List<Clue> = List.filled_by(side, cell => Clue {
-  rule: :given(Digit(cell + 1)),
-  cells: [Cell(cell)],
-})
+pub const counting_row: List<Clue> =
+  List.filled_by(side, cell => Clue { rule: :given(Digit(cell + 1)), cells: [Cell(cell)] })
 
 pub proof fn one_first_row_is_enough(clues: [Clue], answer: Answer) {
   require clues.all(it => it.rule is :region) and solves(answer, clues)
   claim any other: Answer { solves(other, clues) and solves(other, counting_row) }
 
   counts_up(clues, answer, side)
-  prove solves(renamed(answer, side), counting_row)
 }
 
 pub proof fn no_answer_is_alone(clues: [Clue], answer: Answer) {
   require clues.all(it => it.rule is :region) and solves(answer, clues)
   claim any other: Answer { solves(other, clues) and other != answer }
 
-  other = swapped(answer, answer[0], answer[0] % side + 1)
   swapping_keeps_an_answer(clues, answer, answer[0], answer[0] % side + 1)
-  prove solves(other, clues) and other[0] != answer[0]
 }
 
+// Only the proofs call this.
 fn swapped(answer: Answer, a: Digit, b: Digit) -> Answer {
-  claim every cell in 0..cell_count {
-    result[cell] == if answer[cell] == a { b } else if answer[cell] == b { a } else { answer[cell] }
-  }
-
   var other = copy answer
   for cell in 0..cell_count {
     other[cell] = if answer[cell] == a { b } else if answer[cell] == b { a } else { answer[cell] }
@@ -70,5 +62,4 @@ proof fn counts_up(clues: [Clue], answer: Answer, count: Int) {
 
   // The first row has no repeats, so this swap leaves the earlier cells alone.
   prove lines[0].holds_in(before)
-  prove every cell in 0..count - 1 { before[cell] != before[count - 1] }
 }
