@@ -112,6 +112,7 @@ fn Search.conclusion(self) -> Answers {
 
 fn Search.explore(edit self, board: Board) {
   claim @rules == old @rules and (@guesses_left is none) == (old @guesses_left is none)
+  claim (@guesses_left else 0) <= ((old @guesses_left) else 0)
   claim (old @found).is_prefix_of(@found)
 
   // Unless it's cut short, it finds every answer that the board allows.
