@@ -32,8 +32,14 @@ until the page is reloaded, or another tab makes a change.
 - **Links have no checksum,** since they're copied and not retyped, and one format is simpler. One that's
   cut short is refused, but about 1 in 100 with a single wrong character opens as a different puzzle.
 - **Saved work may not outlast a browser's crash,** which can lose the last minute of edits.
-- **The search by trial and error can give up,** and the bench then says so. If it found no answer, there
-  are no suggestions. **Other ideas** tries afresh, and sometimes helps.
+- **The search by trial and error can give up** on any puzzle but a bare jigsaw, which is six regions of six
+  cells and no other clue. The bench then says so. If no answer was found, there are no suggestions, and
+  Share and the friend's page warn only that the puzzle is undecided.
+  - Where there is an answer, that's rare, and **Other ideas** tries afresh. It found an answer to each of
+    5,000 random puzzles of boxes and small cages.
+  - Where no grid fits, it gives up if showing that takes 4,000 guesses, and Other ideas won't help. An
+    impossible jigsaw with one more clue can be such a puzzle.
+- **If the browser can't load the search's thread,** either screen pauses while it searches.
 
 ## What was decided where the brief is silent
 
@@ -77,7 +83,7 @@ These are proved, for every call that returns. A solve is proved to end, though 
 | A solve that leaves a cell blank is Undecided, unless it reports a Contradiction. It's only Undecided when every technique within the skill finds nothing. | That a technique finds all that it should is tested. | solver/solver.stet |
 | A solve starts from the givens alone, and its steps account for every change after that. Each step changes something, and comes from the technique that it names, which was the easiest to find anything as its round began. | That a technique does what its name says, and explains it truly, is tested. | solver/solver.stet |
 | The grade is the hardest technique among those steps. It's within the skill, and at some point nothing easier found anything. | That a skill below the grade stalls, and any other gives the same grade, is tested. | solver/report.stet, solver/solver.stet |
-| When the search finds that there's more than one answer, at least one, just one or none, that's true. If it found any answer, it reports one. For six regions of six cells and no other clue, it never gives up: it says that no grid fits, or that several do. | That it ends, and soon, is tested. The proof lets it give up on any other puzzle. That it settles ordinary ones is tested. | advice/search.stet, advice/renaming.stet |
+| When the search finds that there's more than one answer, at least one, just one or none, that's true. If it found any answer, it reports one. For six regions of six cells and no other clue, it never gives up: it says that no grid fits, or that several do. | That it ends, and soon, is tested. The proof lets it give up on any other puzzle. That it settles ordinary ones is tested, on 400 random puzzles of cages, and on a harder one with 300 seeds. | advice/search.stet, advice/renaming.stet |
 | A search that was kept, for Share or for the friend's page, only answers that no grid fits the clues it's asked about if that's true. | That both ask about the clues on the screen, and agree with the bench, is tested. | advice/review.stet |
 | A suggestion replaces none of your clues, and leaves the puzzle an answer. Its figures, and those on digits and totals, are what the solver does with that clue at the chosen skill. | That any are offered, and their order, is tested. | advice/suggest.stet, advice/review.stet, advice/forecast.stet |
 | A link's code reads back as exactly the same clues and title, and giving a title changes no clue. | Putting a code into an address and taking it out is tested. So is reading links that were already sent, with fixed codes for every kind of clue. | rules/link.stet, rules/puzzle.stet |
