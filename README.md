@@ -20,6 +20,10 @@ Every row and column holds 1 to 6. The rest is up to you.
 - **Take a suggestion.** The bench tries a sample of clues of each kind, and offers the best that it found.
 - **Explain** replays the solve a step at a time. Click a cell, a wave or a technique to jump to it.
 - **Lower the solver's skill** to set an easier puzzle. The verdict and the advice follow it.
+- **Pin** a digit, cage or chain in the list of clues, and the bench never takes it away.
+- **Tick the kinds of clue** that the bench may propose. You can still draw any kind by hand.
+- **Finish it for me** looks for a finished puzzle at exactly the solver's skill, and shows it before anything
+  changes. Take it, dismiss it, or ask for another.
 - **Trim** the spare clues once it's solved, and **Share** it. The link holds the whole puzzle.
 
 Your bench, and a friend's progress, are kept in the browser. When you open another puzzle, the one that you
@@ -62,7 +66,18 @@ until the page is reloaded, or another tab makes a change.
   | Fiendish | X-wing, Y-wing |
 
 - Only a solved puzzle has a grade or spare clues. Each spare clue can go alone, but perhaps not with
-  another, so Trim checks again after each one. It leaves the regions.
+  another, so Trim checks again after each one. It leaves the regions and the pinned clues, which
+  are still marked if they're spare.
+- Pinning or unpinning is a step for Undo. A clue that's erased or replaced by hand loses its pin. Pins are
+  saved with their draft, and are no part of a link. So **Edit on the bench** goes back to your latest draft with
+  that title and those clues, if you have one, while an example always opens with no pins.
+- The ticked kinds are saved, as the skill is, and at least one is always ticked. Suggestions keep to them.
+- An offer from Finish it for me is Solved, with a grade of exactly the chosen level. It keeps the title and
+  all your clues, or with **May remove unpinned clues** at least the regions and the pinned ones. That
+  starts unticked on each visit. The clues that it adds are of the ticked kinds, are never regions or diagonal
+  chains, and aren't spare. Taking it is one step for Undo, and pins nothing new.
+- Any change to the puzzle, pins, skill or ticks, in any tab, ends that search and withdraws its offer. It
+  gives up after 30 seconds, or sooner if the clues that must stay are already solved or fit no grid.
 - When the solver stalls, a limited search by trial and error says whether there are several answers,
   one or none, or that it gave up, with or without finding one. For six regions of six cells and no other
   clue, it has no limit. The verdict stays Undecided whatever that finds.
