@@ -44,6 +44,19 @@ pub fn points_of(tab: BrowserTab, selector: Str) -> Text? {
 
 pub fn verdict_on(tab: BrowserTab) -> Text { tab.texts(css(".verdict h2"))[0] }
 
+// The pinned clues, as the list of clues names them.
+pub fn pins_on(tab: BrowserTab) -> List<Text> {
+  tab.texts(css(".clue-list .pin[aria-pressed=true] + span"))
+}
+
+// Share's link, without the site's name.
+pub fn link_on(tab: BrowserTab) -> Text {
+  tab.click("Share")
+  address = tab.value("Link")
+  tab.click("Close")
+  "/#" + (address.cut('#').1 else panic("it has no puzzle"))
+}
+
 pub fn open_bench(clues: [Clue]) -> BrowserTab {
   tab = open_tab("/")
   tab.store(:local, "bench", `{"puzzle":` + json.encode(Puzzle(clues: clues)) + "}")

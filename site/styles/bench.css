@@ -36,6 +36,10 @@
 .clue-list li:hover { border-color: var(--primary); }
 .clue-list li button { display: grid; place-items: center; width: 1.6rem; height: 1.6rem; color: var(--muted-foreground); }
 .clue-list li button:hover { color: var(--destructive); }
+.clue-list li .pin { margin-left: -0.55rem; }
+.clue-list li .pin:hover, .clue-list li .pin[aria-pressed=true] { color: var(--primary-text); }
+.pin[aria-pressed=false] svg { rotate: 45deg; }
+.pin[aria-pressed=true] svg { fill: currentColor; }
 
 .clue-list .spare { border-style: dashed; border-color: light-dark(#b98a2e, #9c7a37); }
 .clue-list em { margin-left: 0.3rem; color: light-dark(#8a5a00, #f0c36d); }

@@ -43,6 +43,7 @@ view ClueGroup(kind: Kind) {
 view ClueTag(clue: Clue) {
   live spare = adviser.spares.first_where(it => it.clue == clue)
   live tip = (@spare?.grade).map(grade => "Without it, the hardest technique is {grade.label}.")
+  live is_pinned = work.current.pins.has(clue)
 
   <li
     class.spare={@spare is not none}
@@ -52,6 +53,17 @@ view ClueTag(clue: Clue) {
     on.focusin={hand.point_out(clue)}
     on.focusout={hand.point_out(none)}
   >
+    if clue.rule is not :region {
+      <button
+        class="plain pin"
+        aria-label="Pin {clue.name()}"
+        aria-pressed={@is_pinned}
+        data-tip={@tip}
+        on.click={work.change_to(work.current.with_pin(clue, not @is_pinned))}
+      >
+        <Icon name={icons.pin}/>
+      </button>
+    }
     <span>{short_name(clue)}</span>
     if @spare is not none { <em>" spare"</em> }
     <button

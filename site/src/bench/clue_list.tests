@@ -1,5 +1,5 @@
 import test_tabs { css, open_tab, wait }
-import /site/src/driving { drawn, open_bench, points_of }
+import /site/src/driving { cell, drawn, open_bench, pins_on, points_of }
 import /site/src/rules/notation { cage, chain, given, region }
 
 with test_tabs
@@ -40,4 +40,33 @@ test "the pointer and the keyboard can both find what a spare clue does to the g
 
   wait(1s)
   expect tab.is_visible("Without it, the hardest technique is Rule of 21.")
+}
+
+test "any clue but a region can be pinned and unpinned, and each change is one step for Undo" {
+  set_time_limit(120s)
+  tab = open_bench([given(2, "F6"), region("A5 A6"), cage(3, "A1 B1"), chain("C3 B2 A2")])
+  expect tab.count(css(".pin")) == 3 and pins_on(tab) == []
+  for name in ["the chain from C3", "the 2 at F6", "the 3 cage at A1", "the 2 at F6"] {
+    tab.press_in("Pin {name}", "space")
+  }
+
+  expect pins_on(tab) == ["3 at A1", "C3 to A2"]
+  tab.click("Undo")
+  expect pins_on(tab) == ["2 at F6", "3 at A1", "C3 to A2"]
+  tab.click("Undo")
+  expect pins_on(tab) == ["2 at F6", "C3 to A2"]
+}
+
+test "a pin outlasts a new title and the boxes, but not its clue" {
+  set_time_limit(120s)
+  tab = open_bench([given(2, "F6")])
+  for button in ["Pin the 2 at F6", "Region", "Use the six sudoku boxes", "Share"] {
+    tab.click(button)
+  }
+
+  tab.type("Title", "Hi")
+  tab.click("Close")
+  expect tab.is_visible("7 clues") and pins_on(tab) == ["2 at F6"]
+  for button in ["Remove the 2 at F6", "Digit", cell("F6"), "2"] { tab.click(button) }
+  expect tab.is_visible("7 clues") and pins_on(tab) == []
 }

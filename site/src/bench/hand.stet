@@ -75,7 +75,12 @@ pub fn redo() {
 
 pub fn add(clue: Clue) { change_to(work.current.plus(clue)) }
 pub fn remove(clue: Clue) { change_to(work.current.minus(clue)) }
-pub fn add_boxes() { change_to(Puzzle(work.current.title, work.clues + boxes)) }
+
+pub fn add_boxes() {
+  var boxed = copy work.current
+  for box in boxes { boxed = boxed.plus(box) }
+  change_to(boxed)
+}
 
 pub fn press(cell: Cell) {
   @cursor = cell

@@ -72,5 +72,6 @@ view NewMenu() {
 
 fn describe(kept: Puzzle) -> Text {
   name = if kept.title.is_blank() { "Untitled" } else { kept.title[..] }
-  "{name} ({kept.clues.size.with_noun("clue", "clues")})"
+  pinned = if kept.pins.is_empty() { "" } else { ", {kept.pins.size} pinned" }
+  "{name} ({kept.clues.size.with_noun("clue", "clues")}{pinned})"
 }

@@ -46,6 +46,8 @@ pub fn open(next: Puzzle) {
   take_step(opened)
 }
 
+pub fn draft_behind(sent: Puzzle) -> Puzzle { @whole.draft_behind(sent) }
+
 // Each call is one step for Undo.
 fn take_step(next: Desk) {
   if next == @whole { return }

@@ -1,5 +1,5 @@
 import test_tabs { BrowserTab, css, open_blank_tab, open_tab, wait }
-import /site/src/driving { cell, cells_with, drawn, open_bench }
+import /site/src/driving { cell, cells_with, drawn, link_on, open_bench, pins_on }
 import /site/src/rules/link
 import /site/src/rules/notation { givens }
 
@@ -117,6 +117,55 @@ test "on a phone, the keys reach every item past 40 drafts, and throwing away st
   tab.press("enter")
   tab.click("New")
   expect drawn(tab, ".given").is_empty() and tab.count(css(".shelved .picture")) == 40
+}
+
+test "a pin stays with its draft, and is no part of the link" {
+  set_time_limit(5m)
+  tab = open_tab("/")
+  tab.click("Open Warm Spell")
+  address = link_on(tab)
+  tab.click("Pin the 1 at A1")
+  expect link_on(tab) == address
+  tab.reload()
+  expect pins_on(tab) == ["1 at A1"]
+  for button in ["New", "Empty grid", "New", "Back to: Warm Spell (13 clues, 1 pinned)"] {
+    tab.click(button)
+  }
+
+  expect pins_on(tab) == ["1 at A1"]
+
+  // The link finds the draft on the bench, or in the New menu.
+  if each(false, true) {
+    for button in ["New", "Empty grid"] { tab.click(button) }
+  }
+
+  tab.visit(address)
+  tab.click(edit_it)
+  expect pins_on(tab) == ["1 at A1"]
+
+  tab.click(cell("A1"))
+  tab.press("2")
+  expect tab.is_visible("Pin the 2 at A1") and pins_on(tab) == []
+  tab.click("Undo")
+  expect pins_on(tab) == ["1 at A1"]
+}
+
+test "an example opens with no pins, and the pinned draft of it waits in the New menu" {
+  set_time_limit(120s)
+  tab = open_tab("/")
+  for button in ["Open Warm Spell", "Pin the 1 at A1", "New", "Example: Warm Spell"] {
+    tab.click(button)
+  }
+
+  expect pins_on(tab) == []
+  for button in ["New", "Back to: Warm Spell (13 clues, 1 pinned)"] { tab.click(button) }
+  expect pins_on(tab) == ["1 at A1"]
+}
+
+test "a bench that was saved before there were pins opens with none" {
+  old_draft = `{"title":"Mine","clues":[{"rule":{"given":2},"cells":[35]}]}`
+  tab = open_with_saved(`{"puzzle":` + old_draft + `,"skill":"steady","shelf":[]}`)
+  expect not shows_notice(tab) and tab.is_visible("Pin the 2 at F6") and pins_on(tab) == []
 }
 
 const one_draft = `{"shelf":[{"title":"","clues":[{"rule":{"given":2},"cells":[35]}]}]}`

@@ -5,6 +5,7 @@ import worker
 import /site/src/advice/hint { Hint }
 import /site/src/advice/review { Question, Reviewed }
 import /site/src/bench/hand
+import /site/src/bench/work
 import /site/src/drawing/heat { Logo }
 import /site/src/drawing/symbols { LevelBadge, TechniqueBadge, kind_icon }
 import /site/src/rules/clue { Clue, Kind }
@@ -20,7 +21,7 @@ pub view EditButton(puzzle: Puzzle) {
   <button
     class="link"
     on.click={
-      hand.start_from(puzzle)
+      hand.start_from(work.draft_behind(puzzle))
       router.push("#")
     }
   >

@@ -17,3 +17,12 @@ pub fn Desk.open(edit self, next: Puzzle) {
   @shelf.retain(other => other != next)
   @puzzle = next
 }
+
+// A link has no pins, so it leads to the latest draft that it could have been made from.
+pub fn Desk.draft_behind(self, sent: Puzzle) -> Puzzle {
+  claim result.title == sent.title and result.clues == sent.clues
+  claim if @puzzle.title == sent.title and @puzzle.clues == sent.clues { result == @puzzle }
+
+  drafts = [@puzzle] + @shelf
+  drafts.first_where(it => it.title == sent.title and it.clues == sent.clues) else sent
+}

@@ -1,17 +1,23 @@
-import bytes { Bytes }
 import json { Json }
 import ./clue { Clue }
 import ./grid { Cell, Entries, all_cells, column_of, row_of, side }
 import ./shape { is_well_formed }
 
-pub type Puzzle { pub readonly title: Text = "", pub readonly clues: List<Clue> = [] }
+// `pins` has the clues that the setter wants the bench to leave alone.
+pub type Puzzle {
+  pub readonly title: Text = "",
+  pub readonly clues: List<Clue> = [],
+  pub readonly pins: List<Clue> = [],
+}
   claim every clue in @clues { is_well_formed(clue) }
   // allow(slow-guard): It stops at the first overlap, and only 90 clues can fit without one.
   claim every later in 0..@clues.size {
     every earlier in 0..later { not compete(@clues[earlier], @clues[later]) }
   }
+  // allow(slow-guard): Only 90 clues can fit.
+  claim every pin in @pins { @clues.has(pin) }
 
-pub Puzzle is Bytes, Json
+pub Puzzle is Json
 
 // Two clues of one kind can't share a cell, since a reader couldn't tell them apart.
 pub fn compete(a: Clue, b: Clue) -> Bool {
@@ -32,14 +38,27 @@ pub fn Puzzle.new(title: Str = "", clues: [Clue] = []) -> Puzzle {
   puzzle
 }
 
-// The new clue replaces any that it competes with.
+// Returns none if these clues can't all be drawn together.
+pub fn Puzzle.checked(title: Str, clues: [Clue]) -> Puzzle? {
+  can_be_drawn = clues.all(is_well_formed) and every later in 0..clues.size {
+    every earlier in 0..later { not compete(clues[earlier], clues[later]) }
+  }
+
+  if can_be_drawn { Puzzle { title, clues } } else { none }
+}
+
+// The new clue replaces any that it competes with, and their pins go with them.
 fn Puzzle.add(edit self, clue: Clue) {
   require is_well_formed(clue)
   claim @clues.has(clue)
   claim every other in old @clues { compete(other, clue) or @clues.has(other) }
   claim every other in @clues { other == clue or (old @clues).has(other) }
+  claim every other: Clue {
+    @pins.has(other) == ((old @pins).has(other) and @clues.has(other))
+  }
 
   if @clues.has(clue) { return }
+  @pins.retain(other => not compete(other, clue))
   @clues.retain(other => not compete(other, clue))
   @clues.push(clue)
 }
@@ -50,7 +69,15 @@ pub fn Puzzle.minus(self, clue: Clue) -> Puzzle {
     result.clues.has(other) == (@clues.has(other) and other != clue)
   }
 
-  Puzzle { title: @title, clues: @clues.filter(other => other != clue) }
+  claim every other: Clue {
+    result.pins.has(other) == (@pins.has(other) and other != clue)
+  }
+
+  Puzzle {
+    title: @title,
+    clues: @clues.filter(other => other != clue),
+    pins: @pins.filter(other => other != clue),
+  }
 }
 
 pub fn Puzzle.plus(self, clue: Clue) -> Puzzle {
@@ -66,9 +93,25 @@ pub spec fn Puzzle.is_within(self, other: Puzzle) -> Bool {
 }
 
 pub fn Puzzle.titled(self, title: Str) -> Puzzle {
-  claim result.title == title and result.clues == @clues
+  claim result.title == title and result.clues == @clues and result.pins == @pins
 
-  Puzzle { title, clues: @clues }
+  Puzzle { ..self, title }
+}
+
+// The pins are kept in the clues' order, so it doesn't matter which was pinned first.
+pub fn Puzzle.with_pin(self, clue: Clue, is_pinned: Bool) -> Puzzle {
+  claim result.title == @title and result.clues == @clues
+  claim every other in @clues {
+    result.pins.has(other) == if other == clue { is_pinned } else { @pins.has(other) }
+  }
+
+  Puzzle { ..self, pins: @clues.filter(it => if it == clue { is_pinned } else { @pins.has(it) }) }
+}
+
+pub fn Puzzle.unpinned(self) -> Puzzle {
+  claim result.title == @title and result.clues == @clues and result.pins.is_empty()
+
+  Puzzle { ..self, pins: [] }
 }
 
 pub fn Puzzle.clues_at(self, cell: Cell) -> List<Clue> { @clues.filter(it => it.cells.has(cell)) }

@@ -17,3 +17,12 @@ test "removing a clue leaves the others on its cells" {
 }
 
 expect boxes[0] == region("A1 B1 C1 A2 B2 C2") and boxes[5] == region("D5 E5 F5 D6 E6 F6")
+
+test "a pin goes when its clue is erased or replaced, and at no other time" {
+  (one, sum) = (given(1, "A1"), cage(3, "A1 B1"))
+  pinned = Puzzle(clues: [one, sum]).with_pin(sum, true).with_pin(one, true)
+  expect pinned.pins == [one, sum] and pinned.with_pin(one, false).pins == [sum]
+  expect pinned.plus(given(2, "A1")).pins == [sum] and pinned.plus(cage(7, "B1 C1")).pins == [one]
+  expect pinned.minus(one).plus(one).pins == [sum]
+  expect pinned.plus(one).plus(chain("A1 B1")).titled("Hi").pins == [one, sum]
+}
