@@ -40,8 +40,9 @@ pub fn spare_clues(puzzle: Puzzle, skill: Level) -> List<Spare> {
   spares
 }
 
-// Removes spare clues one at a time, starting with the given digits. Regions stay, since they're
-// the puzzle's design: of the six usual boxes, each follows from the one beside it.
+// Removes spare clues one at a time, starting with the given digits. Pinned clues stay. So do
+// regions, since they're the puzzle's design: of the six usual boxes, each follows from the one
+// beside it.
 pub fn trimmed(puzzle: Puzzle, skill: Level) -> Puzzle {
   claim if finishes(puzzle, skill) { finishes(result, skill) }
   claim every clue in result.clues { puzzle.clues.has(clue) }
@@ -50,16 +51,19 @@ pub fn trimmed(puzzle: Puzzle, skill: Level) -> Puzzle {
     if clue.rule is :region { result.clues.has(clue) }
   }
 
-  // If anything but a region is spare, it removes something.
+  claim every pin in puzzle.pins { result.clues.has(pin) }
+  claim every clue: Clue { result.pins.has(clue) == puzzle.pins.has(clue) }
+
+  // If anything but a region or a pinned clue is spare, it removes something.
   claim every clue in puzzle.clues {
-    if clue.rule is not :region and finishes(puzzle.minus(clue), skill) {
+    if not puzzle.protects(clue) and finishes(puzzle.minus(clue), skill) {
       result.clues.size < puzzle.clues.size
     }
   }
 
-  // Apart from the regions, it only keeps a clue that the solver needed when its turn came.
+  // Apart from those, it only keeps a clue that the solver needed when its turn came.
   claim every clue in result.clues {
-    clue.rule is :region or was_needed(clue, puzzle, result, skill)
+    puzzle.protects(clue) or was_needed(clue, puzzle, result, skill)
   }
 
   order = puzzle.clues.sorted_by(clue => Int(clue.kind()))
@@ -68,16 +72,16 @@ pub fn trimmed(puzzle: Puzzle, skill: Level) -> Puzzle {
     invariant kept.is_within(puzzle)
     invariant every earlier in order[..turn] {
       if kept.clues.has(earlier) {
-        earlier.rule is :region or was_needed(earlier, puzzle, kept, skill)
+        puzzle.protects(earlier) or was_needed(earlier, puzzle, kept, skill)
       }
     }
 
     invariant kept.clues.size < puzzle.clues.size
       or (kept == puzzle and every earlier in order[..turn] {
-        earlier.rule is :region or not finishes(puzzle.minus(earlier), skill)
+        puzzle.protects(earlier) or not finishes(puzzle.minus(earlier), skill)
       })
 
-    if clue.rule is :region { continue }
+    if puzzle.protects(clue) { continue }
     fewer = kept.minus(clue)
     proof needs_carry_over(puzzle, kept, fewer, skill)
     prove finishes(fewer, skill) or was_needed(clue, puzzle, kept, skill)

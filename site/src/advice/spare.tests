@@ -44,3 +44,16 @@ test "trimming keeps the answer, the title and the regions, and leaves nothing e
   expect lean.clues.filter(it => it.rule is :region) == built.clues.filter(it => it.rule is :region)
   expect spare_clues(lean, skill).all(it => it.clue.rule is :region)
 }
+
+test "trimming leaves the pinned clues, and no other that's spare with those in place" {
+  set_time_limit(120s)
+  (built, _) = random_puzzle(each(0..8), it => finishes(it, :steady))
+  var pinned = copy built
+  for index, clue in built.clues {
+    if index % 3 == 0 and clue.rule is not :region { pinned = pinned.with_pin(clue, true) }
+  }
+
+  lean = trimmed(pinned, :steady)
+  expect lean.pins == pinned.pins and pinned.pins.all(it => lean.clues.has(it))
+  expect spare_clues(lean, :steady).all(it => it.clue.rule is :region or lean.pins.has(it.clue))
+}

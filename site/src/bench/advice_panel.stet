@@ -90,6 +90,7 @@ fn benefit(offer: Suggestion) -> Text {
 
 view Spares(count: Int, trimmed: Puzzle) {
   live removable = work.clues.size - trimmed.clues.size
+  live has_spare_pin = adviser.spares.any(it => work.current.pins.has(it.clue))
 
   <p>
     match count {
@@ -104,7 +105,11 @@ view Spares(count: Int, trimmed: Puzzle) {
       "Trim {@removable.with_noun("clue", "clues")}"
     </button>
     <small class="muted">
-      "It checks again after each one, and keeps the regions. The grade may rise."
+      "It checks again after each one, and keeps the regions and pinned clues. The grade may rise."
+    </small>
+  } else if @has_spare_pin {
+    <small class="muted">
+      "Only pins and regions are spare. The solver needs every other clue."
     </small>
   } else if count > 0 {
     <small class="muted">"Only regions are spare. The solver needs every other clue."</small>

@@ -1,5 +1,5 @@
 import test_tabs { css, open_tab, wait }
-import /site/src/driving { drawn, open_bench, verdict_on }
+import /site/src/driving { cell, cells_with, drawn, open_bench, pins_on, verdict_on }
 import /site/src/rules/notation { cage, chain, given, givens, jigsaw }
 import /site/src/rules/puzzle { boxes }
 import ./examples
@@ -153,4 +153,28 @@ test "an ordinary puzzle of cages gets suggestions, however often other ideas ar
     expect tab.texts(css(".advice p")) == ["So far there's more than one answer."]
     expect tab.count(css(".offer")) > 0
   }
+}
+
+test "Trim works round a pinned clue, which is still marked spare" {
+  set_time_limit(5m)
+  tab = open_tab("/")
+  for button in ["Open Warm Spell", cell("A3"), "5"] { tab.click(button) }
+  (spare, grade) = (css("li.spare > span"), css(".verdict strong"))
+  all_spares: List<Text> = ["1 at A1", "5 at A3", "A1", "D1", "A3", "D3", "A5", "D5"]
+  wait(1s)
+  expect tab.texts(spare) == all_spares
+  tab.click("Trim 1 clue")
+  expect cells_with(tab, "given") == "A3 C5 B6" and tab.texts(grade) == ["Hidden pair"]
+
+  for button in ["Undo", "Pin the 1 at A1"] { tab.click(button) }
+  wait(1s)
+  expect tab.texts(spare) == all_spares
+  tab.click("Trim 1 clue")
+  expect cells_with(tab, "given") == "A1 C5 B6" and tab.texts(grade) == ["Chain squeeze"]
+  expect pins_on(tab) == ["1 at A1"]
+
+  for button in ["Undo", "Pin the 5 at A3"] { tab.click(button) }
+  wait(1s)
+  expect tab.texts(spare) == all_spares and tab.count(css(".advice button")) == 0
+  expect tab.is_visible("Only pins and regions are spare. The solver needs every other clue.")
 }

@@ -108,6 +108,9 @@ pub fn Puzzle.with_pin(self, clue: Clue, is_pinned: Bool) -> Puzzle {
   Puzzle { ..self, pins: @clues.filter(it => if it == clue { is_pinned } else { @pins.has(it) }) }
 }
 
+// Whether only the setter's own hand may remove this clue.
+pub fn Puzzle.protects(self, clue: Clue) -> Bool { clue.rule is :region or @pins.has(clue) }
+
 pub fn Puzzle.unpinned(self) -> Puzzle {
   claim result.title == @title and result.clues == @clues and result.pins.is_empty()
 
