@@ -50,6 +50,11 @@
 
 .verdict progress { width: 100%; }
 
+.finish { outline: none; gap: 0.5rem; }
+.finish label { gap: 0.3rem; font-size: 0.85rem; font-weight: 400; }
+.ticks { display: flex; flex-wrap: wrap; justify-content: space-between; gap: 0.3rem; margin: 0; padding: 0; border: 0; }
+.ticks legend { margin: 0; padding: 0; color: var(--muted-foreground); font: 600 0.78rem/1.8 var(--font-sans); }
+
 .advice { outline: none; gap: 0.4rem; }
 
 /* There's room for three suggestions, so the page doesn't jump while new ones are found. */
@@ -111,7 +116,7 @@
 
 @media (max-width: 68rem) {
   .bench { grid-template-columns: minmax(0, 1fr) 19rem; }
-  .bench .middle { grid-row: 1 / span 7; position: sticky; top: 0; }
+  .bench .middle { grid-row: 1 / span 8; position: sticky; top: 0; }
   .bench .side { display: contents; }
   .clue-list:has(li), .techniques { order: 1; }
 }

@@ -6,10 +6,11 @@ import /site/src/solver/solver { solve }
 import /site/src/solver/technique { Level }
 import ./search { Answers, find_answers }
 import ./spare { Spare, finishes, spare_clues }
+import ./style { Style, any_style }
 import ./suggest { Suggestion, suggestions }
 
 // Another seed gives other suggestions.
-pub data Question { puzzle: Puzzle, skill: Level, seed: Int }
+pub data Question { puzzle: Puzzle, skill: Level, seed: Int, style: Style = any_style }
 
 pub type Review =
   | finished(spares: List<Spare>, trimmed: Puzzle)
@@ -26,6 +27,10 @@ pub fn Question.review(self) -> Review {
   claim if result is :stalled(answers, offers) {
     answers.is_true_of(@puzzle.clues)
       and every offer in offers { offer.is_true_of(@puzzle, @skill) }
+  }
+
+  claim if result is :stalled(_, offers) {
+    every offer in offers { @style.kinds.has(offer.clue.kind()) }
   }
 
   // Erasing a clue that's called spare, or trimming, never stalls the solver that the setter chose.
@@ -46,7 +51,7 @@ pub fn Question.review(self) -> Review {
       answers = find_answers(@puzzle.clues, @seed)
       :stalled(
         answers,
-        answers.example().map(it => suggestions(@puzzle, @skill, it, @seed)) else [],
+        answers.example().map(it => suggestions(@puzzle, @skill, it, @seed, style: @style)) else [],
       )
     }
     :broken(_) => :broken

@@ -8,6 +8,7 @@ import /site/src/solver/board { Board }
 import /site/src/solver/report { Report }
 import /site/src/solver/solver { solve }
 import /site/src/solver/technique { Level, Technique }
+import ./style { Style, any_style }
 
 const tries_for_each_kind = 18
 
@@ -29,8 +30,15 @@ pub spec fn Suggestion.does_no_harm(self, puzzle: Puzzle, answer: Answer) -> Boo
   if puzzle.plus(@clue) returns after { puzzle.is_within(after) and solves(answer, after.clues) }
 }
 
-// The best clue that was found of each kind, with the most helpful first.
-pub fn suggestions(puzzle: Puzzle, skill: Level, answer: Answer, seed: Int) -> List<Suggestion> {
+// The best clue that was found of each kind in the style, with the most helpful first.
+pub fn suggestions(
+  puzzle: Puzzle,
+  skill: Level,
+  answer: Answer,
+  seed: Int,
+  style: Style = any_style,
+) -> List<Suggestion> {
+  claim every offer in result { style.kinds.has(offer.clue.kind()) }
   claim every offer in result { is_safe(offer.clue, puzzle, answer) and offer.is_helpful() }
   claim every offer in result { offer.is_true_of(puzzle, skill) }
   claim every offer in result {
@@ -41,6 +49,7 @@ pub fn suggestions(puzzle: Puzzle, skill: Level, answer: Answer, seed: Int) -> L
   open = before.open_among(all_cells)
   var rng = random.new(seed), offers = List<Suggestion>()
   for kind in Kind.all {
+    if not style.kinds.has(kind) { continue }
     clues = sample(edit rng, kind, open, answer).filter(clue => is_safe(clue, puzzle, answer))
     if best_of(clues, puzzle, skill, before) is some(best) { offers.push(best) }
   }
@@ -109,6 +118,8 @@ fn rank(offer: Suggestion) -> (Int, Int, Int) {
 
 // A clue of this kind through each of these cells, in a random order and with no duplicates.
 fn sample(edit rng: Rng, kind: Kind, starts: [Cell], answer: Answer) -> List<Clue> {
+  claim every clue in result { clue.kind() == kind }
+
   var clues = List<Clue>()
   for start in rng.sample(starts, starts.size) {
     size = match kind {

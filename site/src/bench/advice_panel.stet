@@ -1,6 +1,7 @@
 // Suggests a next clue, or once the puzzle is finished, says which clues it can spare.
 import icons { Icon }
 import /site/src/advice/search { Answers }
+import /site/src/advice/style { any_style }
 import /site/src/advice/suggest { Suggestion }
 import /site/src/drawing/symbols { LevelBadge, kind_icon }
 import /site/src/rules/clue { Clue }
@@ -38,7 +39,10 @@ view Offers(answers: Answers, offers: [Suggestion]) {
   <p class="muted">{diagnosis(answers)}</p>
   for offer in offers key offer.clue.kind().name { <Offer offer={offer}/> }
   if offers.is_empty() and answers.example() is not none {
-    <p>"None of the clues that were tried would help. Ask for other ideas."</p>
+    <p>
+      "None of the clues that were tried would help. Ask for other ideas"
+      if work.style == any_style { "." } else { ", or tick more kinds of clue." }
+    </p>
   }
 }
 

@@ -8,9 +8,10 @@ import ./work
 var seed = Random.below(1_000_000)
 var latest: Reviewed? = none
 
-live question = Question { puzzle: work.current, skill: work.skill, seed: @seed }
+live question = Question { puzzle: work.current, skill: work.skill, seed: @seed, style: work.style }
 
-// This is none from the moment of an edit or a change of skill, so old advice is never shown.
+// This is none from the moment of an edit or a change of skill or style, so old advice is never
+// shown.
 pub live findings: Review? = @latest?.reply_to(@question)
 
 pub live spares: List<Spare> = if @findings is some(:finished(found, _)) { found } else { [] }

@@ -3,6 +3,7 @@ import widgets/toasts
 import widgets/tooltips
 import ./advice_panel { AdvicePanel }
 import ./clue_list { ClueList }
+import ./finish_panel { FinishPanel }
 import ./keys
 import ./loss_notice { LossNotice }
 import ./masthead { Masthead }
@@ -26,6 +27,7 @@ pub view Bench() {
       </div>
       <div class="side right">
         <Verdict/>
+        <FinishPanel/>
         <AdvicePanel/>
         <Techniques/>
       </div>

@@ -2,6 +2,8 @@
 import json { Json }
 import storage
 import extra/undo
+import /site/src/advice/style { Style, any_style }
+import /site/src/rules/clue { Kind }
 import /site/src/rules/desk { Desk }
 import /site/src/rules/puzzle { Puzzle }
 import /site/src/solver/solver
@@ -10,6 +12,7 @@ import /site/src/solver/technique { Level }
 data Saved is Json {
   puzzle: Puzzle = Puzzle(),
   skill: Level = :fiendish,
+  style: Style = any_style,
   shelf: List<Puzzle> = [],
   // This was saved over work that couldn't be read, and the notice of that is yet to be dismissed.
   owes_notice: Bool = false,
@@ -28,6 +31,7 @@ pub live current = @saved.value.puzzle
 pub live shelf = @saved.value.shelf
 pub live clues = @current.clues
 pub live skill = @saved.value.skill
+pub live style = @saved.value.style
 pub live solve = solver.solve(@clues, @skill)
 pub live can_undo = @history.can_undo()
 pub live can_redo = @history.can_redo()
@@ -66,6 +70,10 @@ pub fn step_forward() {
 }
 
 pub fn set_skill(level: Level) { change_saved(it => it.skill = level) }
+
+pub fn tick(kind: Kind, is_ticked: Bool) {
+  change_saved(it => it.style = it.style.with_tick(kind, is_ticked))
+}
 
 pub fn dismiss_notice() {
   @has_dismissed = @saved.is_unreadable
