@@ -117,6 +117,10 @@ pub fn Puzzle.unpinned(self) -> Puzzle {
   Puzzle { ..self, pins: [] }
 }
 
+pub fn Puzzle.clues_not_in(self, other: Puzzle) -> List<Clue> {
+  @clues.filter(clue => not other.clues.has(clue))
+}
+
 pub fn Puzzle.clues_at(self, cell: Cell) -> List<Clue> { @clues.filter(it => it.cells.has(cell)) }
 
 pub fn Puzzle.givens(self) -> Entries {
