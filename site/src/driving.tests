@@ -4,7 +4,7 @@ import test_tabs { BrowserTab, css, open_tab }
 import ./drawing/geometry { center }
 import ./rules/clue { Clue, Total }
 import ./rules/grid { all_cells, cell_name }
-import ./rules/notation { cage }
+import ./rules/notation { cage, given, jigsaw }
 import ./rules/puzzle { Puzzle, boxes }
 
 pub fn cell(name: Str) -> Text { css(".target[data-cell={name}]") }
@@ -74,3 +74,6 @@ pub fn swipe_up(tab: BrowserTab) {
 pub fn two_rows_of_cages(last: Total) -> List<Clue> {
   boxes + [cage(7, "A1 A2"), cage(7, "B1 B2"), cage(15, "C1 C2 D1 D2"), cage(last, "E1 E2 F1 F2")]
 }
+
+pub const birthday = boxes + [given(2, "A1"), given(5, "B1"), cage(10, "C3 D3 C4 D4")]
+pub const crooked = jigsaw("aaaabb aacbbb ccccbd ecdddd eeeffd eeffff")

@@ -79,7 +79,7 @@ fn best_of(clues: [Clue], puzzle: Puzzle, skill: Level, before: Board) -> Sugges
   helpful.min_by(rank)
 }
 
-fn is_safe(clue: Clue, puzzle: Puzzle, answer: Answer) -> Bool {
+pub fn is_safe(clue: Clue, puzzle: Puzzle, answer: Answer) -> Bool {
   is_well_formed(clue)
     and clue.holds_in(answer)
     and not puzzle.clues.any(other => compete(other, clue))
@@ -106,7 +106,7 @@ fn try_out(clue: Clue, puzzle: Puzzle, skill: Level, before: Board) -> Suggestio
   }
 }
 
-fn mark_count(board: Board) -> Int { board.marks.sum(marks => marks.count()) }
+pub fn mark_count(board: Board) -> Int { board.marks.sum(marks => marks.count()) }
 
 fn Suggestion.is_helpful(self) -> Bool { @cells_gained > 0 or @marks_cleared > 0 }
 
@@ -122,18 +122,25 @@ fn sample(edit rng: Rng, kind: Kind, starts: [Cell], answer: Answer) -> List<Clu
 
   var clues = List<Clue>()
   for start in rng.sample(starts, starts.size) {
-    size = match kind {
-      :given => 1
-      :region => side
-      :cage => rng.between(2, 4)
-      :chain => rng.between(3, 4)
-    }
-
-    clue = clue_on(kind, grow(edit rng, kind, start, size, answer), answer)
+    clue = random_clue(edit rng, kind, start, answer)
     if not clues.has(clue) { clues.push(clue) }
   }
 
   clues
+}
+
+// It's true of the answer, but may be too small to draw.
+pub fn random_clue(edit rng: Rng, kind: Kind, start: Cell, answer: Answer) -> Clue {
+  claim result.kind() == kind
+
+  size = match kind {
+    :given => 1
+    :region => side
+    :cage => rng.between(2, 4)
+    :chain => rng.between(3, 4)
+  }
+
+  clue_on(kind, grow(edit rng, kind, start, size, answer), answer)
 }
 
 // It stops short of `size` if it's boxed in.

@@ -1,12 +1,10 @@
 import test_tabs { BrowserTab, css, open_tab, wait }
-import /site/src/driving { cell, drawn, open_bench }
-import /site/src/rules/notation { cage, given }
+import /site/src/driving { birthday, cell, drawn, open_bench }
 import /site/src/rules/puzzle { boxes }
 
 with test_tabs
 
 const tick_labels: List<Text> = ["Digits", "Regions", "Cages", "Chains"]
-const birthday = boxes + [given(2, "A1"), given(5, "B1"), cage(10, "C3 D3 C4 D4")]
 
 fn ticks_on(tab: BrowserTab) -> List<Text> { tick_labels.filter(label => tab.is_checked(label)) }
 
