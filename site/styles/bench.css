@@ -54,6 +54,25 @@
 .finish label { gap: 0.3rem; font-size: 0.85rem; font-weight: 400; }
 .ticks { display: flex; flex-wrap: wrap; justify-content: space-between; gap: 0.3rem; margin: 0; padding: 0; border: 0; }
 .ticks legend { margin: 0; padding: 0; color: var(--muted-foreground); font: 600 0.78rem/1.8 var(--font-sans); }
+.aim { display: flex; gap: 0.4rem; }
+.aim button { display: grid; flex: 1; gap: 0; height: auto; padding-block: 0.25rem; line-height: 1.25; }
+.aim small { color: var(--muted-foreground); font-weight: 500; }
+.aim select { width: auto; height: auto; }
+.news { display: flex; align-items: center; justify-content: space-between; gap: 0.5rem; }
+.news .spinner { vertical-align: -0.15em; }
+
+/* It stays in the page while it has nothing to say, so that a screen reader hears what comes. */
+.finish:has(.news p:empty) .news { margin-top: -0.5rem; }
+
+.finish .picture { align-self: center; max-width: 22rem; outline: 1px solid var(--pencil); }
+.touched { fill: #fff0b8; }
+.added { --ink: var(--pen); }
+.added .grid-line { display: none; }
+.added .chain { opacity: 0.45; }
+.finish .cage { stroke-width: 3.5; stroke-dasharray: 7 8; }
+.finish :is(.cage-tag, .cage-total) { transform: translate(6px, 5px) scale(1.4); transform-box: fill-box; transform-origin: center; }
+.replies { display: flex; gap: 0.4rem; }
+.replies button { flex: 1; }
 
 .advice { outline: none; gap: 0.4rem; }
 
