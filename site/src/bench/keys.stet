@@ -69,6 +69,23 @@ pub view Help() {
       "On the keyboard, the arrows move round the grid, Space picks a cell, and Enter adds a region "
       "or a chain. Type a digit or a total to give it."
     </p>
+    <h2>"Pins and style"</h2>
+    <p>
+      "Pin a digit, cage or chain in the list of clues, and neither Trim nor an offer will take it. "
+      "Tick the kinds of clue that the bench may propose. You can still draw any kind by hand."
+    </p>
+    <h2>"Finish it for me"</h2>
+    <p>
+      "It looks for a finished puzzle at exactly the level beside the button, which is the solver's "
+      "skill. It adds clues of the ticked kinds, but never regions, and keeps all of yours. With "
+      "“May remove unpinned clues”, only the regions and the pinned clues have to stay."
+    </p>
+    <p>
+      "The offer's new clues are in color, and nothing changes until you take it. The search gives "
+      "up after 30 seconds. Changing the puzzle, a pin, the skill or a tick ends it, and withdraws "
+      "its offer. Tab reaches the pins, ticks and buttons, and Space presses them."
+    </p>
+    <h2>"Keys"</h2>
     <shortcuts.Sheet commands={@commands}/>
     <button on.click={@is_help_open = false}>"Close"</button>
   </dialog.Dialog>

@@ -104,3 +104,10 @@ test "a slip in a total that's been backspaced leaves no trace" {
   press_keys(tab, "space backspace")
   expect drawn(tab, ".cage-total").is_empty()
 }
+
+test "the help explains pins, style and Finish it for me" {
+  tab = open_tab("/")
+  tab.click("Help")
+  expect tab.texts(css("dialog h2"))
+    == ["Drawing clues", "Pins and style", "Finish it for me", "Keys"]
+}
