@@ -56,14 +56,16 @@ pub fn trimmed(puzzle: Puzzle, skill: Level) -> Puzzle {
 
   // If anything but a region or a pinned clue is spare, it removes something.
   claim every clue in puzzle.clues {
-    if not puzzle.protects(clue) and finishes(puzzle.minus(clue), skill) {
+    if clue.rule is not :region
+        and not puzzle.pins.has(clue)
+        and finishes(puzzle.minus(clue), skill) {
       result.clues.size < puzzle.clues.size
     }
   }
 
   // Apart from those, it only keeps a clue that the solver needed when its turn came.
   claim every clue in result.clues {
-    puzzle.protects(clue) or was_needed(clue, puzzle, result, skill)
+    clue.rule is :region or puzzle.pins.has(clue) or was_needed(clue, puzzle, result, skill)
   }
 
   order = puzzle.clues.sorted_by(clue => Int(clue.kind()))

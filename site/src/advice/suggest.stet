@@ -49,6 +49,12 @@ pub fn suggestions(
   open = before.open_among(all_cells)
   var rng = random.new(seed), offers = List<Suggestion>()
   for kind in Kind.all {
+    invariant every offer in offers {
+      style.kinds.has(offer.clue.kind())
+        and is_safe(offer.clue, puzzle, answer)
+        and offer.is_helpful()
+    }
+
     if not style.kinds.has(kind) { continue }
     clues = sample(edit rng, kind, open, answer).filter(clue => is_safe(clue, puzzle, answer))
     if best_of(clues, puzzle, skill, before) is some(best) { offers.push(best) }
