@@ -132,14 +132,15 @@ fn explain(obstacle: Obstacle, wish: Wish) -> Text {
   match obstacle {
     :already_solved(grade) => {
       solved = "already solved" + (grade.map(it => ", as {it.level.label}") else "")
-      if wish.may_remove {
-        "The clues that must stay are {solved}. To make room for others, unpin or erase some."
-      } else {
+      if could_use_leave(wish) {
         "The puzzle is {solved}. The bench would need your leave to remove clues, so tick “{leave}”."
+      } else {
+        "The clues that must stay are {solved}. To make room for others, unpin or erase some."
       }
     }
-    :no_grid_fits if wish.may_remove => "No grid fits the clues that must stay. Unpin or erase one."
-    :no_grid_fits => "No grid fits these clues. Erase one, or tick “{leave}”."
+    :no_grid_fits if could_use_leave(wish) =>
+      "No grid fits these clues. Erase one, or tick “{leave}”."
+    :no_grid_fits => "No grid fits the clues that must stay. Unpin or erase one."
     :nothing_may_change => "This never adds regions, so tick another kind of clue."
   }
 }
@@ -147,10 +148,11 @@ fn explain(obstacle: Obstacle, wish: Wish) -> Text {
 fn ways_to_loosen(wish: Wish) -> List<Text> {
   var ways = List<Text>()
   if wish.addable_kinds().size < 3 { ways.push("tick more kinds of clue") }
-  if not wish.may_remove and wish.puzzle.clues.any(it => it.rule is not :region) {
-    ways.push("tick “{leave}”")
-  }
-
+  if could_use_leave(wish) { ways.push("tick “{leave}”") }
   if not wish.puzzle.pins.is_empty() { ways.push("unpin a clue") }
   ways + ["choose another level", "try again"]
+}
+
+fn could_use_leave(wish: Wish) -> Bool {
+  not wish.may_remove and wish.puzzle.clues.any(it => not wish.puzzle.protects(it))
 }

@@ -263,3 +263,21 @@ test "the grid, the verdict and a whole offer show at 1366 by 800, and an offer 
   tab.click("Take it")
   expect verdict_on(tab) == "Solved"
 }
+
+test "leave to remove clues is only asked for when there's a clue that it would free" {
+  set_time_limit(120s)
+  tab = open_bench([given(1, "A1"), given(1, "B1")])
+  search(tab)
+  expect news_on(tab) == "No grid fits these clues. Erase one, or tick “{leave}”."
+  for button in ["Pin the 1 at A1", "Pin the 1 at B1"] { tab.click(button) }
+  search(tab)
+  expect news_on(tab) == "No grid fits the clues that must stay. Unpin or erase one."
+}
+
+test "with only regions ticked, it says at once that it has nothing to add" {
+  set_time_limit(120s)
+  tab = open_bench(boxes)
+  tick_only(tab, "Regions")
+  search(tab)
+  expect news_on(tab) == "This never adds regions, so tick another kind of clue."
+}
