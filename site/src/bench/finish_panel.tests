@@ -1,4 +1,5 @@
 import test_tabs { BrowserTab, becomes_true, css, open_tab, wait }
+import /site/src/advice/wish { nearly }
 import /site/src/driving {
   birthday, cell, crooked, drawn, link_on, open_bench, pins_on, press_keys, two_rows_of_cages,
   verdict_on,
@@ -280,4 +281,26 @@ test "with only regions ticked, it says at once that it has nothing to add" {
   tick_only(tab, "Regions")
   search(tab)
   expect news_on(tab) == "This never adds regions, so tick another kind of clue."
+}
+
+test "no offer comes twice, and the usual advice goes on while the search looks for one more" {
+  set_time_limit(10m)
+
+  // Any of four cells can be given either of two digits.
+  tab = open_bench(nearly.clues)
+  tick_only(tab, "Digits")
+  tab.type(level_menu, "Gentle")
+  var seen = Set<Text?>()
+  for count in 0..8 {
+    search(tab, button: if count == 0 { finish } else { "Another" })
+    seen.add(offer_on(tab))
+  }
+
+  expect seen.size == 8 and seen.has("The offer adds the 4 at D1. It removes nothing.")
+  for button in ["Another", "Other ideas"] { tab.click(button) }
+  expect tab.count(css(".offer")) == 0
+  wait(100ms)
+  expect tab.count(css(".offer")) == 1 and tab.is_visible("Stop")
+  wait(30s)
+  expect news_on(tab).starts_with("The search found no other Gentle puzzle")
 }
