@@ -43,7 +43,15 @@ until the page is reloaded, or another tab makes a change.
     5,000 random puzzles of boxes and small cages.
   - Where no grid fits, it gives up if showing that takes 4,000 guesses, and Other ideas won't help. An
     impossible jigsaw with one more clue can be such a puzzle.
-- **If the browser can't load the search's thread,** either screen pauses while it searches.
+- **If the browser can't load the search's thread,** either screen pauses while it searches. Finish it for me
+  says so instead, and doesn't start.
+- **Finish it for me can find nothing,** even where a puzzle exists. With every kind ticked, the boxes and a
+  jigsaw got an offer in each of 20 tries at each level, in Chromium on a desktop. That usually took about a
+  second or less, and at most five. A phone will be slower, and wasn't timed. These requests often fail:
+  - Only digits on the boxes, at Tricky (3 of 5 tries failed) or Steady (2 of 9).
+  - Only cages on the boxes, at Fiendish (2 of 6).
+  - Only cages at Gentle. That never works from regions alone, since no Gentle technique can start on a cage.
+  - A hard level, when the clues that must stay nearly finish the puzzle already.
 
 ## What was decided where the brief is silent
 
@@ -77,7 +85,10 @@ until the page is reloaded, or another tab makes a change.
   starts unticked on each visit. The clues that it adds are of the ticked kinds, are never regions or diagonal
   chains, and aren't spare. Taking it is one step for Undo, and pins nothing new.
 - Any change to the puzzle, pins, skill or ticks, in any tab, ends that search and withdraws its offer. It
-  gives up after 30 seconds, or sooner if the clues that must stay are already solved or fit no grid.
+  gives up after 30 seconds. It stops sooner if the clues that must stay are already solved, at any level, or
+  are found to fit no grid, or if only regions are ticked and no clue may be removed.
+- With leave to remove clues, it first tries keeping them all, and then fewer and fewer. It never offers the
+  puzzle that's on the bench, and **Another** never repeats an offer that it has passed over.
 - When the solver stalls, a limited search by trial and error says whether there are several answers,
   one or none, or that it gave up, with or without finding one. For six regions of six cells and no other
   clue, it has no limit. The verdict stays Undecided whatever that finds.
@@ -93,17 +104,20 @@ These are proved, for every call that returns. A solve is proved to end, though 
 | Proved | Where the proof stops | In site/src |
 |-|-|-|
 | A clue is called spare only if the solver, at the chosen skill, still finishes without it. In a solved puzzle no such clue is missed. | That the page asks about the puzzle and the skill on the bench is tested. | advice/spare.stet, advice/review.stet |
-| A trimmed puzzle still finishes at that skill, gains no clue, and keeps its title and regions. If any other clue is spare, Trim removes something, and each one that it keeps was needed at some stage between the whole puzzle and the trimmed one. | That only regions are spare afterward is tested. | advice/spare.stet, advice/review.stet |
-| Spare clues and suggestions that were kept can only be read back for the same puzzle and skill. | The same rule for the figures on digits and totals is tested. | advice/review.stet |
+| A trimmed puzzle still finishes at that skill, gains no clue, and keeps its title, regions, pinned clues and pins. If any other clue is spare, Trim removes something, and each other one that it keeps was needed at some stage between the whole puzzle and the trimmed one. | That only regions and pinned clues are spare afterward is tested. | advice/spare.stet, advice/review.stet |
+| Spare clues and suggestions that were kept can only be read back for the same puzzle, pins, skill and ticked kinds. | The same rule for the figures on digits and totals is tested. | advice/review.stet |
 | A solve that leaves a cell blank is Undecided, unless it reports a Contradiction. It's only Undecided when every technique within the skill finds nothing. | That a technique finds all that it should is tested. | solver/solver.stet |
 | A solve starts from the givens alone, and its steps account for every change after that. Each step changes something, and comes from the technique that it names, which was the easiest to find anything as its round began. | That a technique does what its name says, and explains it truly, is tested. | solver/solver.stet |
 | The grade is the hardest technique among those steps. It's within the skill, and at some point nothing easier found anything. | That a skill below the grade stalls, and any other gives the same grade, is tested. | solver/report.stet, solver/solver.stet |
 | When the search finds that there's more than one answer, at least one, just one or none, that's true. If it found any answer, it reports one. For six regions of six cells and no other clue, it never gives up: it says that no grid fits, or that several do. | That it ends, and soon, is tested. The proof lets it give up on any other puzzle. That it settles ordinary ones is tested, on 400 random puzzles of cages, and on a harder one with 300 seeds. | advice/search.stet, advice/renaming.stet |
 | A search that was kept, for Share or for the friend's page, only answers that no grid fits the clues it's asked about if that's true. | That both ask about the clues on the screen, and agree with the bench, is tested. | advice/review.stet |
-| A suggestion replaces none of your clues, and leaves the puzzle an answer. Its figures, and those on digits and totals, are what the solver does with that clue at the chosen skill. | That any are offered, and their order, is tested. | advice/suggest.stet, advice/review.stet, advice/forecast.stet |
-| A link's code reads back as exactly the same clues and title, and giving a title changes no clue. | Putting a code into an address and taking it out is tested. So is reading links that were already sent, with fixed codes for every kind of clue. | rules/link.stet, rules/puzzle.stet |
+| A suggestion is of a ticked kind, replaces none of your clues, and leaves the puzzle an answer. Its figures, and those on digits and totals, are what the solver does with that clue at the chosen skill. | That any are offered, and their order, is tested. | advice/suggest.stet, advice/review.stet, advice/forecast.stet |
+| An offer from Finish it for me is Solved, at exactly the level that was asked for, with the grade that it holds. It keeps the title, the regions, the pinned clues and the pins, and removes no other clue without leave. Each clue that it adds is of a ticked kind, and isn't a region, a diagonal chain or spare. It differs from the bench's puzzle, and from the earlier offers that the search was given. | The search's steps aren't proved: each puzzle that it finds is checked against these rules, and dropped if it breaks one. That it finds any, and soon, is tested. So is that the page asks about the bench as it is, shows the offer truly and withdraws it. | advice/wish.stet, advice/hunt.stet |
+| When Finish it for me says that the clues that must stay are already solved, or fit no grid, that's true. It never misses that they're solved. | Picking out those clues is tested, and so is noticing that no grid fits. | advice/wish.stet |
+| Every pin is on one of the puzzle's clues, and goes when that clue is erased or replaced. Pinning one clue changes no other. At least one kind of clue is always ticked. | That pins and ticks are saved, and that Undo and links bring pins back, is tested. | rules/puzzle.stet, advice/style.stet |
+| A link's code is the same whatever is pinned, and reads back as exactly the same clues and title, with no pins. Giving a title changes no clue or pin. | Putting a code into an address and taking it out is tested. So is reading links that were already sent, with fixed codes for every kind of clue. | rules/link.stet, rules/puzzle.stet |
 | A hint never calls a digit a mistake if some answer has it there. If some answer has all the player's digits, a hint's steps are true of it, and there's no dead end or conflict. A grid wins exactly when it's full and obeys the clues. | That real mistakes and conflicts are pointed out, and that hints lead to a win, is tested. | advice/hint.stet, rules/game.stet |
-| Opening another puzzle loses none that has a clue, on the bench or in the New menu. | That the page always opens puzzles that way, saves them and lists them is tested. | rules/desk.stet |
+| Opening another puzzle loses none that has a clue, nor its pins, on the bench or in the New menu. | That the page always opens puzzles that way, saves them and lists them is tested. | rules/desk.stet |
 
 **The verdict is checked on every solve.** Each deduction goes to a small proved referee, which tries
 every way to fill the cells that it cites, and a finished grid is checked against the clues. If either
@@ -125,12 +139,14 @@ draws or does with the pointer, the keys and storage.
 |-|-|
 | rules/ | The grid, clues, puzzles, links and play. `solves`, in clue.stet, defines a right answer. |
 | solver/ | The techniques, the referee and the record of a solve |
-| advice/ | Spare clues, suggestions, forecasts and hints |
+| advice/ | Spare clues, suggestions, forecasts, hints and Finish it for me |
 | drawing/ | The SVG that both screens share |
 | bench/, play/ | The setter's screen and the friend's |
 
 The first three have no vars or views. The page uses Stet's look, icons, dialogs, menus, toasts, tooltips,
 shortcuts and undo. It leaves out extra/data_table, since the clues and techniques are short lists with
-nothing to sort, and tabs, since every panel should stay in sight while you draw. The notice of unreadable
-work isn't a toast, which would cover part of the bench for as long as it stayed. Digits, and the player's few
-keys, are read directly, since they're entry and not commands to list.
+nothing to sort, and tabs, since every panel should stay in sight while you draw. An offer isn't
+in a dialog, since you can go on drawing beside it, and the four ticks are plain checkboxes and not a
+MultiSelect, so that they all show. The notice of unreadable work isn't a toast, which would cover part
+of the bench for as long as it stayed. Digits, and the player's few keys, are read directly, since they're
+entry and not commands to list.
