@@ -20,6 +20,7 @@ Every row and column holds 1 to 6. The rest is up to you.
 - **Take a suggestion.** The bench tries a sample of clues of each kind, and offers the best that it found.
 - **Explain** replays the solve a step at a time. Click a cell, a wave or a technique to jump to it.
 - **Lower the solver's skill** to set an easier puzzle. The verdict and the advice follow it.
+- **The six boxes are one entry** in the list of clues, and so is a jigsaw. One click takes all six off.
 - **Pin** a digit, cage or chain in the list of clues, and the bench never takes it away.
 - **Tick the kinds of clue** that the bench may propose. You can still draw any kind by hand.
 - **Finish it for me** looks for a finished puzzle at exactly the solver's skill, and shows it before anything
@@ -58,6 +59,10 @@ until the page is reloaded, or another tab makes a change.
 - A region, a cage or a chain has two to six cells, and never repeats a digit. Regions and cages join
   at edges, and a chain may also go through corners.
 - Two clues of one kind can't share a cell, so a new one replaces those that it overlaps.
+- Six regions of six cells are one entry in the list, wherever they came from. It's "Sudoku boxes" if all are
+  two rows by three columns, or all are three by two, and otherwise "Jigsaw". Any other clue is an entry by
+  itself. Removing an entry takes its clues and nothing else, as one step for Undo. The heading and the New
+  menu still count six clues, and on the grid each region is still erased or redrawn alone.
 - On the bench, keys act on the cursor's cell only while the grid has the focus. A finger draws with the
   Region, Cage and Chain tools. Otherwise its drag scrolls the page, and changes nothing.
 - If the saved puzzles can't be read, the bench opens empty, under a notice that outlasts edits and reloads
@@ -76,6 +81,9 @@ until the page is reloaded, or another tab makes a change.
 - Only a solved puzzle has a grade or spare clues. Each spare clue can go alone, but perhaps not with
   another, so Trim checks again after each one. It leaves the regions and the pinned clues, which
   are still marked if they're spare.
+- "Sudoku boxes" or "Jigsaw" is spare only if the solver finishes with all six regions gone, since that's what
+  its button does. Its tip gives that grade, and the Spare clues panel counts it once. One of the six that
+  could go alone isn't marked or counted, so when nothing is spare, the panel says that it took them as one.
 - Pinning or unpinning is a step for Undo. A clue that's erased or replaced by hand loses its pin. Pins are
   saved with their draft, and are no part of a link. So **Edit on the bench** goes back to your latest draft with
   that title and those clues, if you have one, while an example always opens with no pins.
