@@ -80,6 +80,14 @@ pub fn Puzzle.minus(self, clue: Clue) -> Puzzle {
   }
 }
 
+pub fn Puzzle.minus_all(self, gone: [Clue]) -> Puzzle {
+  Puzzle {
+    title: @title,
+    clues: @clues.filter(other => not gone.has(other)),
+    pins: @pins.filter(other => not gone.has(other)),
+  }
+}
+
 pub fn Puzzle.plus(self, clue: Clue) -> Puzzle {
   var puzzle = copy self
 

@@ -1,0 +1,81 @@
+// How a puzzle's clues are gathered into the entries of the setter's list.
+import ./clue { Clue, Kind }
+import ./grid { Cell, column_of, row_of, side }
+import ./puzzle { Puzzle }
+
+// Six regions of six cells cover the grid, and a setter thinks of them as one thing.
+pub type ListEntry = single(Clue) | six_regions(List<Clue>)
+
+pub fn list_entries(puzzle: Puzzle) -> List<ListEntry> {
+  // Every clue belongs to exactly one entry, and no entry has a clue from elsewhere.
+  claim every clue in puzzle.clues { result.count(entry => entry.clues().has(clue)) == 1 }
+  claim every entry in result {
+    every clue in entry.clues() { puzzle.clues.has(clue) }
+  }
+
+  // The regions are one entry just when there are six of six cells. No other clues ever are.
+  spec own_regions = puzzle.clues.filter(it => it.rule is :region)
+  spec is_full_set = own_regions.size == 6 and every it in own_regions { it.cells.size == 6 }
+  claim result.has(:six_regions(own_regions)) == is_full_set
+  claim every entry in result { entry is :single(_) or entry == :six_regions(own_regions) }
+
+  regions = puzzle.clues.filter(it => it.rule is :region)
+  if regions.size != side or regions.any(it => it.cells.size != side) {
+    return puzzle.clues.map(it => ListEntry.single(it))
+  }
+
+  others = puzzle.clues.filter(it => it.rule is not :region)
+  others.map(it => ListEntry.single(it)) + [ListEntry.six_regions(regions)]
+}
+
+pub fn ListEntry.clues(self) -> List<Clue> {
+  match self {
+    :single(clue) => [clue]
+    :six_regions(regions) => regions
+  }
+}
+
+pub fn ListEntry.removed_from(self, puzzle: Puzzle) -> Puzzle {
+  // It takes the entry's clues, and nothing else.
+  claim result.title == puzzle.title
+  claim every clue: Clue {
+    result.clues.has(clue) == (puzzle.clues.has(clue) and not @clues().has(clue))
+  }
+
+  claim every clue: Clue {
+    result.pins.has(clue) == (puzzle.pins.has(clue) and not @clues().has(clue))
+  }
+
+  match self {
+    :single(clue) => puzzle.minus(clue)
+    :six_regions(regions) => puzzle.minus_all(regions)
+  }
+}
+
+pub fn ListEntry.kind(self) -> Kind {
+  if self is :single(clue) { clue.kind() } else { :region }
+}
+
+// The first of its cells in reading order.
+pub fn ListEntry.corner(self) -> Cell {
+  if self is :single(clue) { clue.corner() } else { 0 }
+}
+
+// What to call the entry in the middle of a sentence.
+pub fn ListEntry.name(self) -> Text {
+  match self {
+    :single(clue) => clue.name()
+    :six_regions(regions) => "the {pattern_name(regions)}"
+  }
+}
+
+// What to call six regions of six cells.
+pub fn pattern_name(regions: [Clue]) -> Str {
+  are_boxes = regions.all(it => extent(it) == (2, 3)) or regions.all(it => extent(it) == (3, 2))
+  if are_boxes { "sudoku boxes" } else { "jigsaw" }
+}
+
+// How many rows and columns a clue reaches into.
+fn extent(clue: Clue) -> (Int, Int) {
+  (Set.of(clue.cells.map(row_of)).size, Set.of(clue.cells.map(column_of)).size)
+}
