@@ -44,6 +44,8 @@ pub fn points_of(tab: BrowserTab, selector: Str) -> Text? {
 
 pub fn verdict_on(tab: BrowserTab) -> Text { tab.texts(css(".verdict h2"))[0] }
 
+pub fn entries_on(tab: BrowserTab) -> List<Text> { tab.texts(css(".clue-list li > span")) }
+
 // The pinned clues, as the list of clues names them.
 pub fn pins_on(tab: BrowserTab) -> List<Text> {
   tab.texts(css(".clue-list .pin[aria-pressed=true] + span"))

@@ -6,6 +6,7 @@ import /site/src/advice/suggest { Suggestion }
 import /site/src/drawing/symbols { LevelBadge, kind_icon }
 import /site/src/rules/clue { Clue }
 import /site/src/rules/grid { cell_name }
+import /site/src/rules/listing { ListEntry }
 import /site/src/rules/puzzle { Puzzle }
 import ./adviser
 import ./hand
@@ -59,9 +60,9 @@ view Offer(offer: Suggestion) {
     class="plain offer"
     data-kind={offer.clue.kind().name}
     on.click={hand.add(offer.clue)}
-    on.pointerenter={hand.point_out(offer.clue)}
+    on.pointerenter={hand.point_out(ListEntry.single(offer.clue))}
     on.pointerleave={hand.point_out(none)}
-    on.focus={hand.point_out(offer.clue)}
+    on.focus={hand.point_out(ListEntry.single(offer.clue))}
     on.blur={hand.point_out(none)}
   >
     <Icon name={kind_icon(offer.clue.kind())}/>

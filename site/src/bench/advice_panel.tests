@@ -118,7 +118,7 @@ test "a suggestion rules out as many candidates as it says" {
 test "the advice is for the chosen skill" {
   set_time_limit(120s)
   tab = open_tab("/")
-  tab.click("Open Small Change")
+  for button in ["Open Small Change", cell("A1"), "3"] { tab.click(button) }
   wait(1s)
   expect tab.count(css("li.spare")) > 0
   tab.type("The solver's skill", "Up to gentle")
@@ -140,7 +140,7 @@ test "a clue that a lower skill needs is never called spare once that skill is c
   expect tab.count(css("li.spare")) == 0 and tab.count(css(".advice button")) == 0
   expect tab.is_visible("Trying things out…")
   always(() => not tab.is_visible(spare_three), () => wait(1s))
-  expect tab.is_visible("Solved") and tab.count(css("li.spare")) > 0
+  expect tab.is_visible("Solved") and tab.has_text(css(".advice"), "The solver needs every")
 }
 
 test "an ordinary puzzle of cages gets suggestions, however often other ideas are asked for" {
@@ -160,7 +160,7 @@ test "Trim works round a pinned clue, which is still marked spare" {
   tab = open_tab("/")
   for button in ["Open Warm Spell", cell("A3"), "5"] { tab.click(button) }
   (spare, grade) = (css("li.spare > span"), css(".verdict strong"))
-  all_spares: List<Text> = ["1 at A1", "5 at A3", "A1", "D1", "A3", "D3", "A5", "D5"]
+  all_spares: List<Text> = ["1 at A1", "5 at A3"]
   wait(1s)
   expect tab.texts(spare) == all_spares
   tab.click("Trim 1 clue")

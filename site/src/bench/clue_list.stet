@@ -1,6 +1,8 @@
 import icons { Icon }
 import /site/src/rules/clue { Clue, Kind }
 import /site/src/rules/grid { cell_name }
+import /site/src/rules/listing { ListEntry, pattern_name }
+import /site/src/rules/wording { capitalized }
 import ./adviser
 import ./examples { Examples }
 import ./hand
@@ -29,31 +31,31 @@ view Welcome() {
 }
 
 view ClueGroup(kind: Kind) {
-  live members = work.clues.filter(clue => clue.kind() == kind).sorted_by(clue => clue.corner())
+  live members = work.entries.filter(it => it.kind() == kind).sorted_by(it => it.corner())
 
   if @members.is_empty() { return }
   <div>
     <h3>{kind.plural}</h3>
     <ul>
-      for clue in @members key clue.corner() { <ClueTag clue={clue}/> }
+      for entry in @members key entry.corner() { <EntryTag entry={entry}/> }
     </ul>
   </div>
 }
 
-view ClueTag(clue: Clue) {
-  live spare = adviser.spares.first_where(it => it.clue == clue)
+view EntryTag(entry: ListEntry) {
+  live spare = adviser.spares.first_where(it => entry == :single(it.clue))
   live tip = (@spare?.grade).map(grade => "Without it, the hardest technique is {grade.label}.")
-  live is_pinned = work.current.pins.has(clue)
+  live is_pinned = entry is :single(clue) and work.current.pins.has(clue)
 
   <li
     class.spare={@spare is not none}
     data-tip={@tip}
-    on.pointerenter={hand.point_out(clue)}
+    on.pointerenter={hand.point_out(entry)}
     on.pointerleave={hand.point_out(none)}
-    on.focusin={hand.point_out(clue)}
+    on.focusin={hand.point_out(entry)}
     on.focusout={hand.point_out(none)}
   >
-    if clue.rule is not :region {
+    if entry is :single(clue) and clue.rule is not :region {
       <button
         class="plain pin"
         aria-label="Pin {clue.name()}"
@@ -64,17 +66,24 @@ view ClueTag(clue: Clue) {
         <Icon name={icons.pin}/>
       </button>
     }
-    <span>{short_name(clue)}</span>
+    <span>{label(entry)}</span>
     if @spare is not none { <em>" spare"</em> }
     <button
       class="plain"
-      aria-label="Remove {clue.name()}"
+      aria-label="Remove {entry.name()}"
       data-tip={@tip}
-      on.click={hand.remove(clue)}
+      on.click={hand.remove(entry)}
     >
       <Icon name={icons.x}/>
     </button>
   </li>
+}
+
+fn label(entry: ListEntry) -> Text {
+  match entry {
+    :single(clue) => short_name(clue)
+    :six_regions(regions) => capitalized(pattern_name(regions))
+  }
 }
 
 fn short_name(clue: Clue) -> Text {

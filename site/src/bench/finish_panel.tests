@@ -91,7 +91,7 @@ test "at each level, there's an offer and another, which is as it was shown once
   tab.click("Take it")
   expect tab.texts(css(".verdict :is(h2, .badge, strong)")) == ["Solved", level.label, shown[1]]
   expect shown[0] == level.label and is_quiet(tab) and pins_on(tab) == []
-  expect news.ends_with("It adds {tab.count(css(".clue-list li")) - 6} clues, and removes 0.")
+  expect news.ends_with("It adds {tab.count(css(".clue-list li")) - 1} clues, and removes 0.")
   wait(1s)
   expect tab.count(css(".advice button")) == 0 and tab.has_text(css(".advice"), "The solver needs")
 

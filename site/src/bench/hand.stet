@@ -2,6 +2,7 @@
 import widgets/toasts
 import /site/src/rules/clue { Clue, Kind }
 import /site/src/rules/grid { Cell }
+import /site/src/rules/listing { ListEntry }
 import /site/src/rules/puzzle { Puzzle, boxes }
 import /site/src/rules/sketch { Sketch }
 import ./work
@@ -27,8 +28,8 @@ var gesture: Gesture? = none
 var tens: Int? = none
 pub live is_typing_total = @tens is not none
 
-// The clue that the setter is pointing at in a list, which the grid picks out.
-pub var pointed: Clue? = none
+// The entry or suggestion that the setter is pointing at, which the grid picks out.
+pub var pointed: ListEntry? = none
 
 pub live choices = @draft.choices()
 
@@ -47,7 +48,7 @@ pub fn put_down() {
   @pointed = none
 }
 
-pub fn point_out(take clue: Clue?) { @pointed = clue }
+pub fn point_out(take entry: ListEntry?) { @pointed = entry }
 
 pub fn change_to(next: Puzzle) {
   work.change_to(next)
@@ -74,7 +75,7 @@ pub fn redo() {
 }
 
 pub fn add(clue: Clue) { change_to(work.current.plus(clue)) }
-pub fn remove(clue: Clue) { change_to(work.current.minus(clue)) }
+pub fn remove(entry: ListEntry) { change_to(entry.removed_from(work.current)) }
 
 pub fn add_boxes() {
   var boxed = copy work.current
@@ -127,7 +128,7 @@ pub fn finish() {
 // kind.
 pub fn erase() {
   for kind in [@tool.draws else :given, :given, :chain, :cage, :region] {
-    if clue_under_cursor(kind) is some(clue) { return remove(clue) }
+    if clue_under_cursor(kind) is some(clue) { return remove(:single(clue)) }
   }
 }
 

@@ -6,6 +6,7 @@ import /site/src/drawing/picture { Chain, ClueShape, Clues, Numeral, PencilMarks
 import /site/src/drawing/surface { Surface }
 import /site/src/rules/clue { Kind }
 import /site/src/rules/grid { Cell, all_cells }
+import /site/src/rules/listing { ListEntry }
 import /site/src/rules/wording { list_digits }
 import /site/src/solver/board { Board }
 import ./adviser
@@ -48,13 +49,19 @@ pub view Sheet() {
     <Clues clues={work.clues}/>
     if walkthrough.shown_step is some(step) { <Conclusion step={step}/> }
     <g class="draft"><Highlight kind={hand.draft.kind} cells={hand.draft.cells}/></g>
-    if hand.pointed is some(clue) and (work.clues.has(clue) or adviser.offered.has(clue)) {
+    if hand.pointed is some(entry) and is_listed_or_offered(entry) {
       <g class="pointed">
-        <Highlight kind={clue.kind()} cells={clue.cells}/>
-        if not work.clues.has(clue) { <ClueShape clue={clue}/> }
+        for clue in entry.clues() key clue.corner() {
+          <Highlight kind={clue.kind()} cells={clue.cells}/>
+          if not work.clues.has(clue) { <ClueShape clue={clue}/> }
+        }
       </g>
     }
   </Surface>
+}
+
+fn is_listed_or_offered(entry: ListEntry) -> Bool {
+  work.entries.has(entry) or (entry is :single(clue) and adviser.offered.has(clue))
 }
 
 fn explain_cursor() {
