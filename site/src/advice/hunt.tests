@@ -40,7 +40,8 @@ fn expect_granted(wish: Wish, offer: Offer) {
   expect before.pins.all(it => after.clues.has(it)) and (wish.may_remove or offer.removed() == [])
   expect after.clues.filter(it => it.rule is :region)
     == before.clues.filter(it => it.rule is :region)
-  expect spare_clues(after, wish.level).all(it => before.clues.has(it.clue))
+  expect spare_clues(after, wish.level)
+    .all(it => it.entry.clues().all(clue => before.clues.has(clue)))
   for clue in offer.added() {
     expect wish.style.kinds.has(clue.kind())
     if clue.rule is :chain {

@@ -33,9 +33,11 @@ pub fn Question.review(self) -> Review {
     every offer in offers { @style.kinds.has(offer.clue.kind()) }
   }
 
-  // Erasing a clue that's called spare, or trimming, never stalls the solver that the setter chose.
+  // Removing an entry that's called spare, or trimming, never stalls the solver that the setter
+  // chose.
   claim if result is :finished(spares, lean) {
-    finishes(lean, @skill) and every it in spares { finishes(@puzzle.minus(it.clue), @skill) }
+    finishes(lean, @skill)
+      and every it in spares { finishes(it.entry.removed_from(@puzzle), @skill) }
   }
 
   // Taking a suggestion never costs the setter a clue, or leaves the puzzle with no answer.

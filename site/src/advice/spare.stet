@@ -1,25 +1,27 @@
 import /site/src/rules/clue { Clue }
+import /site/src/rules/listing { ListEntry, list_entries }
 import /site/src/rules/puzzle { Puzzle }
 import /site/src/solver/solver { solve }
 import /site/src/solver/technique { Level, Technique }
 
-// `grade` is what the puzzle's grade would be without the clue.
-pub data Spare { clue: Clue, grade: Technique? }
+// `grade` is what the puzzle's grade would be without the entry's clues.
+pub data Spare { entry: ListEntry, grade: Technique? }
 
 pub fn finishes(puzzle: Puzzle, skill: Level) -> Bool { solve(puzzle.clues, skill).is_solved() }
 
-// Each of these could go, though perhaps not two of them together.
+// Each of these could go, though perhaps not two of them together. An entry of six regions is tried
+// as a whole: any one of the usual boxes can go, even where the puzzle can't do without them all.
 pub fn spare_clues(puzzle: Puzzle, skill: Level) -> List<Spare> {
-  // A clue is called spare only if the solver still finishes without it.
+  // An entry is called spare only if the solver still finishes without it.
   claim every spare in result {
-    puzzle.clues.has(spare.clue) and finishes(puzzle.minus(spare.clue), skill)
+    list_entries(puzzle).has(spare.entry) and finishes(spare.entry.removed_from(puzzle), skill)
   }
 
-  // In a finished puzzle, no such clue is missed.
+  // In a finished puzzle, no such entry is missed.
   claim if finishes(puzzle, skill) {
-    every clue in puzzle.clues {
-      if finishes(puzzle.minus(clue), skill) {
-        any spare in result { spare.clue == clue }
+    every entry in list_entries(puzzle) {
+      if finishes(entry.removed_from(puzzle), skill) {
+        any spare in result { spare.entry == entry }
       }
     }
   } else {
@@ -27,14 +29,14 @@ pub fn spare_clues(puzzle: Puzzle, skill: Level) -> List<Spare> {
   }
 
   claim every spare in result {
-    spare.grade == solve(puzzle.minus(spare.clue).clues, skill).grade()
+    spare.grade == solve(spare.entry.removed_from(puzzle).clues, skill).grade()
   }
 
   var spares = List<Spare>()
   if not finishes(puzzle, skill) { return spares }
-  for clue in puzzle.clues {
-    without = solve(puzzle.minus(clue).clues, skill)
-    if without.is_solved() { spares.push(Spare { clue, grade: without.grade() }) }
+  for entry in list_entries(puzzle) {
+    without = solve(entry.removed_from(puzzle).clues, skill)
+    if without.is_solved() { spares.push(Spare { entry, grade: without.grade() }) }
   }
 
   spares

@@ -95,7 +95,8 @@ fn benefit(offer: Suggestion) -> Text {
 
 view Spares(count: Int, trimmed: Puzzle) {
   live removable = work.clues.size - trimmed.clues.size
-  live has_spare_pin = adviser.spares.any(it => work.current.pins.has(it.clue))
+  live has_spare_pin =
+    adviser.spares.any(it => it.entry is :single(clue) and work.current.pins.has(clue))
 
   <p>
     match count {
@@ -118,5 +119,7 @@ view Spares(count: Int, trimmed: Puzzle) {
     </small>
   } else if count > 0 {
     <small class="muted">"Only regions are spare. The solver needs every other clue."</small>
+  } else if work.entries.first_where(it => it is :six_regions(_)) is some(regions) {
+    <small class="muted">"That counts {regions.name()} as one."</small>
   }
 }

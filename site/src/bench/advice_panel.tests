@@ -1,5 +1,5 @@
 import test_tabs { css, open_tab, wait }
-import /site/src/driving { cell, cells_with, drawn, open_bench, pins_on, verdict_on }
+import /site/src/driving { cell, cells_with, drawn, entries_on, open_bench, pins_on, verdict_on }
 import /site/src/rules/notation { cage, chain, given, givens, jigsaw }
 import /site/src/rules/puzzle { boxes }
 import ./examples
@@ -140,7 +140,7 @@ test "a clue that a lower skill needs is never called spare once that skill is c
   expect tab.count(css("li.spare")) == 0 and tab.count(css(".advice button")) == 0
   expect tab.is_visible("Trying things out…")
   always(() => not tab.is_visible(spare_three), () => wait(1s))
-  expect tab.is_visible("Solved") and tab.has_text(css(".advice"), "The solver needs every")
+  expect tab.is_visible("Solved") and tab.is_visible("None. The solver needs every clue.")
 }
 
 test "an ordinary puzzle of cages gets suggestions, however often other ideas are asked for" {
@@ -160,7 +160,7 @@ test "Trim works round a pinned clue, which is still marked spare" {
   tab = open_tab("/")
   for button in ["Open Warm Spell", cell("A3"), "5"] { tab.click(button) }
   (spare, grade) = (css("li.spare > span"), css(".verdict strong"))
-  all_spares: List<Text> = ["1 at A1", "5 at A3"]
+  all_spares: List<Text> = ["1 at A1", "5 at A3", "Sudoku boxes"]
   wait(1s)
   expect tab.texts(spare) == all_spares
   tab.click("Trim 1 clue")
@@ -177,4 +177,35 @@ test "Trim works round a pinned clue, which is still marked spare" {
   wait(1s)
   expect tab.texts(spare) == all_spares and tab.count(css(".advice button")) == 0
   expect tab.is_visible("Only pins and regions are spare. The solver needs every other clue.")
+}
+
+test "boxes that can all go are marked spare and counted once, and Trim keeps them" {
+  set_time_limit(120s)
+  tab = open_bench(boxes + givens(".52346 4.3251 51.432 234.15 3251.4 64152."))
+  wait(1s)
+  expect verdict_on(tab) == "Solved" and tab.is_visible("36 clues")
+  expect tab.count(css("li.spare")) == 31 and entries_on(tab).size == 31
+  expect tab.attribute(css("li.spare", showing: "Sudoku boxes"), "data-tip")
+    == "Without it, the hardest technique is Naked single."
+  expect tab.has_text(css(".advice"), "any one of the 31 clues")
+
+  tab.click("Trim 19 clues")
+  expect tab.is_visible("17 clues") and entries_on(tab).has("Sudoku boxes")
+}
+
+test "boxes that can only go one at a time aren't spare, until they're listed one by one" {
+  set_time_limit(120s)
+  tab = open_bench(examples.all[0].clues)
+  wait(1s)
+  expect tab.count(css("li.spare")) == 0
+  expect tab.texts(css(".advice :is(p, small)"))
+    == ["None. The solver needs every clue.", "That counts the sudoku boxes as one."]
+  tab.click("Remove the sudoku boxes")
+  expect verdict_on(tab) == "Undecided"
+
+  for target in ["Undo", "Erase", cell("B2")] { tab.click(target) }
+  wait(1s)
+  expect verdict_on(tab) == "Solved"
+    and tab.texts(css("li.spare > span")) == ["D1", "A3", "D3", "A5", "D5"]
+  expect tab.is_visible("Only regions are spare. The solver needs every other clue.")
 }

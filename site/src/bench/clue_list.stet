@@ -43,7 +43,7 @@ view ClueGroup(kind: Kind) {
 }
 
 view EntryTag(entry: ListEntry) {
-  live spare = adviser.spares.first_where(it => entry == :single(it.clue))
+  live spare = adviser.spares.first_where(it => it.entry == entry)
   live tip = (@spare?.grade).map(grade => "Without it, the hardest technique is {grade.label}.")
   live is_pinned = entry is :single(clue) and work.current.pins.has(clue)
 
