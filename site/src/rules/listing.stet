@@ -1,7 +1,7 @@
 // How a puzzle's clues are gathered into the entries of the setter's list.
 import ./clue { Clue, Kind }
 import ./grid { Cell, column_of, row_of, side }
-import ./puzzle { Puzzle }
+import ./puzzle { Puzzle, compete }
 
 // Six regions of six cells cover the grid, and a setter thinks of them as one thing.
 pub type ListEntry = single(Clue) | six_regions(List<Clue>)
@@ -19,13 +19,34 @@ pub fn list_entries(puzzle: Puzzle) -> List<ListEntry> {
   claim result.has(:six_regions(own_regions)) == is_full_set
   claim every entry in result { entry is :single(_) or entry == :six_regions(own_regions) }
 
+  prove every at, clue in puzzle.clues { puzzle.clues.count(it => it == clue) == 1 } by {
+    comes_once(puzzle, at)
+  }
+
   regions = puzzle.clues.filter(it => it.rule is :region)
   if regions.size != side or regions.any(it => it.cells.size != side) {
     return puzzle.clues.map(it => ListEntry.single(it))
   }
 
   others = puzzle.clues.filter(it => it.rule is not :region)
-  others.map(it => ListEntry.single(it)) + [ListEntry.six_regions(regions)]
+  singles = others.map(it => ListEntry.single(it))
+  prove every clue in puzzle.clues {
+    singles.count(entry => entry.clues().has(clue)) == others.count(it => it == clue)
+  }
+
+  singles + [ListEntry.six_regions(regions)]
+}
+
+// A second copy of a clue would compete with the first.
+proof fn comes_once(puzzle: Puzzle, at: Int) {
+  require 0 <= at < puzzle.clues.size
+  claim puzzle.clues.count(it => it == puzzle.clues[at]) == 1
+
+  clue = puzzle.clues[at]
+  prove clue.cells.size > 0
+  prove clue.cells.has(clue.cells[0])
+  prove compete(clue, clue)
+  count_differs_at(puzzle.clues, at, it => it == clue, it => false)
 }
 
 pub fn ListEntry.clues(self) -> List<Clue> {
