@@ -43,10 +43,7 @@ proof fn comes_once(puzzle: Puzzle, at: Int) {
   claim puzzle.clues.count(it => it == puzzle.clues[at]) == 1
 
   clue = puzzle.clues[at]
-  prove clue.cells.size > 0
-  prove clue.cells.has(clue.cells[0])
   prove compete(clue, clue)
-  count_differs_at(puzzle.clues, at, it => it == clue, it => false)
 }
 
 pub fn ListEntry.clues(self) -> List<Clue> {
