@@ -111,7 +111,8 @@ These are proved, for every call that returns. A solve is proved to end, though 
 
 | Proved | Where the proof stops | In site/src |
 |-|-|-|
-| A clue is called spare only if the solver, at the chosen skill, still finishes without it. In a solved puzzle no such clue is missed. | That the page asks about the puzzle and the skill on the bench is tested. | advice/spare.stet, advice/review.stet |
+| Every clue belongs to exactly one entry of the list. The regions are one entry just when there are six of six cells, and no other clues are ever gathered. Removing an entry takes its clues and their pins, and no other clue or pin, and keeps the title. | The entry's name is tested. So is that the page shows every entry and picks it out, and that one Undo brings back the very same puzzle. | rules/listing.stet |
+| An entry is called spare only if the solver, at the chosen skill, still finishes with all of its clues gone. In a solved puzzle no such entry is missed. | That the page asks about the puzzle and the skill on the bench is tested. | advice/spare.stet, advice/review.stet |
 | A trimmed puzzle still finishes at that skill, gains no clue, and keeps its title, regions, pinned clues and pins. If any other clue is spare, Trim removes something, and each other one that it keeps was needed at some stage between the whole puzzle and the trimmed one. | That only regions and pinned clues are spare afterward is tested. | advice/spare.stet, advice/review.stet |
 | Spare clues and suggestions that were kept can only be read back for the same puzzle, pins, skill and ticked kinds. | The same rule for the figures on digits and totals is tested. | advice/review.stet |
 | A solve that leaves a cell blank is Undecided, unless it reports a Contradiction. It's only Undecided when every technique within the skill finds nothing. | That a technique finds all that it should is tested. | solver/solver.stet |
@@ -145,7 +146,7 @@ draws or does with the pointer, the keys and storage.
 
 | In site/src | |
 |-|-|
-| rules/ | The grid, clues, puzzles, links and play. `solves`, in clue.stet, defines a right answer. |
+| rules/ | The grid, clues, puzzles, the list's entries, links and play. `solves`, in clue.stet, defines a right answer. |
 | solver/ | The techniques, the referee and the record of a solve |
 | advice/ | Spare clues, suggestions, forecasts, hints and Finish it for me |
 | drawing/ | The SVG that both screens share |
