@@ -93,8 +93,9 @@ until the page is reloaded, or another tab makes a change.
   starts unticked on each visit. The clues that it adds are of the ticked kinds, are never regions or diagonal
   chains, and aren't spare. Taking it is one step for Undo, and pins nothing new.
 - Any change to the puzzle, pins, skill or ticks, in any tab, ends that search and withdraws its offer. It
-  gives up after 30 seconds. It stops sooner if the clues that must stay are already solved, at any level, or
-  are found to fit no grid, or if only regions are ticked and no clue may be removed.
+  gives up after 30 seconds. It stops sooner if the clues that must stay are already solved at the chosen
+  skill, whatever their grade, or are found to fit no grid, or if only regions are ticked and no clue may be
+  removed.
 - With leave to remove clues, it first tries keeping them all, and then fewer and fewer. It never offers the
   puzzle that's on the bench, and **Another** never repeats an offer that it has passed over.
 - When the solver stalls, a limited search by trial and error says whether there are several answers,
@@ -107,26 +108,32 @@ until the page is reloaded, or another tab makes a change.
 
 ## The rules that it keeps
 
-These are proved, for every call that returns. A solve is proved to end, though it could end in a panic.
+The rules in the table are proved. They share three gaps:
 
-| Proved | Where the proof stops | In site/src |
+- **The page is only tested.** No proof says that it asks about the puzzle and the skill that you see, or shows
+  the answer truly. The same goes for the pointer, the keys, Undo, saving, the waves and their colors, and
+  writing and rubbing out in play.
+- **The definitions that the rules use are only tested:** a right answer, the techniques' order and levels, how
+  cells and candidates are counted, and what counts as a bare jigsaw, a diagonal chain or the same clues.
+- **A proof says what an answer is, if one comes.** It doesn't rule out a panic, which is an internal error that
+  gives no answer. A solve is proved to end, but for the searches that's only tested, as is all speed.
+
+| Proved | Only tested | In site/src |
 |-|-|-|
-| Every clue belongs to exactly one entry of the list. The regions are one entry just when there are six of six cells, and no other clues are ever gathered. Removing an entry takes its clues and their pins, and no other clue or pin, and keeps the title. | The entry's name is tested. So is that the page shows every entry and picks it out, and that one Undo brings back the very same puzzle. | rules/listing.stet |
-| An entry is called spare only if the solver, at the chosen skill, still finishes with all of its clues gone. In a solved puzzle no such entry is missed. | That the page asks about the puzzle and the skill on the bench is tested. | advice/spare.stet, advice/review.stet |
-| A trimmed puzzle still finishes at that skill, gains no clue, and keeps its title, regions, pinned clues and pins. If any other clue is spare, Trim removes something, and each other one that it keeps was needed at some stage between the whole puzzle and the trimmed one. | That only regions and pinned clues are spare afterward is tested. | advice/spare.stet, advice/review.stet |
-| Spare clues and suggestions that were kept can only be read back for the same puzzle, pins, skill and ticked kinds. | The same rule for the figures on digits and totals is tested. | advice/review.stet |
-| A solve that leaves a cell blank is Undecided, unless it reports a Contradiction. It's only Undecided when every technique within the skill finds nothing. | That a technique finds all that it should is tested. | solver/solver.stet |
-| A solve starts from the givens alone, and its steps account for every change after that. Each step changes something, and comes from the technique that it names, which was the easiest to find anything as its round began. | That a technique does what its name says, and explains it truly, is tested. | solver/solver.stet |
-| The grade is the hardest technique among those steps. It's within the skill, and at some point nothing easier found anything. | That a skill below the grade stalls, and any other gives the same grade, is tested. | solver/report.stet, solver/solver.stet |
-| When the search finds that there's more than one answer, at least one, just one or none, that's true. If it found any answer, it reports one. For six regions of six cells and no other clue, it never gives up: it says that no grid fits, or that several do. | That it ends, and soon, is tested. The proof lets it give up on any other puzzle. That it settles ordinary ones is tested, on 400 random puzzles of cages, and on a harder one with 300 seeds. | advice/search.stet, advice/renaming.stet |
-| A search that was kept, for Share or for the friend's page, only answers that no grid fits the clues it's asked about if that's true. | That both ask about the clues on the screen, and agree with the bench, is tested. | advice/review.stet |
-| A suggestion is of a ticked kind, replaces none of your clues, and leaves the puzzle an answer. Its figures, and those on digits and totals, are what the solver does with that clue at the chosen skill. | That any are offered, and their order, is tested. | advice/suggest.stet, advice/review.stet, advice/forecast.stet |
-| An offer from Finish it for me is Solved, at exactly the level that was asked for, with the grade that it holds. It keeps the title, the regions, the pinned clues and the pins, and removes no other clue without leave. Each clue that it adds is of a ticked kind, and isn't a region, a diagonal chain or spare. It differs from the bench's puzzle, and from the earlier offers that the search was given. | The search's steps aren't proved: each puzzle that it finds is checked against these rules, and dropped if it breaks one. That it finds any, and soon, is tested. So is that the page asks about the bench as it is, shows the offer truly and withdraws it. | advice/wish.stet, advice/hunt.stet |
-| When Finish it for me says that the clues that must stay are already solved, or fit no grid, that's true. It never misses that they're solved. | Picking out those clues is tested, and so is noticing that no grid fits. | advice/wish.stet |
-| Every pin is on one of the puzzle's clues, and goes when that clue is erased or replaced. Pinning one clue changes no other. At least one kind of clue is always ticked. | That pins and ticks are saved, and that Undo and links bring pins back, is tested. | rules/puzzle.stet, advice/style.stet |
-| A link's code is the same whatever is pinned, and reads back as exactly the same clues and title, with no pins. Giving a title changes no clue or pin. | Putting a code into an address and taking it out is tested. So is reading links that were already sent, with fixed codes for every kind of clue. | rules/link.stet, rules/puzzle.stet |
-| A hint never calls a digit a mistake if some answer has it there. If some answer has all the player's digits, a hint's steps are true of it, and there's no dead end or conflict. A grid wins exactly when it's full and obeys the clues. | That real mistakes and conflicts are pointed out, and that hints lead to a win, is tested. | advice/hint.stet, rules/game.stet |
-| Opening another puzzle loses none that has a clue, nor its pins, on the bench or in the New menu. | That the page always opens puzzles that way, saves them and lists them is tested. | rules/desk.stet |
+| Every clue is in exactly one entry of the list. Six regions of six cells always share an entry, and no other clues do. Removing an entry takes its clues and their pins, and nothing else. | The entry's name. | rules/listing.stet |
+| An entry is called spare only if the solver, at the chosen skill, still finishes without all of its clues. In a solved puzzle, every such entry is found. | | advice/spare.stet, advice/review.stet |
+| A trimmed puzzle still finishes at that skill, gains no clue, and keeps its title, regions, pinned clues and pins. If any other clue is spare, Trim removes at least one. | That afterward only regions and pinned clues are spare. The proof says less: each other clue that stays is needed in the puzzle with some or none of the trimmed clues put back. | advice/spare.stet, advice/review.stet |
+| Spare clues and suggestions are never reused for another puzzle, or for other pins, skill or ticked kinds. | The same, for the figures on digits and totals. | advice/review.stet |
+| A solve that leaves a cell blank is Undecided, or else a Contradiction. It's Undecided only when no technique within the skill finds anything more. | That a technique finds all that it should. | solver/solver.stet |
+| A solve starts from the given digits alone, and records every change as a step. Each step changes something, and comes from the technique that it names. The solver turns to a technique only when no easier one finds anything. | That a technique does what its name says, and explains it truly. | solver/solver.stet |
+| The grade is the hardest technique among those steps. It's within the skill, and at some point nothing easier found anything. | That a skill below the grade stalls, and any other gives the same grade. | solver/report.stet, solver/solver.stet |
+| When the search by trial and error says that there are several answers, at least one, just one or none, that's true. So is the warning, in Share or on the friend's page, that no grid fits. On a bare jigsaw, the search never gives up. | That it settles other puzzles, and reports an answer that it found before giving up. The tests have 400 random puzzles of cages, and a harder one with 300 seeds. An impossible puzzle can go without that warning: see Limits. | advice/search.stet, advice/renaming.stet, advice/review.stet |
+| A suggestion is of a ticked kind, replaces none of your clues, and leaves the puzzle an answer. Its figures, and those on digits and totals, are what the solver does with that clue at the chosen skill. | That any are offered, and their order. | advice/suggest.stet, advice/review.stet, advice/forecast.stet |
+| When Finish it for me says that the clues that must stay are already solved, or fit no grid, that's true. It always notices if the solver finishes them at the chosen skill. | Picking out those clues, and noticing that no grid fits, which it can miss. | advice/wish.stet |
+| Every pin is on one of the puzzle's clues, and goes when that clue is erased or replaced. Pinning one clue changes no other. At least one kind of clue is always ticked. | That Edit on the bench finds the draft with your pins. | rules/puzzle.stet, advice/style.stet |
+| The code in a link reads back as exactly the same clues and title. It has no pins, and pinning doesn't change it. Giving a title changes no clue or pin. | Putting the code into an address and taking it out, and that links which were already sent still open. | rules/link.stet, rules/puzzle.stet |
+| A hint never calls a digit a mistake if some answer has it there. While the player's digits fit an answer, they get no dead end or conflict, and each digit that a hint places or rules out agrees with that answer. A grid wins exactly when it's full and obeys the clues. | A hint's wording, that real mistakes and conflicts are pointed out, and that hints lead to a win. | advice/hint.stet, rules/game.stet |
+| Opening another puzzle loses no draft that has a clue, on the bench or in the New menu, nor its pins. | | rules/desk.stet |
 
 **The verdict is checked on every solve.** Each deduction goes to a small proved referee, which tries
 every way to fill the cells that it cites, and a finished grid is checked against the clues. If either
@@ -134,13 +141,18 @@ check failed, the solver would panic and give no verdict. Given those checks, it
 means there's exactly one answer, which is the one found, that Contradiction means there's none, and that
 no digit of any answer is ever struck out. The rules on the search and on hints rest on them too.
 
+**Every offer from Finish it for me is checked before it's shown.** The search for one isn't proved, and that
+it finds any is only tested. The check, in advice/wish.stet and advice/hunt.stet, is proved to pass a puzzle
+only if:
+
+- It's Solved, with a grade of exactly the level that you asked for.
+- It keeps your title, regions, pinned clues and pins, and removes no other clue without your leave.
+- Each clue that it adds is of a ticked kind, and isn't a region, a diagonal chain or spare.
+- It differs from the bench's puzzle, and from the offers that Another has passed over.
+
 **The techniques themselves are only tested,** and so is never tripping the referee. Each is compared with
 a plain definition, in solver/textbook.tests, on boards from random solves. The random puzzles have fresh
 grids, with boxes, a full set of irregular regions or neither, and clues of every kind and size.
-
-These are only tested too: the definitions that the claims use (a right answer, and the techniques' order
-and levels), the waves and their colors, writing and rubbing out in play, and everything that the page
-draws or does with the pointer, the keys and storage.
 
 ## The code
 
