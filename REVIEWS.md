@@ -46,3 +46,54 @@ browser was tried, and nor was a browser's crash.
   back from their links. In 240 trimmed puzzles only regions were spare, and a hint had a next step at each
   stage of a random right fill. The search never gave up on 250 jigsaws that have an answer and one given
   digit, with four seeds each.
+
+## 2027-01-08, a second look, at e4ff6ee
+
+Three more bugs were found, and the first can put a wrong clue on the bench. No wrong verdict or grade turned
+up, and no panic. The code hasn't changed since the review above, so its bug and its two questions stand.
+
+### The bugs, worst first
+
+**1. When part of the grid is out of the window, a press on it draws in the wrong cells.**
+
+- Input: in a window of 1366 by 800, press "Start with sudoku boxes", and then the Chain tool. Scroll to the foot
+  of the page, as you would to read the techniques. Drag straight across C5, D5 and E5, which are in full view.
+- Right answer: the chain C5 D5 E5, since those are the cells that were dragged through.
+- What it did: the page jumped by about a row as the button went down, and it added the chain C5 C4 D4 E4.
+- A click does it too, if the mouse moves by one pixel while it's down. With the Digit tool, a click on C5 asked
+  "Which digit goes in C4?". With the Region tool, it added the region C4 C5, which replaced two of the six
+  boxes. Undo brings them back.
+- It needs no scrolling on a phone that's held sideways, at 844 by 390. There a finger's drag across B2, C2 and D2
+  added the chain B2 B3 C3 D3. It didn't happen with the whole grid in view, or if the grid had the focus already.
+
+**2. A friend's Undo is lost on a visit to the bench, so Start again can't be taken back.**
+
+- Input: open Warm Spell's link, write 2 at B1, 3 at C1 and 4 at D1, and press "Start again". Click "The Puzzle
+  Setter's Bench" at the top, and then the browser's Back button.
+- Right answer: Undo brings the three digits back, as it does without that visit. README.md says that "Undo lasts
+  until the page is reloaded, or another tab makes a change", and neither happened.
+- What it did: Undo was disabled, and the digits were gone for good.
+
+**3. The rule of 21 gives a total that the grid doesn't show, if a cage has a filled cell outside the line.**
+
+- Input: take the boxes, a cage of 10 at A1 B1 C1, a cage of 16 at D1 E1 F1 E2 F2, and 2 at E2. Go to step 5 in
+  Explain.
+- Right answer: a sum that a reader can follow. The row's cages make 26, and both E2 and F2 stick out, so F2 is
+  26 less 21, less the 2 at E2.
+- What it did: it said "Row 1 adds up to 21. Its cages and digits make 24, and only F2 sticks out." It never
+  mentions the 2, and it fades E2 as having no part in the step. What it rules out is right. This is rare: the
+  solves of 2,500 random trimmed puzzles had five steps with a cell that sticks out, and two were like this.
+
+### What was tried
+
+The released site was driven in Chromium, with emulated phones. No real phone or other browser was tried.
+
+- Drawing on a page that's scrolled, at six desktop sizes, and by touch in four small windows.
+- The three examples, and 127 offers from Finish it for me, from six starts and with four mixes of ticks. A
+  separate solver found exactly one answer to each, and all 6,551 steps of Explain agreed with it. Each offer kept
+  its level and technique once it was taken. Six more requests had no offer within the eight seconds allowed them.
+- In a throwaway test of those 2,500 puzzles, hints at twelve stages of a right fill never stalled, or went
+  above the puzzle's level. One more true clue never made the solver stall.
+- Storage that the browser blocks, which gets a notice. Coming back to an uncached bench after another tab changed
+  the skill and the ticks. A double click on "Start again", Ctrl+Z behind Share, a tool's letter in the New menu,
+  a burst of "Other ideas", and the bench in forced colors.
