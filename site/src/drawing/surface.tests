@@ -2,6 +2,7 @@ import test_tabs { BrowserTab, css, open_tab, wait }
 import /site/src/bench/examples
 import /site/src/driving { cell, cells_with, drawn, entries_on, open_bench, points_of, swipe_up }
 import /site/src/rules/link
+import /site/src/rules/notation { given }
 import /site/src/rules/puzzle { boxes }
 
 with test_tabs
@@ -142,4 +143,52 @@ test "Tab brings the grid into view" {
   expect tab.bounding_box(cell("A6")).y < 0.0
   tab.press("tab")
   expect tab.is_focused(css("#grid")) and position(tab).1 >= 0.0
+}
+
+// The width and height of a window, and how far down to scroll. They cover the three layouts.
+const views: List<(Int, Int, F64)> = [
+  (1366, 800, to_the_foot),
+  (1366, 500, 340.0),
+  (844, 390, 150.0),
+  (844, 390, to_the_foot),
+  (390, 600, 250.0),
+]
+
+// A press makes the tray taller, and a contradiction takes the advice away and the page's foot up.
+test "whatever the tool, window and scrolling, a stroke goes where it's aimed and moves nothing" {
+  set_time_limit(10m)
+  (width, height, scrolled) = each(views)
+  tab = open_bench(boxes + [given(5, "C5")])
+  tab.resize(width, height)
+  for place in ["Digit", "Region", "Cage", "Chain", "Erase", "Explain", "play"] {
+    if place == "play" {
+      tab.visit("/#play={link.encode(examples.all[0])}")
+    } else {
+      tab.click(place)
+    }
+
+    scroll_down(tab, -to_the_foot)
+    scroll_down(tab, scrolled)
+    before = position(tab)
+    stroke(tab, "C5 D5")
+    pressed = if place is "Erase" | "Explain" | "play" { "cell-26" } else { "cell-27" }
+    expect (place, standing(tab).0, position(tab)) == (place, some(pressed), before)
+
+    // This is a digit or a total, and either one contradicts the other clues.
+    tab.press("5")
+    wait(1s)
+    expect (place, position(tab)) == (place, before)
+    tab.press("ctrl+z")
+  }
+}
+
+test "a click on a sketch's buttons leaves the page where it is, and hands the keys to the grid" {
+  set_time_limit(120s)
+  tab = open_bench(boxes)
+  tab.resize(390, 600)
+  scroll_down(tab, 250.0)
+  before = position(tab)
+  stroke(tab, "C5")
+  tab.click(each("4", "Cancel"))
+  expect position(tab) == before and tab.is_focused(css("#grid"))
 }
