@@ -65,6 +65,9 @@ until the page is reloaded, or another tab makes a change.
   menu still count six clues, and on the grid each region is still erased or redrawn alone.
 - On the bench, keys act on the cursor's cell only while the grid has the focus. A finger draws with the
   Region, Cage and Chain tools. Otherwise its drag scrolls the page, and changes nothing.
+- Pressing, drawing or typing on the grid never moves the page, on either screen, and nor does a click on a digit
+  or a total in the tray. If that leaves the panels shorter, there's a gap below them until you next scroll. Tab
+  brings the grid into view, and so does a key that presses a button in the tray to end a sketch.
 - If the saved puzzles can't be read, the bench opens empty, under a notice that outlasts edits and reloads
   until it's dismissed. The first edit moves the unreadable text to the storage key `bench.unread`. Until
   then it's left alone, so each visit tries it again, and shows the notice again.

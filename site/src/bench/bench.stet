@@ -1,6 +1,7 @@
 // The setter's screen.
 import widgets/toasts
 import widgets/tooltips
+import /site/src/drawing/screen { Screen }
 import ./advice_panel { AdvicePanel }
 import ./clue_list { ClueList }
 import ./finish_panel { FinishPanel }
@@ -12,7 +13,7 @@ import ./tools { Tools, Tray }
 import ./verdict { Techniques, Verdict, Waves }
 
 pub view Bench() {
-  <div class="screen" on.keydown={keys.press(event)}>
+  <Screen on.keydown={keys.press(event)}>
     <Masthead/>
     <LossNotice/>
     <main class="bench">
@@ -35,5 +36,5 @@ pub view Bench() {
     <keys.Help/>
     <tooltips.Tooltips/>
     <toasts.ToastList/>
-  </div>
+  </Screen>
 }

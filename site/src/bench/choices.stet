@@ -2,6 +2,7 @@
 import icons { Icon }
 import worker
 import /site/src/advice/forecast { Forecast, Options }
+import /site/src/drawing/screen { return_to_grid }
 import /site/src/rules/clue { Clue }
 import ./hand
 import ./work
@@ -39,7 +40,7 @@ view Choice(clue: Clue, outlook: Forecast?) {
     data-tip={outlook.map(describe)}
     on.click={
       hand.add(clue)
-      Window.focus("grid")
+      return_to_grid(event)
     }
   >
     {label(clue)}

@@ -1,5 +1,6 @@
 // The tool rack, and the tray below it that has whatever the chosen tool needs.
 import icons { Icon }
+import /site/src/drawing/screen { return_to_grid }
 import /site/src/drawing/symbols { kind_icon }
 import /site/src/rules/grid { cell_name }
 import /site/src/rules/puzzle { boxes }
@@ -34,7 +35,7 @@ pub view Tray() {
         class="link"
         on.click={
           hand.put_down()
-          Window.focus("grid")
+          return_to_grid(event)
         }
       >
         "Cancel"

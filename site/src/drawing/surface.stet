@@ -3,6 +3,7 @@
 import /site/src/rules/grid { Cell, cell_name, side }
 import ./geometry { cell_size, margin, picture_size }
 import ./picture { Paper, Square }
+import ./screen { focus_grid_in_place, hold_still }
 
 // `descriptions` says what's in each cell, for a screen reader. A drag is a press, any number of
 // sweeps, and then either a release or, if the browser interrupts it, an abandon. Unless the grid
@@ -33,7 +34,7 @@ pub view Surface(
   }
 
   fn press(cell: Cell) {
-    Window.focus("grid")
+    focus_grid_in_place()
     on.press(cell)
   }
 
@@ -72,7 +73,10 @@ pub view Surface(
     on.pointermove={sweep(event)}
     on.pointerup={lift(event, false)}
     on.pointercancel={lift(event, true)}
-    on.keydown={move_cursor(event)}
+    on.keydown={
+      hold_still()
+      move_cursor(event)
+    }
     ...
   >
     <g aria-hidden="true">

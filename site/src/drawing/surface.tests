@@ -192,3 +192,24 @@ test "a click on a sketch's buttons leaves the page where it is, and hands the k
   tab.click(each("4", "Cancel"))
   expect position(tab) == before and tab.is_focused(css("#grid"))
 }
+
+test "the grid goes back to the top of the window at the first scroll after a stroke" {
+  set_time_limit(120s)
+  tab = open_bench(boxes)
+  tab.resize(844, 390)
+  scroll_down(tab, to_the_foot)
+  stroke(tab, "C5")
+  expect position(tab).1 < 0.0
+  scroll_down(tab, -400.0)
+  expect position(tab).1 == 0.0
+}
+
+test "a key on a sketch's button brings the grid into view" {
+  set_time_limit(120s)
+  tab = open_bench(boxes)
+  tab.resize(390, 600)
+  scroll_down(tab, 250.0)
+  stroke(tab, "C5")
+  tab.press_in("4", "enter")
+  expect tab.is_focused(css("#grid")) and position(tab).1 >= 0.0
+}

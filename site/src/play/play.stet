@@ -2,6 +2,7 @@
 import storage
 import extra/undo
 import /site/src/advice/hint { Hint, find_hint }
+import /site/src/drawing/screen { Screen }
 import /site/src/drawing/surface { after_arrow }
 import /site/src/rules/game { Game, Move, is_won }
 import /site/src/rules/grid { Cell, Digit }
@@ -78,7 +79,7 @@ pub view Play(puzzle: Puzzle) {
     key.prevent_default()
   }
 
-  <div class="screen" on.keydown={press_key(event)}>
+  <Screen on.keydown={press_key(event)}>
     <PlayMasthead/>
     <main class="play">
       <Heading puzzle={puzzle}/>
@@ -112,5 +113,5 @@ pub view Play(puzzle: Puzzle) {
         <EditButton puzzle={puzzle}/>
       </div>
     </main>
-  </div>
+  </Screen>
 }
