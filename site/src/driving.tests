@@ -79,3 +79,7 @@ pub fn two_rows_of_cages(last: Total) -> List<Clue> {
 
 pub const birthday = boxes + [given(2, "A1"), given(5, "B1"), cage(10, "C3 D3 C4 D4")]
 pub const crooked = jigsaw("aaaabb aacbbb ccccbd ecdddd eeeffd eeffff")
+
+// No grid fits these regions. Nor does one fit five of them, but the search gives up on those.
+pub const impossible_jigsaw = jigsaw("aaaadd abbbbd accbbd eccccd effffd eeeeff")
+pub const five_of_them = impossible_jigsaw.filter(it => not it.cells.has(notation.at("A6")))
