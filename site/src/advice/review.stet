@@ -4,7 +4,7 @@ import /site/src/rules/grid { Answer }
 import /site/src/rules/puzzle { Puzzle }
 import /site/src/solver/solver { solve }
 import /site/src/solver/technique { Level }
-import ./search { Answers, find_answers }
+import ./search { Answers, find_answers, has_impossible_jigsaw }
 import ./spare { Spare, finishes, spare_clues }
 import ./style { Style, any_style }
 import ./suggest { Suggestion, suggestions }
@@ -32,6 +32,9 @@ pub fn Question.review(self) -> Review {
   claim if result is :stalled(_, offers) {
     every offer in offers { @style.kinds.has(offer.clue.kind()) }
   }
+
+  // No other clue can hide that the regions fit no grid.
+  claim if has_impossible_jigsaw(@puzzle.clues) { result is :broken | :stalled(:impossible, _) }
 
   // Removing an entry that's called spare, or trimming, never stalls the solver that the setter
   // chose.

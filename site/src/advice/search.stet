@@ -24,6 +24,14 @@ pub spec fn Answers.is_true_of(self, clues: [Clue]) -> Bool {
   }
 }
 
+// There are six regions of six cells, and they fit no grid even without the other clues.
+pub spec fn has_impossible_jigsaw(clues: [Clue]) -> Bool {
+  regions = clues.filter(it => it.rule is :region)
+  regions.size == 6
+    and (every region in regions { region.cells.size == 6 })
+    and every answer: Answer { not solves(answer, regions) }
+}
+
 pub fn Answers.example(self) -> Answer? {
   match self {
     :one(answer) | :at_least_one(answer) | :several(answer) => answer
@@ -45,6 +53,7 @@ pub fn find_answers(clues: [Clue], seed: Int, budgets: [Size] = usual_budgets) -
 
   // It never gives up on a jigsaw.
   claim if is_bare_jigsaw(clues) { result is :impossible | :several(_) }
+  claim if has_impossible_jigsaw(clues) { result is :impossible }
 
   quick = search_within(clues, seed, budgets)
   if not is_bare_jigsaw(clues) { return quick }

@@ -4,7 +4,7 @@ import /site/src/rules/grid { Answer }
 import /site/src/rules/puzzle { Puzzle }
 import /site/src/solver/solver { solve }
 import /site/src/solver/technique { Level, Technique }
-import ./search { find_answers }
+import ./search { find_answers, has_impossible_jigsaw }
 import ./spare { finishes }
 import ./style { Style }
 
@@ -25,6 +25,8 @@ pub fn Wish.obstacle(self, seed: Int) -> Obstacle? {
   claim if result is some(:no_grid_fits) {
     every answer: Answer { not solves(answer, @fixed_clues()) }
   }
+
+  claim if has_impossible_jigsaw(@puzzle.clues) { result is some(:no_grid_fits) }
 
   fixed = @fixed_clues()
   report = solve(fixed, @level)

@@ -1,6 +1,6 @@
 import test_tabs { css, open_tab, wait }
 import /site/src/driving {
-  cells_with, drawn, open_bench, points_of, press_keys, two_rows_of_cages, verdict_on,
+  cells_with, drawn, five_of_them, open_bench, points_of, press_keys, two_rows_of_cages, verdict_on,
 }
 import /site/src/rules/notation { cage, chain, given, jigsaw, region }
 import /site/src/rules/puzzle
@@ -97,23 +97,25 @@ test "it warns that a puzzle can't be solved, when only the search has found tha
   expect tab.has_text(css(".preview"), "can't solve this")
 }
 
-test "it says that a puzzle can't be solved just when the bench finds that no grid fits" {
+test "it says that there is or may be no answer just when the bench does" {
   set_time_limit(5m)
-  tab = open_bench(each(two_rows_of_cages(13), two_rows_of_cages(14), [
+  tab = open_bench(each(two_rows_of_cages(13), two_rows_of_cages(14), five_of_them, [
     cage(3, "A1 B1"), cage(3, "C1 D1"),
   ]))
   tab.type("The solver's skill", each("Up to gentle", "Up to fiendish"))
   wait(1s)
   has_no_answer = tab.has_text(css(".bench"), "grid fits")
+  gave_up = tab.has_text(css(".bench"), "gave up on these clues")
   tab.click("Share")
   always(
-    () => tab.has_text(css(".preview"), "can't solve this") == has_no_answer,
+    () => tab.has_text(css(".preview"), "can't solve this") == has_no_answer
+      and tab.has_text(css(".preview"), "may be no answer") == gave_up,
     () => {
       tab.type("Title", "For Ada")
       wait(1s)
     },
   )
-  expect tab.has_text(css(".preview"), "may have to guess") == not has_no_answer
+  expect tab.has_text(css(".preview"), "may have to guess") == not (has_no_answer or gave_up)
 }
 
 test "the bench and Share both say that an impossible jigsaw can't be solved" {

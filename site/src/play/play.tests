@@ -1,7 +1,8 @@
 import random
 import test_tabs { css, open_tab, wait }
 import /site/src/driving {
-  cell, cells_with, drawn, open_bench, points_of, press_keys, two_rows_of_cages, verdict_on,
+  cell, cells_with, drawn, five_of_them, open_bench, points_of, press_keys, two_rows_of_cages,
+  verdict_on,
 }
 import /site/src/rules/clue { Clue }
 import /site/src/rules/notation { cage, chain, givens, jigsaw }
@@ -183,22 +184,31 @@ fn mismatched_clues(seed: Int) -> List<Clue> {
   mixed.clues
 }
 
-test "a friend is told that there's no answer just when the setter is, under the same verdict" {
+test "a friend hears that there is or may be no answer just when the setter does, with one verdict" {
   set_time_limit(5m)
   (setter, friend) = (open_tab("/"), open_tab("/", browser: "friend"))
-  by_hand = [crooked, crooked + [cage(7, "A1 B1")], two_rows_of_cages(12), nearly_done]
-  var seen = Set<(Bool, Bool)>()
+  by_hand = [
+    crooked,
+    crooked + [cage(7, "A1 B1")],
+    five_of_them,
+    two_rows_of_cages(12),
+    nearly_done,
+  ]
+  var seen = Set<(Bool, Bool, Bool)>()
   for clues in by_hand + List.filled_by(10, it => mismatched_clues(40 + it)) {
     open_bench(clues).close()
     friend.visit(address_of(clues))
     wait(1s)
     (is_undecided, has_no_answer) =
       (verdict_on(setter) == "Undecided", setter.has_text(css(".bench"), "grid fits"))
+    gave_up = setter.has_text(css(".bench"), "gave up on these clues")
     warning = friend.texts(css(".heading p"))[0]
     expect warning.starts_with("Undecided") == is_undecided
-    expect (warning.contains("no grid fits") or warning.contains("no answer")) == has_no_answer
-    _ = seen.add((is_undecided, has_no_answer))
+    expect (warning.contains("no grid fits") or warning.contains("there's no answer"))
+      == has_no_answer
+    expect warning.contains("may be no answer") == gave_up
+    _ = seen.add((is_undecided, has_no_answer, gave_up))
   }
 
-  expect seen.size == 4
+  expect seen.size == 5
 }
