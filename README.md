@@ -38,12 +38,12 @@ until the page is reloaded, or another tab makes a change.
   cut short is refused, but about 1 in 100 with a single wrong character opens as a different puzzle.
 - **Saved work may not outlast a browser's crash,** which can lose the last minute of edits.
 - **The search by trial and error can give up** on any puzzle but a bare jigsaw, which is six regions of six
-  cells and no other clue. The bench then says so. If no answer was found, there are no suggestions, and
-  Share and the friend's page warn only that the puzzle is undecided.
+  cells and no other clue, or one whose six regions fit no grid. The bench then says so. If no answer was
+  found, there are no suggestions, and Share and the friend's page warn that there may be no answer at all.
   - Where there is an answer, that's rare, and **Other ideas** tries afresh. It found an answer to each of
     5,000 random puzzles of boxes and small cages.
-  - Where no grid fits, it gives up if showing that takes 4,000 guesses, and Other ideas won't help. An
-    impossible jigsaw with one more clue can be such a puzzle.
+  - Where no grid fits, it gives up if showing that takes 4,000 guesses, and Other ideas won't help. Five
+    regions of an impossible jigsaw can be such a puzzle.
 - **If the browser can't load the search's thread,** either screen pauses while it searches. Finish it for me
   says so instead, and doesn't start.
 - **Finish it for me can find nothing,** even where a puzzle exists. With every kind ticked, the boxes and a
@@ -102,12 +102,14 @@ until the page is reloaded, or another tab makes a change.
 - With leave to remove clues, it first tries keeping them all, and then fewer and fewer. It never offers the
   puzzle that's on the bench, and **Another** never repeats an offer that it has passed over.
 - When the solver stalls, a limited search by trial and error says whether there are several answers,
-  one or none, or that it gave up, with or without finding one. For six regions of six cells and no other
-  clue, it has no limit. The verdict stays Undecided whatever that finds.
+  one or none, or that it gave up, with or without finding one. Six regions of six cells are also searched
+  by themselves, with no limit. If they fit no grid, the bench, Share, the friend's page and Finish it for me all
+  say so, whatever other clues there are. The verdict stays Undecided whatever the search finds.
 - An undecided or contradictory puzzle can be shared, and both you and your friend are warned. The
   friend's page grades with all twelve techniques, and any grid that obeys the clues wins.
-- If the solver stalls, the friend's page runs the bench's search while they play, and says if no grid fits.
-  The puzzle is still Undecided, with no grade, and the hints don't use the search.
+- If the solver stalls, the friend's page runs the bench's search while they play, and says if no grid fits,
+  or if it gave up without an answer. The puzzle is still Undecided, with no grade, and the hints don't use the
+  search.
 
 ## The rules that it keeps
 
@@ -130,9 +132,9 @@ The rules in the table are proved. They share three gaps:
 | A solve that leaves a cell blank is Undecided, or else a Contradiction. It's Undecided only when no technique within the skill finds anything more. | That a technique finds all that it should. | solver/solver.stet |
 | A solve starts from the given digits alone, and records every change as a step. Each step changes something, and comes from the technique that it names. The solver turns to a technique only when no easier one finds anything. | That a technique does what its name says, and explains it truly. | solver/solver.stet |
 | The grade is the hardest technique among those steps. It's within the skill, and at some point nothing easier found anything. | That a skill below the grade stalls, and any other gives the same grade. | solver/report.stet, solver/solver.stet |
-| When the search by trial and error says that there are several answers, at least one, just one or none, that's true. So is the warning, in Share or on the friend's page, that no grid fits. On a bare jigsaw, the search never gives up. | That it settles other puzzles, and reports an answer that it found before giving up. The tests have 400 random puzzles of cages, and a harder one with 300 seeds. An impossible puzzle can go without that warning: see Limits. | advice/search.stet, advice/renaming.stet, advice/review.stet |
+| When the search by trial and error says that there are several answers, at least one, just one or none, that's true. So is the warning, in Share or on the friend's page, that no grid fits. On a bare jigsaw, the search never gives up. If six regions of six cells fit no grid by themselves, it always finds that none fits, whatever other clues there are. | That it settles other puzzles, and reports an answer that it found before giving up. The tests have 400 random puzzles of cages, and a harder one with 300 seeds. Any other impossible puzzle may only get a warning that there may be no answer: see Limits. | advice/search.stet, advice/renaming.stet, advice/review.stet |
 | A suggestion is of a ticked kind, replaces none of your clues, and leaves the puzzle an answer. Its figures, and those on digits and totals, are what the solver does with that clue at the chosen skill. | That any are offered, and their order. | advice/suggest.stet, advice/review.stet, advice/forecast.stet |
-| When Finish it for me says that the clues that must stay are already solved, or fit no grid, that's true. It always notices if the solver finishes them at the chosen skill. | Picking out those clues, and noticing that no grid fits, which it can miss. | advice/wish.stet |
+| When Finish it for me says that the clues that must stay are already solved, or fit no grid, that's true. It always notices if the solver finishes them at the chosen skill, or if six regions of six cells fit no grid. | Picking out those clues, and noticing that other clues fit no grid, which it can miss. | advice/wish.stet |
 | Every pin is on one of the puzzle's clues, and goes when that clue is erased or replaced. Pinning one clue changes no other. At least one kind of clue is always ticked. | That Edit on the bench finds the draft with your pins. | rules/puzzle.stet, advice/style.stet |
 | The code in a link reads back as exactly the same clues and title. It has no pins, and pinning doesn't change it. Giving a title changes no clue or pin. | Putting the code into an address and taking it out, and that links which were already sent still open. | rules/link.stet, rules/puzzle.stet |
 | A hint never calls a digit a mistake if some answer has it there. While the player's digits fit an answer, they get no dead end or conflict, and each digit that a hint places or rules out agrees with that answer. A grid wins exactly when it's full and obeys the clues. | A hint's wording, that real mistakes and conflicts are pointed out, and that hints lead to a win. | advice/hint.stet, rules/game.stet |

@@ -1,6 +1,5 @@
 // Everything about a puzzle that takes many solves to find out.
-import /site/src/rules/clue { Clue, solves }
-import /site/src/rules/grid { Answer }
+import /site/src/rules/clue { Clue }
 import /site/src/rules/puzzle { Puzzle }
 import /site/src/solver/solver { solve }
 import /site/src/solver/technique { Level }
@@ -82,10 +81,11 @@ pub fn Reviewed.reply_to(self, question: Question) -> Review? {
 }
 
 // This much of a review holds whatever the title and the skill are.
-pub fn Reviewed.shows_no_answer_to(self, clues: [Clue]) -> Bool {
-  claim if result {
-    every answer: Answer { not solves(answer, clues) }
+pub fn Reviewed.answers_to(self, clues: [Clue]) -> Answers? {
+  claim if result is some(answers) { answers.is_true_of(clues) }
+  claim if @question.puzzle.clues == clues and @findings is :stalled(answers, _) {
+    result == answers
   }
 
-  @question.puzzle.clues == clues and @findings is :stalled(:impossible, _)
+  if @question.puzzle.clues == clues and @findings is :stalled(answers, _) { answers } else { none }
 }

@@ -56,19 +56,36 @@ pub fn find_answers(clues: [Clue], seed: Int, budgets: [Size] = usual_budgets) -
   claim if has_impossible_jigsaw(clues) { result is :impossible }
 
   quick = search_within(clues, seed, budgets)
-  if not is_bare_jigsaw(clues) { return quick }
-
-  found = quick.example() else search_to_the_end(clues + counting_row, seed)
-  answer = found else {
-    prove every other: Answer { not solves(other, clues) } by {
-      if solves(other, clues) { one_first_row_is_enough(clues, other) }
-    }
-
-    return :impossible
+  if not is_bare_jigsaw(clues) {
+    return if quick is :unknown and regions_fit_no_grid(clues, seed) { :impossible } else { quick }
   }
 
+  answer = (quick.example() else fill_jigsaw(clues, seed)) else return :impossible
   proof no_answer_is_alone(clues, answer)
   :several(answer)
+}
+
+// It only looks at a full set of regions, since the search of those is known to end soon.
+pub fn regions_fit_no_grid(clues: [Clue], seed: Int) -> Bool {
+  claim result == has_impossible_jigsaw(clues)
+
+  regions = clues.filter(it => it.rule is :region)
+  is_bare_jigsaw(regions) and fill_jigsaw(regions, seed) is none
+}
+
+fn fill_jigsaw(regions: [Clue], seed: Int) -> Answer? {
+  proved require is_bare_jigsaw(regions)
+  claim match result {
+    some(answer) => solves(answer, regions)
+    none => every answer: Answer { not solves(answer, regions) }
+  }
+
+  if search_to_the_end(regions + counting_row, seed) is some(answer) { return answer }
+  prove every other: Answer { not solves(other, regions) } by {
+    if solves(other, regions) { one_first_row_is_enough(regions, other) }
+  }
+
+  none
 }
 
 // Six regions of six cells, and no other clue.

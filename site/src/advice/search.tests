@@ -1,3 +1,4 @@
+import /site/src/driving { five_of_them, impossible_jigsaw }
 import /site/src/rules/clue { solves }
 import /site/src/rules/grid { Cell, Entries, all_digits, cell_count }
 import /site/src/rules/notation { cage, givens, jigsaw }
@@ -92,12 +93,12 @@ test "an answer that's found again in a later try isn't counted twice" {
   expect outcomes.any(it => it is :at_least_one(_)) and outcomes.any(it => it is :several(_))
 }
 
-test "it may give up on a jigsaw that has another clue" {
+test "it settles an impossible jigsaw with any other clues, and may give up on five regions" {
   set_time_limit(120s)
-  crooked = jigsaw("aaaadd abbbbd accbbd eccccd effffd eeeeff")
-  expect find_answers(crooked, 1) is :impossible
-  expect find_answers(crooked + [cage(7, "A1 B1")], 1) is :unknown
-  expect find_answers(crooked + givens("123456"), 1) is :impossible
+  expect find_answers(impossible_jigsaw, 1) is :impossible
+  expect find_answers(impossible_jigsaw + [cage(7, "A1 B1")], 1) is :impossible
+  expect find_answers(impossible_jigsaw + givens("123456"), 1) is :impossible
+  expect find_answers(five_of_them, 1) is :unknown
 }
 
 test "with no guesses to spend, it still agrees with a plain fill on whether a jigsaw has a grid" {
@@ -106,11 +107,12 @@ test "with no guesses to spend, it still agrees with a plain fill on whether a j
   for seed in 0..120 {
     regions = random_jigsaw(edit rng)
     answers = find_answers(regions, seed, budgets: [])
+    with_a_digit = find_answers(givens("1") + regions, seed, budgets: [])
     if try_to_fill(edit rng, regions) is none {
-      expect answers is :impossible
+      expect answers is :impossible and with_a_digit is :impossible
       impossible_count += 1
     } else {
-      expect answers is :several(answer) and solves(answer, regions)
+      expect answers is :several(answer) and solves(answer, regions) and with_a_digit is :unknown
     }
   }
 

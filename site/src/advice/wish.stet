@@ -4,7 +4,7 @@ import /site/src/rules/grid { Answer }
 import /site/src/rules/puzzle { Puzzle }
 import /site/src/solver/solver { solve }
 import /site/src/solver/technique { Level, Technique }
-import ./search { find_answers, has_impossible_jigsaw }
+import ./search { find_answers, has_impossible_jigsaw, regions_fit_no_grid }
 import ./spare { finishes }
 import ./style { Style }
 
@@ -17,20 +17,25 @@ pub fn Wish.loose_clues(self) -> List<Clue> { @puzzle.clues.filter(it => not @mu
 pub fn Wish.addable_kinds(self) -> List<Kind> { @style.kinds.filter(it => it != :region) }
 
 // A reason not to search. A puzzle that's all givens is solved with no grade.
-pub type Obstacle = already_solved(grade: Technique?) | no_grid_fits | nothing_may_change
+pub type Obstacle =
+  | already_solved(grade: Technique?)
+  | impossible_jigsaw
+  | no_grid_fits
+  | nothing_may_change
 
 pub fn Wish.obstacle(self, seed: Int) -> Obstacle? {
   claim (result is some(:already_solved(_))) == solve(@fixed_clues(), @level).is_solved()
   claim if result is some(:already_solved(grade)) { grade == solve(@fixed_clues(), @level).grade() }
-  claim if result is some(:no_grid_fits) {
+  claim if result is some(:impossible_jigsaw | :no_grid_fits) {
     every answer: Answer { not solves(answer, @fixed_clues()) }
   }
 
-  claim if has_impossible_jigsaw(@puzzle.clues) { result is some(:no_grid_fits) }
+  claim (result is some(:impossible_jigsaw)) == has_impossible_jigsaw(@puzzle.clues)
 
   fixed = @fixed_clues()
   report = solve(fixed, @level)
   if report.is_solved() { return :already_solved(report.grade()) }
+  if regions_fit_no_grid(@puzzle.clues, seed) { return :impossible_jigsaw }
   if find_answers(fixed, seed) is :impossible { return :no_grid_fits }
   if @addable_kinds().is_empty() and @loose_clues().is_empty() { return :nothing_may_change }
   none

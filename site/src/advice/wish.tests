@@ -1,5 +1,5 @@
-import /site/src/driving { two_rows_of_cages }
-import /site/src/rules/notation { chain, given, givens, jigsaw, region }
+import /site/src/driving { impossible_jigsaw, two_rows_of_cages }
+import /site/src/rules/notation { chain, given, givens, region }
 import /site/src/rules/puzzle { boxes }
 import ./style { any_style, only }
 
@@ -75,8 +75,12 @@ test "so are clues that must stay and fit no grid, whether or not the solver can
     expect (wish_for(:steady, pinned, may_remove: true).obstacle(1) is none) == (count == 3)
   }
 
-  for hopeless in [givens("11"), jigsaw("aaaadd abbbbd accbbd eccccd effffd eeeeff")] {
-    expect wish_for(:gentle, Puzzle(clues: hopeless)).obstacle(1) == :no_grid_fits
+  expect wish_for(:gentle, Puzzle(clues: givens("11"))).obstacle(1) == :no_grid_fits
+  for others in [givens(""), givens("1"), givens("11")] {
+    hopeless = Puzzle(clues: impossible_jigsaw + others)
+    for may_remove in [false, true] {
+      expect wish_for(:gentle, hopeless, may_remove: may_remove).obstacle(1) == :impossible_jigsaw
+    }
   }
 }
 

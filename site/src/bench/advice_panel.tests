@@ -1,5 +1,7 @@
 import test_tabs { css, open_tab, wait }
-import /site/src/driving { cell, cells_with, drawn, entries_on, open_bench, pins_on, verdict_on }
+import /site/src/driving {
+  cell, cells_with, drawn, entries_on, five_of_them, open_bench, pins_on, verdict_on,
+}
 import /site/src/rules/notation { cage, chain, given, givens, jigsaw }
 import /site/src/rules/puzzle { boxes }
 import ./examples
@@ -60,7 +62,7 @@ test "a contradiction that the solver can't see stays undecided, with a warning 
 
 test "a search that gives up says so, and a puzzle with two answers says that" {
   set_time_limit(120s)
-  tab = open_bench(jigsaw("aaaadd abbbbd accbbd eccccd effffd eeeeff") + [cage(7, "A1 B1")])
+  tab = open_bench(five_of_them)
   wait(1s)
   expect verdict_on(tab) == "Undecided" and tab.count(css(".offer")) == 0
   expect tab.texts(css(".advice p"))

@@ -22,7 +22,7 @@ pub live offered: List<Clue> = if @findings is some(:stalled(_, offers)) {
   []
 }
 
-pub live has_no_answer = @latest?.shows_no_answer_to(work.clues) else false
+pub live answers = @latest?.answers_to(work.clues)
 
 pub fn think_again() { @seed += 1 }
 

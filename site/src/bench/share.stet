@@ -85,8 +85,10 @@ view Preview() {
         <p class="warning">
           if @report.is_solved() {
             "Every cell is given, so your friend will have nothing to do."
-          } else if @report.outcome is :broken(_) or adviser.has_no_answer {
+          } else if @report.outcome is :broken(_) or adviser.answers is some(:impossible) {
             "These clues contradict each other, so your friend can't solve this."
+          } else if adviser.answers is some(:unknown) {
+            "This puzzle is still undecided, and trial and error gave up, so there may be no answer at all."
           } else {
             "This puzzle is still undecided, so your friend may have to guess."
           }

@@ -33,7 +33,7 @@ pub view Heading(puzzle: Puzzle) {
   var review: Reviewed? = none
 
   live report = solve(puzzle.clues)
-  live has_no_answer = @review?.shows_no_answer_to(puzzle.clues) else false
+  live answers = @review?.answers_to(puzzle.clues)
   live name: Text = if puzzle.title.is_blank() { "A puzzle for you" } else { puzzle.title }
 
   // This is the bench's own review, on another thread, so that play never has to wait. Ruling out
@@ -51,11 +51,13 @@ pub view Heading(puzzle: Puzzle) {
     if @report.grade() is some(grade) {
       <p><LevelBadge level={grade.level}/>" Hardest technique: {grade.label}"</p>
     } else if @report.outcome is :undecided {
-      <p class={if @has_no_answer { "danger" } else { "warning" }} role="status">
-        if @has_no_answer {
-          "Undecided, but trial and error finds that no grid fits these clues. It can't be solved."
-        } else {
-          "Undecided: the solver stalls on this one, so it may not have just one answer."
+      <p class={if @answers is some(:impossible) { "danger" } else { "warning" }} role="status">
+        match @answers {
+          some(:impossible) =>
+            "Undecided, but trial and error finds that no grid fits these clues. It can't be solved."
+          some(:unknown) =>
+            "Undecided: the solver stalls on this one, and trial and error gave up, so there may be no answer at all."
+          else => "Undecided: the solver stalls on this one, so it may not have just one answer."
         }
       </p>
     } else if @report.outcome is :broken(_) {

@@ -1,11 +1,11 @@
 import random
 import test_tabs { css, open_tab, wait }
 import /site/src/driving {
-  cell, cells_with, drawn, five_of_them, open_bench, points_of, press_keys, two_rows_of_cages,
-  verdict_on,
+  cell, cells_with, drawn, five_of_them, impossible_jigsaw, open_bench, points_of, press_keys,
+  two_rows_of_cages, verdict_on,
 }
 import /site/src/rules/clue { Clue }
-import /site/src/rules/notation { cage, chain, givens, jigsaw }
+import /site/src/rules/notation { cage, chain, givens }
 import /site/src/rules/puzzle { boxes }
 import /site/src/solver/trials { random_answer, random_clue }
 
@@ -130,11 +130,9 @@ test "every kind of move that's undone can be redone" {
   }
 }
 
-const crooked = jigsaw("aaaadd abbbbd accbbd eccccd effffd eeeeff")
-
 test "a friend is told when only the search finds that no grid fits" {
   set_time_limit(120s)
-  tab = open_tab(address_of(each(two_rows_of_cages(14), crooked)))
+  tab = open_tab(address_of(each(two_rows_of_cages(14), impossible_jigsaw)))
   wait(1s)
   expect tab.texts(css(".heading > *")) == [
     "For Ada",
@@ -147,7 +145,7 @@ const usual_warning =
 
 test "a friend can play while the search runs, and what it finds changes no digit or hint" {
   set_time_limit(120s)
-  tab = open_tab(address_of(crooked))
+  tab = open_tab(address_of(impossible_jigsaw))
   for button in ["3", "Hint"] { tab.click(button) }
   expect drawn(tab, ".written") == ["3"] and tab.is_visible(usual_warning)
   first_hint = tab.texts(css(".hint p"))
@@ -188,8 +186,8 @@ test "a friend hears that there is or may be no answer just when the setter does
   set_time_limit(5m)
   (setter, friend) = (open_tab("/"), open_tab("/", browser: "friend"))
   by_hand = [
-    crooked,
-    crooked + [cage(7, "A1 B1")],
+    impossible_jigsaw,
+    impossible_jigsaw + [cage(7, "A1 B1")],
     five_of_them,
     two_rows_of_cages(12),
     nearly_done,
