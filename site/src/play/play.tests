@@ -1,5 +1,6 @@
 import random
-import test_tabs { css, open_tab, wait }
+import test_tabs { BrowserTab, css, open_tab, wait }
+import /site/src/bench/examples
 import /site/src/driving {
   cell, cells_with, drawn, five_of_them, impossible_jigsaw, open_bench, points_of, press_keys,
   two_rows_of_cages, verdict_on,
@@ -209,4 +210,37 @@ test "a friend hears that there is or may be no answer just when the setter does
   }
 
   expect seen.size == 5
+}
+
+fn example_address(number: Int) -> Text { "/#play={link.encode(examples.all[number])}" }
+
+test "Undo outlasts a visit to the bench, and to another link" {
+  set_time_limit(120s)
+  tab = open_tab(example_address(0))
+  press_keys(tab, "2 right 3 right 4")
+  expect cells_with(tab, "written") == "B1 C1 D1"
+  for button in ["Start again", "The Puzzle Setter's Bench"] { tab.click(button) }
+  tab.back()
+  tab.click("Undo")
+  expect drawn(tab, ".written") == ["2", "3", "4"]
+  tab.click("Undo")
+  expect drawn(tab, ".written") == ["2", "3"]
+
+  tab.visit(example_address(1))
+  expect tab.is_visible("Small Change") and tab.is_disabled("Undo")
+  tab.back()
+  tab.click("Undo")
+  expect drawn(tab, ".written") == ["2"]
+}
+
+test "a move in another tab ends Undo, even while the first tab is at the bench" {
+  set_time_limit(120s)
+  first = open_tab(example_address(0))
+  first.press("5")
+  first.click("Edit on the bench (shows the answer)")
+  second = open_tab(example_address(0))
+  press_keys(second, "right 2")
+  first.back()
+  expect drawn(first, ".written") == ["5", "2"] and cells_with(first, "written") == "B1 C1"
+  expect first.is_disabled("Undo")
 }
