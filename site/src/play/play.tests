@@ -244,3 +244,78 @@ test "a move in another tab ends Undo, even while the first tab is at the bench"
   expect drawn(first, ".written") == ["5", "2"] and cells_with(first, "written") == "B1 C1"
   expect first.is_disabled("Undo")
 }
+
+// What one tab should know of a game in which only A1 is ever written. An empty text is a blank.
+data Recalled { digit: Text = "", past: List<Text> = [], future: List<Text> = [] }
+
+fn toggled(digit: Str, typed: Str) -> Text {
+  if digit == typed { "" } else { typed }
+}
+
+type Doing = type_digit | undo | redo | wander | reload | other_types | other_dithers | other_sets
+
+test "wherever a friend goes, Undo and redo have just their own moves since another tab's last" {
+  set_time_limit(5m)
+  var rng = random.new(each(0..6))
+  addresses = ["One", "Two"].map(it => "/#play={link.encode(Puzzle(it, nearly_done))}") + ["/#"]
+  (own, other) = (open_tab(addresses[0]), open_tab("/"))
+  var games = [Recalled {}, Recalled {}], place = 0
+  often: List<Doing> = [:type_digit, :type_digit, :undo, :wander, :wander, :wander]
+  for _ in 0..80 {
+    (typed, theirs) = ("{rng.between(1, 2)}", rng.below(games.size))
+    match rng.choice(Doing.all + often) else panic("it's not empty") {
+      :wander => {
+        place = (place + rng.between(1, 2)) % addresses.size
+        own.visit(addresses[place])
+      }
+      :reload => {
+        own.reload()
+        for edit game in games { game = Recalled { digit: game.digit } }
+      }
+      :other_types => {
+        other.visit(addresses[theirs])
+        other.press(typed)
+        games[theirs] = Recalled { digit: toggled(games[theirs].digit, typed) }
+      }
+      :other_dithers => {
+        other.visit(addresses[theirs])
+        press_keys(other, "{typed} ctrl+z")
+        games[theirs] = Recalled { digit: games[theirs].digit }
+      }
+      :other_sets => other.store(:local, "bench", `{"puzzle":{"title":"` + typed + `"}}`)
+      _ if place == games.size => {}
+      :type_digit => {
+        own.press(typed)
+        Recalled { digit, past, .. } = copy games[place]
+        games[place] = Recalled { digit: toggled(digit, typed), past: past + [digit] }
+      }
+      :undo => {
+        own.press("ctrl+z")
+        edit game = games[place]
+        if game.past.pop() is some(digit) { game.future.push(replace(edit game.digit, digit)) }
+      }
+      :redo => {
+        own.press("ctrl+shift+z")
+        edit game = games[place]
+        if game.future.pop() is some(digit) { game.past.push(replace(edit game.digit, digit)) }
+      }
+    }
+
+    game = games.get(place) else continue
+    expect (drawn(own, ".written").join(""), own.is_disabled("Undo"))
+      == (game.digit, game.past.is_empty())
+  }
+}
+
+test "a change that this tab never heard of ends Undo too, once the friend is back at the game" {
+  set_time_limit(120s)
+  tab = open_tab(address_of(nearly_done))
+  tab.press("1")
+  [key] = tab.stored_keys(:local) else panic("just the game is saved")
+  theirs = tab.stored(:local, key)
+  tab.press("4")
+  tab.click("The Puzzle Setter's Bench")
+  tab.store(:local, key, theirs, is_heard: false)
+  tab.back()
+  expect drawn(tab, ".written") == ["1"] and tab.is_disabled("Undo")
+}
