@@ -30,7 +30,8 @@ Every row and column holds 1 to 6. The rest is up to you.
 Your bench, and a friend's progress, are kept in the browser. When you open another puzzle, the one that you
 had waits in the **New** menu, with a small picture of its clues, until you go back to it and throw it away.
 Only the puzzle on the bench can be thrown away, by an item that stands apart from the drafts. Undo lasts
-until the page is reloaded, or another tab makes a change.
+until the page is reloaded, or another tab makes a change. A friend has an Undo for each link, which outlasts a
+visit to the bench or to another link. Only a reload, or another tab's change to that game, ends it.
 
 ## Limits
 

@@ -3,19 +3,19 @@ import router
 import site
 import ./bench/bench { Bench }
 import ./play/notices { DamagedLink }
-import ./play/play { Play }
+import ./play/play { Games }
 import ./rules/link
 
 const config = site.Config { base: "./" }
 
 view Page() {
-  if router.fragment().strip_prefix("play=") is some(code) {
-    if link.decode(code) is some(puzzle) {
-      <Play key={code} puzzle={puzzle}/>
-    } else {
-      <DamagedLink/>
-    }
-  } else {
+  live code: Text? = router.fragment().strip_prefix("play=")
+  live puzzle = if @code is some(code) { link.decode(code) } else { none }
+
+  <Games shown={@puzzle}/>
+  if @code is none {
     <Bench/>
+  } else if @puzzle is none {
+    <DamagedLink/>
   }
 }

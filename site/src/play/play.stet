@@ -12,8 +12,24 @@ import ./keypad { Keypad }
 import ./notices { EditButton, Heading, HintCard, PlayMasthead, Rules, Victory }
 import ./play_sheet { PlaySheet }
 
-pub view Play(puzzle: Puzzle) {
-  var cursor = Cell(puzzle.givens().find_where(given => given is none) else 0)
+// A game stays open, out of sight, when the friend goes elsewhere. So it keeps its Undo, and still
+// hears if another tab changes it.
+pub view Games(shown: Puzzle?) {
+  var opened = Set<Puzzle>()
+
+  task keep_open {
+    restart on shown
+
+    if shown is some(puzzle) { @opened.add(puzzle) }
+  }
+
+  for puzzle in @opened key link.encode(puzzle) {
+    <Play puzzle={puzzle} is_shown={puzzle == shown}/>
+  }
+}
+
+view Play(puzzle: Puzzle, is_shown: Bool) {
+  var cursor: Cell = 0
   var is_noting = false
   var history = undo.History<Game>.new()
   var help: Hint? = none
@@ -21,6 +37,17 @@ pub view Play(puzzle: Puzzle) {
   live saved = storage.slot("game/{link.encode(puzzle)}", Game {}, on.outside_change: forget())
   live entries = @saved.value.entries(puzzle)
   live has_won = is_won(@entries, puzzle.clues)
+
+  task begin_a_visit {
+    run while is_shown
+
+    @cursor = Cell(puzzle.givens().find_where(given => given is none) else 0)
+    @is_noting = false
+    @help = none
+
+    // A tab that was frozen may have missed another's move.
+    @saved.read_again()
+  }
 
   fn forget() {
     @history.clear()
@@ -79,6 +106,7 @@ pub view Play(puzzle: Puzzle) {
     key.prevent_default()
   }
 
+  if not is_shown { return }
   <Screen on.keydown={press_key(event)}>
     <PlayMasthead/>
     <main class="play">
