@@ -150,6 +150,52 @@ test "a pin stays with its draft, and is no part of the link" {
   expect pins_on(tab) == ["1 at A1"]
 }
 
+fn give(tab: BrowserTab, digit: Str, name: Str) {
+  tab.click(cell(name))
+  tab.press(digit)
+}
+
+test "Edit on the bench finds the draft and its pin, in whatever order the clues came" {
+  set_time_limit(5m)
+  tab = open_tab("/")
+  tab.click("Start with sudoku boxes")
+  give(tab, "2", "A1")
+  give(tab, "5", "B1")
+  tab.click("Pin the 5 at B1")
+  address = link_on(tab)
+  detour = each("digit and back", "boxes and back", "digit")
+  match detour {
+    "digit and back" => for digit in ["3", "2"] { give(tab, digit, "A1") }
+    "boxes and back" => for button in [
+      "Remove the sudoku boxes",
+      "Region",
+      "Use the six sudoku boxes",
+    ] {
+      tab.click(button)
+    }
+    else => give(tab, "3", "A1")
+  }
+
+  tab.visit(address)
+  for button in [edit_it, "New"] { tab.click(button) }
+  expect tab.is_visible("8 clues") and drawn(tab, ".given").sorted() == ["2", "5"]
+  drafts = tab.texts(css(".shelved span"))
+  if detour == "digit" {
+    expect pins_on(tab) == [] and drafts == ["Back to: Untitled (8 clues, 1 pinned)"]
+  } else {
+    expect pins_on(tab) == ["5 at B1"] and drafts == []
+  }
+}
+
+test "an example that was changed and changed back isn't kept as a draft of its own" {
+  set_time_limit(120s)
+  tab = open_tab("/")
+  tab.click("Open Warm Spell")
+  for digit in ["3", "1"] { give(tab, digit, "A1") }
+  for button in ["New", each("Example: Warm Spell", "Empty grid"), "New"] { tab.click(button) }
+  expect tab.texts(css(".shelved span")) == []
+}
+
 test "an example opens with no pins, and the pinned draft of it waits in the New menu" {
   set_time_limit(120s)
   tab = open_tab("/")
