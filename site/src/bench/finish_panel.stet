@@ -140,7 +140,8 @@ fn explain(obstacle: Obstacle, wish: Wish) -> Text {
     }
     :no_grid_fits if could_use_leave(wish) =>
       "No grid fits these clues. Erase one, or tick “{leave}”."
-    :no_grid_fits | :impossible_jigsaw => "No grid fits the clues that must stay. Unpin or erase one."
+    :no_grid_fits | :impossible_jigsaw =>
+      "No grid fits the clues that must stay. Unpin or erase one."
     :nothing_may_change => "This never adds regions, so tick another kind of clue."
   }
 }

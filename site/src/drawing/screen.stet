@@ -44,7 +44,8 @@ pub fn focus_grid_in_place() {
   grid_element().focus(prevent_scroll: true)
 }
 
-// For a button that ends a sketch. If a key pressed it, the grid comes into view, as it does for Tab.
+// For a button that ends a sketch. If a key pressed it, the grid comes into view, as it does for
+// Tab.
 pub fn return_to_grid(click: PointerEvent) {
   if click.click_count == 0 { Window.focus("grid") } else { focus_grid_in_place() }
 }

@@ -53,10 +53,12 @@ pub view Heading(puzzle: Puzzle) {
     } else if @report.outcome is :undecided {
       <p class={if @answers is some(:impossible) { "danger" } else { "warning" }} role="status">
         match @answers {
-          some(:impossible) =>
-            "Undecided, but trial and error finds that no grid fits these clues. It can't be solved."
-          some(:unknown) =>
-            "Undecided: the solver stalls on this one, and trial and error gave up, so there may be no answer at all."
+          some(
+            :impossible
+          ) => "Undecided, but trial and error finds that no grid fits these clues. It can't be solved."
+          some(
+            :unknown
+          ) => "Undecided: the solver stalls on this one, and trial and error gave up, so there may be no answer at all."
           else => "Undecided: the solver stalls on this one, so it may not have just one answer."
         }
       </p>
