@@ -91,6 +91,9 @@ visit to the bench or to another link. Only a reload, or another tab's change to
 - Pinning or unpinning is a step for Undo. A clue that's erased or replaced by hand loses its pin. Pins are
   saved with their draft, and are no part of a link. So **Edit on the bench** goes back to your latest draft with
   that title and those clues, if you have one, while an example always opens with no pins.
+- The same title and the same clues make the same puzzle, in whatever order they were drawn. With the same pins
+  too, they're the same draft, which isn't put in the New menu a second time. A link still has the clues in their
+  order, so two links to one puzzle can differ, and a friend's progress goes with the link.
 - The ticked kinds are saved, as the skill is, and at least one is always ticked. Suggestions keep to them.
 - An offer from Finish it for me is Solved, with a grade of exactly the chosen level. It keeps the title and
   all your clues, or with **May remove unpinned clues** at least the regions and the pinned ones. That
@@ -136,10 +139,10 @@ The rules in the table are proved. They share three gaps:
 | When the search by trial and error says that there are several answers, at least one, just one or none, that's true. So is the warning, in Share or on the friend's page, that no grid fits. On a bare jigsaw, the search never gives up. If six regions of six cells fit no grid by themselves, it always finds that none fits, whatever other clues there are. | That it settles other puzzles, and reports an answer that it found before giving up. The tests have 400 random puzzles of cages, and a harder one with 300 seeds. Any other impossible puzzle may only get a warning that there may be no answer: see Limits. | advice/search.stet, advice/renaming.stet, advice/review.stet |
 | A suggestion is of a ticked kind, replaces none of your clues, and leaves the puzzle an answer. Its figures, and those on digits and totals, are what the solver does with that clue at the chosen skill. | That any are offered, and their order. | advice/suggest.stet, advice/review.stet, advice/forecast.stet |
 | When Finish it for me says that the clues that must stay are already solved, or fit no grid, that's true. It always notices if the solver finishes them at the chosen skill, or if six regions of six cells fit no grid. | Picking out those clues, and noticing that other clues fit no grid, which it can miss. | advice/wish.stet |
-| Every pin is on one of the puzzle's clues, and goes when that clue is erased or replaced. Pinning one clue changes no other. At least one kind of clue is always ticked. | That Edit on the bench finds the draft with your pins. | rules/puzzle.stet, advice/style.stet |
+| Every pin is on one of the puzzle's clues, and goes when that clue is erased or replaced. Pinning one clue changes no other. At least one kind of clue is always ticked. | | rules/puzzle.stet, advice/style.stet |
 | The code in a link reads back as exactly the same clues and title. It has no pins, and pinning doesn't change it. Giving a title changes no clue or pin. | Putting the code into an address and taking it out, and that links which were already sent still open. | rules/link.stet, rules/puzzle.stet |
 | A hint never calls a digit a mistake if some answer has it there. While the player's digits fit an answer, they get no dead end or conflict, and each digit that a hint places or rules out agrees with that answer. A grid wins exactly when it's full and obeys the clues. | A hint's wording, that real mistakes and conflicts are pointed out, and that hints lead to a win. | advice/hint.stet, rules/game.stet |
-| Opening another puzzle loses no draft that has a clue, on the bench or in the New menu, nor its pins. | | rules/desk.stet |
+| Opening another puzzle loses no draft that has a clue, on the bench or in the New menu, nor its pins, and leaves no copy of the opened one in that menu. A link leads to the latest draft with its title and its clues, in any order. | That Edit on the bench opens that draft, and that an example isn't listed as a draft. | rules/desk.stet |
 
 **The verdict is checked on every solve.** Each deduction goes to a small proved referee, which tries
 every way to fill the cells that it cites, and a finished grid is checked against the clues. If either

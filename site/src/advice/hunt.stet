@@ -5,7 +5,7 @@
 import random { Rng }
 import /site/src/rules/clue { Clue }
 import /site/src/rules/grid { Answer, Cell, all_cells, cell_count }
-import /site/src/rules/puzzle { Puzzle }
+import /site/src/rules/puzzle { Puzzle, have_the_same_clues }
 import /site/src/solver/report { Report }
 import /site/src/solver/solver { solve }
 import /site/src/solver/technique { Level }
@@ -37,10 +37,6 @@ pub fn Hunt.attempt(self, number: Size) -> Offer? {
   if have_the_same_clues(found, @wish.puzzle) { return none }
   if @shown.any(earlier => have_the_same_clues(found, earlier)) { return none }
   @wish.offer(found)
-}
-
-fn have_the_same_clues(a: Puzzle, b: Puzzle) -> Bool {
-  a.clues.all(it => b.clues.has(it)) and b.clues.all(it => a.clues.has(it))
 }
 
 // The first attempt keeps all the setter's clues, and each one after it removes one more of those

@@ -3,7 +3,7 @@ import widgets/toasts
 import /site/src/rules/clue { Clue, Kind }
 import /site/src/rules/grid { Cell }
 import /site/src/rules/listing { ListEntry }
-import /site/src/rules/puzzle { Puzzle, boxes }
+import /site/src/rules/puzzle { Puzzle, boxes, is_same_draft }
 import /site/src/rules/sketch { Sketch }
 import ./work
 
@@ -56,7 +56,7 @@ pub fn change_to(next: Puzzle) {
 }
 
 pub fn start_from(next: Puzzle) {
-  if not work.clues.is_empty() and next != work.current {
+  if not work.clues.is_empty() and not is_same_draft(next, work.current) {
     toasts.show("Undo, or the New menu, brings back the puzzle that you had.")
   }
 

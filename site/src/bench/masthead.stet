@@ -2,7 +2,7 @@ import icons { Icon }
 import widgets/menus
 import /site/src/drawing/heat { Logo }
 import /site/src/drawing/picture { Miniature }
-import /site/src/rules/puzzle { Puzzle }
+import /site/src/rules/puzzle { Puzzle, is_same_draft }
 import ./examples
 import ./hand
 import ./keys
@@ -54,7 +54,7 @@ view NewMenu() {
         "Example: {example.title}"
       </menus.MenuItem>
     }
-    for index, kept in work.shelf if not examples.all.has(kept) key index {
+    for index, kept in work.shelf if not examples.all.any(it => is_same_draft(it, kept)) key index {
       <menus.MenuItem class="shelved" on.click={hand.start_from(kept)}>
         <span>"Back to: {describe(kept)}"</span>
         <Miniature clues={kept.clues} aria-hidden="true"/>

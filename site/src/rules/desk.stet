@@ -1,5 +1,5 @@
 import ./clue { Clue }
-import ./puzzle { Puzzle }
+import ./puzzle { Puzzle, is_same_draft, is_same_puzzle }
 
 // All of a setter's puzzles: the one in hand, and those that were put aside, the latest first.
 pub data Desk { puzzle: Puzzle, shelf: List<Puzzle> }
@@ -13,7 +13,9 @@ spec fn are_copies(a: Puzzle, b: Puzzle) -> Bool {
   look_alike(a, b) and every clue: Clue { a.pins.has(clue) == b.pins.has(clue) }
 }
 
-spec fn Desk.holds(self, wanted: Puzzle) -> Bool { @puzzle == wanted or @shelf.has(wanted) }
+spec fn Desk.holds(self, wanted: Puzzle) -> Bool {
+  are_copies(@puzzle, wanted) or any kept in @shelf { are_copies(kept, wanted) }
+}
 
 pub fn Desk.open(edit self, next: Puzzle) {
   claim @puzzle == next and every kept in @shelf { not are_copies(kept, next) }
@@ -23,14 +25,17 @@ pub fn Desk.open(edit self, next: Puzzle) {
     if (old self).holds(kept) and not kept.clues.is_empty() { @holds(kept) }
   }
 
-  if not @puzzle.clues.is_empty() and not @shelf.has(@puzzle) { @shelf.insert(0, @puzzle) }
-  @shelf.retain(other => other != next)
+  if not @puzzle.clues.is_empty() {
+    @shelf = [@puzzle] + @shelf.filter(other => not is_same_draft(other, @puzzle))
+  }
+
+  @shelf.retain(other => not is_same_draft(other, next))
   @puzzle = next
 }
 
 // A link has no pins, so it leads to the latest draft that it could have been made from.
 pub fn Desk.draft_behind(self, sent: Puzzle) -> Puzzle {
-  claim result.title == sent.title and result.clues == sent.clues
+  claim look_alike(result, sent)
   claim if look_alike(@puzzle, sent) { result == @puzzle }
   claim every at, kept in @shelf {
     is_latest = not look_alike(@puzzle, sent)
@@ -39,5 +44,5 @@ pub fn Desk.draft_behind(self, sent: Puzzle) -> Puzzle {
   }
 
   drafts = [@puzzle] + @shelf
-  drafts.first_where(it => it.title == sent.title and it.clues == sent.clues) else sent
+  drafts.first_where(it => is_same_puzzle(it, sent)) else sent
 }

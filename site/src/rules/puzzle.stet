@@ -125,6 +125,24 @@ pub fn Puzzle.unpinned(self) -> Puzzle {
   Puzzle { ..self, pins: [] }
 }
 
+// Unlike `==`, these three ignore the order of the clues, which only tells how they were arrived
+// at.
+pub fn have_the_same_clues(a: Puzzle, b: Puzzle) -> Bool { are_the_same(a.clues, b.clues) }
+
+pub fn is_same_puzzle(a: Puzzle, b: Puzzle) -> Bool {
+  a.title == b.title and have_the_same_clues(a, b)
+}
+
+pub fn is_same_draft(a: Puzzle, b: Puzzle) -> Bool {
+  is_same_puzzle(a, b) and are_the_same(a.pins, b.pins)
+}
+
+fn are_the_same(a: [Clue], b: [Clue]) -> Bool {
+  claim result == every clue: Clue { a.has(clue) == b.has(clue) }
+
+  a.all(it => b.has(it)) and b.all(it => a.has(it))
+}
+
 pub fn Puzzle.clues_not_in(self, other: Puzzle) -> List<Clue> {
   @clues.filter(clue => not other.clues.has(clue))
 }
