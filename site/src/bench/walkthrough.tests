@@ -1,6 +1,10 @@
-import test_tabs { css }
-import /site/src/driving { cell, cells_with, drawn, open_bench }
-import /site/src/rules/notation { cage, givens }
+import test_tabs { BrowserTab, css, open_tab }
+import /site/src/driving { cell, cells_with, drawn, open_bench, press_keys }
+import /site/src/rules/clue { Clue }
+import /site/src/rules/grid
+import /site/src/rules/link
+import /site/src/rules/notation { cage, given, givens }
+import /site/src/rules/puzzle { Puzzle, boxes }
 
 with test_tabs
 
@@ -38,4 +42,55 @@ test "a technique leads to its first use, and an edit meanwhile is safe" {
   expect tab.count(css("#grid .faded")) == 30
   tab.click("Remove the 3 cage at A1")
   expect tab.has_text(css(".telling"), "Here the solver stalls.")
+}
+
+fn open_at_step(number: Int, clues: [Clue]) -> BrowserTab {
+  tab = open_bench(boxes + clues)
+  tab.click("Explain")
+  tab.type("Step", "{number - 1}")
+  tab
+}
+
+fn unfaded(tab: BrowserTab) -> Text {
+  faded = cells_with(tab, "faded")
+  grid.all_cells.map(grid.cell_name).filter(it => not faded.contains(it)).join(" ")
+}
+
+const overhanging = [cage(10, "A1 B1 C1"), cage(16, "D1 E1 F1 E2 F2")]
+
+const overhang_told = "Row 1 adds up to 21. Its cages and digits make 26, "
+  + "and only F2 and the 2 at E2 stick out. That rules out 1, 4 and 6 at F2."
+
+test "the rule of 21 names and shows a filled cell that sticks out beside the open one" {
+  tab = open_at_step(5, overhanging + [given(2, "E2")])
+  expect tab.texts(css(".telling p")) == [overhang_told]
+  expect unfaded(tab) == "A1 B1 C1 D1 E1 F1 E2 F2"
+}
+
+test "the rule of 21 names and shows a filled cell that it takes off a cage's total" {
+  tab = open_at_step(3, [cage(8, "A1 B1 B2"), cage(8, "C1 D1"), given(1, "B2")])
+  expect tab.texts(css(".telling p")) == [
+    "Row 1 adds up to 21. Its cages and digits make 16, counting the 1 at B2 outside it. "
+      + "So they leave 6 for E1 and F1. That rules out 3 and 6 at E1 and F1.",
+  ]
+
+  expect unfaded(tab) == "A1 B1 C1 D1 E1 F1 B2"
+}
+
+test "the rule of 21 names nothing more when its sum uses no digit from outside" {
+  tab = open_at_step(1, [cage(10, "A1 B1 C1"), cage(14, "D1 E1 F1 F2")])
+  expect tab.has_text(
+    css(".telling p"),
+    "Row 1 adds up to 21. Its cages and digits make 24, and only F2 sticks out. That",
+  )
+  expect unfaded(tab) == "A1 B1 C1 D1 E1 F1 F2"
+}
+
+test "a hint tells the rule of 21 in the same way, when the friend wrote the digit" {
+  set_time_limit(120s)
+  tab = open_tab("/#play={link.encode(Puzzle(clues: boxes + overhanging))}")
+  press_keys(tab, "down right right right 5 right 2")
+  for _ in 0..3 { tab.click("Hint") }
+  expect tab.texts(css(".hint p")) == [overhang_told]
+  expect unfaded(tab) == "A1 B1 C1 D1 E1 F1 E2 F2"
 }
