@@ -82,6 +82,8 @@ visit to the bench or to another link. Only a reload, or another tab's change to
   | Tricky | Hidden pair, rule of 21, naked triple |
   | Fiendish | X-wing, Y-wing |
 
+- When a sum of the rule of 21 uses a filled cell outside its row, column or region, the step gives the cages' whole
+  total, names that cell and its digit, and doesn't fade it. That goes for Explain and for hints.
 - Only a solved puzzle has a grade or spare clues. Each spare clue can go alone, but perhaps not with
   another, so Trim checks again after each one. It leaves the regions and the pinned clues, which
   are still marked if they're spare.

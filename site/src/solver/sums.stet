@@ -57,12 +57,20 @@ fn leftovers(board: Board, house: Clue, cages: [OpenCage]) -> Deduction? {
 
   total = house_total - inked_total(board, house.cells) - inside.sum(open => open.total)
   marks = unused_marks(board, cells, fillings(board, cells, total))
+  outside = inked_outside(board, house, inside)
+  counted = if outside.is_empty() {
+    ""
+  } else {
+    "make {house_total - total + inked_total(board, outside)}, "
+      + "counting {listed(name_digits(board, outside), "and")} outside it. So they "
+  }
+
   reason = "{capitalized(house.name())} adds up to 21. "
-    + "Its cages and digits leave {total} for {list_cells(cells)}."
-  Deduction { effect: :strike(marks), cited: house.cells, reason }
+    + "Its cages and digits {counted}leave {total} for {list_cells(cells)}."
+  Deduction { effect: :strike(marks), cited: house.cells + outside, reason }
 }
 
-// If cages cover a house and just one more cell, that cell is whatever they have over 21.
+// If cages cover a house and just one more open cell, that cell is whatever they have over 21.
 fn overhang(board: Board, house: Clue, cages: [OpenCage]) -> Deduction? {
   covering = cages.filter(open => open.cells.any(cell => house.cells.has(cell)))
   if not uncovered(board, house, covering).is_empty() { return none }
@@ -71,9 +79,22 @@ fn overhang(board: Board, house: Clue, cages: [OpenCage]) -> Deduction? {
 
   excess = covering.sum(open => open.total) + inked_total(board, house.cells) - house_total
   marks = marks_among(board, [cell], digits.those(digit => digit != excess))
+  outside = inked_outside(board, house, covering)
   reason = "{capitalized(house.name())} adds up to 21. "
-    + "Its cages and digits make {house_total + excess}, and only {cell_name(cell)} sticks out."
-  Deduction { effect: :strike(marks), cited: house.cells, reason }
+    + "Its cages and digits make {house_total + excess + inked_total(board, outside)}, "
+    + "and only {listed([cell_name(cell)] + name_digits(board, outside), "and")} "
+    + if outside.is_empty() { "sticks out." } else { "stick out." }
+  Deduction { effect: :strike(marks), cited: house.cells + outside, reason }
+}
+
+// The filled cells that count toward these cages' totals, but not toward the house's.
+fn inked_outside(board: Board, house: Clue, cages: [OpenCage]) -> List<Cell> {
+  cells = cages.flat_map(open => open.cage.cells)
+  cells.filter(cell => not board.is_open(cell) and not house.cells.has(cell)).sorted()
+}
+
+fn name_digits(board: Board, cells: [Cell]) -> List<Text> {
+  cells.filter_map(cell => "the {try board.entries[cell]} at {cell_name(cell)}")
 }
 
 fn uncovered(board: Board, house: Clue, cages: [OpenCage]) -> List<Cell> {
