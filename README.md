@@ -38,9 +38,9 @@ visit to the bench or to another link. Only a reload, or another tab's change to
 - **Links have no checksum,** since they're copied and not retyped, and one format is simpler. One that's
   cut short is refused, but about 1 in 100 with a single wrong character opens as a different puzzle.
 - **Saved work may not outlast a browser's crash,** which can lose the last minute of edits.
-- **The search by trial and error can give up** on any puzzle but a bare jigsaw, which is six regions of six
-  cells and no other clue, or one whose six regions fit no grid. The bench then says so. If no answer was
-  found, there are no suggestions, and Share and the friend's page warn that there may be no answer at all.
+- **The search by trial and error can give up,** and the bench then says so. It never does on a bare jigsaw, which
+  is six regions of six cells and no other clue, nor when six such regions fit no grid by themselves. If no answer
+  was found, there are no suggestions, and Share and the friend's page warn that there may be no answer at all.
   - Where there is an answer, that's rare, and **Other ideas** tries afresh. It found an answer to each of
     5,000 random puzzles of boxes and small cages.
   - Where no grid fits, it gives up if showing that takes 4,000 guesses, and Other ideas won't help. Five
@@ -122,7 +122,7 @@ visit to the bench or to another link. Only a reload, or another tab's change to
 The rules in the table are proved. They share three gaps:
 
 - **The page is only tested.** No proof says that it asks about the puzzle and the skill that you see, or shows
-  the answer truly. The same goes for the pointer, the keys, Undo, saving, the waves and their colors, and
+  the answer truly. The same goes for the pointer, scrolling, the keys, Undo, saving, the waves and their colors, and
   writing and rubbing out in play.
 - **The definitions that the rules use are only tested:** a right answer, the techniques' order and levels, how
   cells and candidates are counted, and what counts as a bare jigsaw, a diagonal chain or the same clues.
@@ -172,7 +172,7 @@ grids, with boxes, a full set of irregular regions or neither, and clues of ever
 | rules/ | The grid, clues, puzzles, the list's entries, links and play. `solves`, in clue.stet, defines a right answer. |
 | solver/ | The techniques, the referee and the record of a solve |
 | advice/ | Spare clues, suggestions, forecasts, hints and Finish it for me |
-| drawing/ | The SVG that both screens share |
+| drawing/ | The SVG that both screens share, and the frame that keeps it still while it's in use |
 | bench/, play/ | The setter's screen and the friend's |
 
 The first three have no vars or views. The page uses Stet's look, icons, dialogs, menus, toasts, tooltips,

@@ -97,3 +97,8 @@ The released site was driven in Chromium, with emulated phones. No real phone or
 - Storage that the browser blocks, which gets a notice. Coming back to an uncached bench after another tab changed
   the skill and the ticks. A double click on "Start again", Ctrl+Z behind Share, a tool's letter in the New menu,
   a burst of "Other ideas", and the bench in forced colors.
+
+## Since those reviews
+
+All four bugs above are fixed, and so is the first question for the owner. On the second, the owner has decided
+that links stay without a checksum.
