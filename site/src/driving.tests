@@ -42,6 +42,11 @@ pub fn points_of(tab: BrowserTab, selector: Str) -> Text? {
   tab.attribute(css("#grid {selector}"), "points")
 }
 
+// What a screen reader says of the cell, after its name.
+pub fn description_of(tab: BrowserTab, name: Str) -> Text? {
+  tab.attribute(cell(name), "aria-description")
+}
+
 pub fn verdict_on(tab: BrowserTab) -> Text { tab.texts(css(".verdict h2"))[0] }
 
 pub fn entries_on(tab: BrowserTab) -> List<Text> { tab.texts(css(".clue-list li > span")) }

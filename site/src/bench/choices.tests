@@ -1,6 +1,6 @@
 import test_tabs { css, wait }
-import /site/src/driving { cell, open_bench }
-import /site/src/rules/notation { cage, givens }
+import /site/src/driving { cell, drag_through, open_bench }
+import /site/src/rules/notation { cage, given, givens }
 
 with test_tabs
 
@@ -36,4 +36,18 @@ test "the forecast is for the chosen skill" {
   expect tab.attribute("5", "data-tip") is none
   wait(1s)
   expect tab.attribute("5", "data-tip") == "Decides 1 more cell"
+}
+
+test "a total that would replace a cage says how many cells that costs" {
+  set_time_limit(120s)
+  tab = open_bench([cage(3, "A1 B1"), given(1, "A1")])
+  tab.click("Cage")
+  drag_through(tab, "B1 C1")
+  wait(1s)
+  for total in 3..=11 {
+    expect tab.attribute(css(".choice[aria-label='{total}']"), "data-tip")
+      == if total <= 4 { "Contradicts the other clues" } else { "Decides 1 cell fewer" }
+  }
+
+  expect tab.texts(css(".choice small")) == ["", "", "−1", "−1", "−1", "−1", "−1", "−1", "−1"]
 }

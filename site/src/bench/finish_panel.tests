@@ -1,8 +1,8 @@
 import test_tabs { BrowserTab, becomes_true, css, open_tab, wait }
 import /site/src/advice/wish { nearly }
 import /site/src/driving {
-  birthday, cell, crooked, drawn, link_on, open_bench, pins_on, press_keys, two_rows_of_cages,
-  verdict_on,
+  birthday, cell, crooked, drawn, impossible_jigsaw, link_on, open_bench, pins_on, press_keys,
+  two_rows_of_cages, verdict_on,
 }
 import /site/src/rules/link
 import /site/src/rules/notation { cage, chain, given }
@@ -151,6 +151,19 @@ test "a solved puzzle needs leave to remove clues, and then keeps its title, box
   expect not tab.is_checked(leave)
 }
 
+test "leave to remove clues isn't asked for when a solved puzzle has every clue pinned" {
+  set_time_limit(120s)
+  tab = open_tab("/")
+  tab.click("Open Warm Spell")
+  for clue in puzzle_on(tab).clues[6..] { tab.click("Pin {clue.name()}") }
+  expect pins_on(tab).size == 7
+  tab.type(level_menu, "Tricky")
+  if each(false, true) { tab.click(leave) }
+  search(tab)
+  expect news_on(tab)
+    == "The clues that must stay are already solved, as Gentle. To make room for others, unpin or erase some."
+}
+
 test "clues that fit no grid are a reason to stop, unless the one at fault may go" {
   set_time_limit(5m)
   clues = two_rows_of_cages(14)
@@ -273,6 +286,17 @@ test "leave to remove clues is only asked for when there's a clue that it would 
   for button in ["Pin the 1 at A1", "Pin the 1 at B1"] { tab.click(button) }
   search(tab)
   expect news_on(tab) == "No grid fits the clues that must stay. Unpin or erase one."
+}
+
+test "leave to remove two clashing digits is asked for on the boxes, but not on an impossible jigsaw" {
+  set_time_limit(120s)
+  (regions, news) = each(
+    (impossible_jigsaw, "No grid fits the clues that must stay. Unpin or erase one."),
+    (boxes, "No grid fits these clues. Erase one, or tick “May remove unpinned clues”."),
+  )
+  tab = open_bench(regions + [given(1, "A1"), given(1, "B1")])
+  search(tab)
+  expect verdict_on(tab) == "Contradiction" and news_on(tab) == news
 }
 
 test "with only regions ticked, it says at once that it has nothing to add" {

@@ -111,3 +111,15 @@ test "the help explains pins, style and Finish it for me" {
   expect tab.texts(css("dialog h2"))
     == ["Drawing clues", "Pins and style", "Finish it for me", "Keys"]
 }
+
+test "the full stop picks up Explain, and then it and the comma go through the steps" {
+  tab = open_tab("/")
+  tab.click("Open Warm Spell")
+  tab.press(".")
+  expect tab.texts(css(".rack [aria-pressed=true]")) == ["Explain"]
+  expect tab.is_visible("Step 1 of 38")
+  press_keys(tab, ". .")
+  expect tab.is_visible("Step 3 of 38")
+  tab.press(",")
+  expect tab.is_visible("Step 2 of 38")
+}

@@ -1,8 +1,9 @@
 import test_tabs { css, open_tab, wait }
 import /site/src/driving {
-  cells_with, drawn, five_of_them, open_bench, points_of, press_keys, two_rows_of_cages, verdict_on,
+  cells_with, drawn, five_of_them, link_on, open_bench, points_of, press_keys, two_rows_of_cages,
+  verdict_on,
 }
-import /site/src/rules/notation { cage, chain, given, jigsaw, region }
+import /site/src/rules/notation { cage, chain, given, givens, jigsaw, region }
 import /site/src/rules/puzzle
 
 with test_tabs
@@ -136,4 +137,24 @@ test "the bench and Share both say that an impossible jigsaw can't be solved" {
   expect verdict_on(tab) == "Undecided" and tab.count(css(".offer")) == 0
   tab.click("Share")
   expect tab.has_text(css(".preview"), "your friend can't solve this")
+}
+
+test "a full grid with a blank title has no grade, and is given a name wherever it needs one" {
+  set_time_limit(120s)
+  tab = open_bench(givens("123456 456123 231564 564231 312645 645312"))
+  expect tab.texts(css(".verdict :is(h2, .badge, p)")) == [
+    "Solved",
+    "It has exactly one answer. But every cell is given, so there's nothing to solve.",
+  ]
+
+  tab.click("Share")
+  tab.type("Title", "   ")
+  expect tab.texts(css(".preview p"))
+    == ["Every cell is given, so your friend will have nothing to do."]
+  tab.click("Close")
+  expect open_tab(link_on(tab), browser: "friend").texts(css(".heading > *"))
+    == ["A puzzle for you"]
+
+  for button in ["New", "Empty grid", "New"] { tab.click(button) }
+  expect tab.texts(css(".shelved span")) == ["Back to: Untitled (36 clues)"]
 }

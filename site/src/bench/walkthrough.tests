@@ -44,6 +44,13 @@ test "a technique leads to its first use, and an edit meanwhile is safe" {
   expect tab.has_text(css(".telling"), "Here the solver stalls.")
 }
 
+test "a solve that ends in a contradiction says why" {
+  tab = open_bench(givens("3..3"))
+  tab.click("Explain")
+  expect tab.texts(css(".telling p"))
+    == ["Here the clues contradict each other. Row 1 has more than one 3."]
+}
+
 fn open_at_step(number: Int, clues: [Clue]) -> BrowserTab {
   tab = open_bench(boxes + clues)
   tab.click("Explain")

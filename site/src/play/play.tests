@@ -2,8 +2,8 @@ import random
 import test_tabs { BrowserTab, css, open_tab, wait }
 import /site/src/bench/examples
 import /site/src/driving {
-  cell, cells_with, drawn, five_of_them, impossible_jigsaw, open_bench, points_of, press_keys,
-  two_rows_of_cages, verdict_on,
+  cell, cells_with, description_of, drawn, five_of_them, impossible_jigsaw, open_bench, points_of,
+  press_keys, two_rows_of_cages, verdict_on,
 }
 import /site/src/rules/clue { Clue }
 import /site/src/rules/notation { cage, chain, givens }
@@ -82,6 +82,18 @@ test "hints point out a mistake, and then lead a step at a time to a digit" {
   expect tab.is_visible("So A1 is 1.") and not tab.is_visible("And then?")
   tab.click("1")
   expect tab.count(css(".hint")) == 0 and drawn(tab, ".marks text").is_empty()
+}
+
+test "a hint says when it has no idea, or the grid can't be finished, and Escape closes it" {
+  tab = open_tab(address_of([]))
+  tab.click("Hint")
+  expect tab.texts(css(".hint p")) == ["The solver can't decide another cell from here either."]
+  press_keys(tab, "1 right 1")
+  expect cells_with(tab, "conflict") == "A1 B1" and description_of(tab, "A1") == "1, breaks a rule"
+  tab.click("Hint")
+  expect tab.texts(css(".hint p")) == ["There's no way to finish the grid from here."]
+  tab.press("escape")
+  expect tab.count(css(".hint")) == 0
 }
 
 test "a friend is warned about an undecided or contradictory puzzle" {
@@ -231,6 +243,42 @@ test "Undo outlasts a visit to the bench, and to another link" {
   tab.back()
   tab.click("Undo")
   expect drawn(tab, ".written") == ["2"]
+}
+
+test "each visit starts at the first blank cell, with no hint and Notes off, and keeps the game" {
+  set_time_limit(120s)
+  tab = open_tab(example_address(0))
+  for target in [cell("F6"), "Notes"] { tab.click(target) }
+  tab.press("2")
+  tab.click("Hint")
+  expect tab.count(css(".hint")) == 1 and tab.attribute("Notes", "aria-pressed") == "true"
+
+  tab.click("The Puzzle Setter's Bench")
+  tab.back()
+  expect tab.count(css(".hint")) == 0 and tab.attribute("Notes", "aria-pressed") == "false"
+  expect cells_with(tab, "selected") == "B1"
+  expect drawn(tab, ".marks[data-cell=F6] text") == ["2"] and tab.is_enabled("Undo")
+  tab.press("2")
+  expect cells_with(tab, "written") == "B1" and drawn(tab, ".written") == ["2"]
+}
+
+test "another tab's move closes the hint" {
+  set_time_limit(120s)
+  tab = open_tab(example_address(0))
+  tab.click("Hint")
+  expect tab.count(css(".hint")) == 1
+  open_tab(example_address(0)).press("2")
+  expect drawn(tab, ".written") == ["2"] and tab.count(css(".hint")) == 0
+}
+
+test "a move, Undo or redo closes the hint, even if it changes nothing" {
+  tab = open_tab(example_address(0))
+  for key in ["backspace", "ctrl+z", "ctrl+shift+z"] {
+    tab.click("Hint")
+    expect tab.count(css(".hint")) == 1
+    tab.press(key)
+    expect tab.count(css(".hint")) == 0 and tab.is_disabled("Undo")
+  }
 }
 
 test "a move in another tab ends Undo, even while the first tab is at the bench" {
