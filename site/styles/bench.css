@@ -2,8 +2,8 @@
 .bench .middle { justify-self: center; width: min(100%, max(26rem, 100dvh - 11rem)); }
 
 .picture .highlight { fill: #0b748026; stroke: var(--pen); stroke-width: 5; }
-.draft, .pointed { --ink: var(--pen); }
-:is(.draft, .pointed) .chain { opacity: 0.5; }
+.sketch, .pointed { --ink: var(--pen); }
+:is(.sketch, .pointed) .chain { opacity: 0.5; }
 
 .loss-notice { display: flex; align-items: center; justify-content: space-between; gap: 1rem; margin-bottom: 1rem; }
 .loss-notice p { margin: 0; }
@@ -79,12 +79,12 @@
 /* There's room for three suggestions, so the page doesn't jump while new ones are found. */
 .advice.stalled { min-height: 16rem; }
 
-.offer { display: flex; align-items: center; gap: 0.65rem; padding: 0.3rem 0.65rem; border: 1px solid var(--border); border-radius: 10px; text-align: start; }
-.offer:hover { border-color: var(--primary); background: color-mix(in srgb, var(--primary) 7%, transparent); }
-.offer > svg { flex: none; width: 1.2rem; height: 1.2rem; color: var(--primary-text); }
-.offer > span:not(.badge) { display: grid; flex: 1; line-height: 1.35; }
-.offer strong { font-weight: 600; }
-.offer small { color: var(--muted-foreground); }
+.suggestion { display: flex; align-items: center; gap: 0.65rem; padding: 0.3rem 0.65rem; border: 1px solid var(--border); border-radius: 10px; text-align: start; }
+.suggestion:hover { border-color: var(--primary); background: color-mix(in srgb, var(--primary) 7%, transparent); }
+.suggestion > svg { flex: none; width: 1.2rem; height: 1.2rem; color: var(--primary-text); }
+.suggestion > span:not(.badge) { display: grid; flex: 1; line-height: 1.35; }
+.suggestion strong { font-weight: 600; }
+.suggestion small { color: var(--muted-foreground); }
 
 .waves { margin: 0 4%; }
 .bars { display: flex; align-items: end; gap: 2px; height: 3.9rem; border-bottom: 1px solid var(--border); }

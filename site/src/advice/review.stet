@@ -6,14 +6,14 @@ import /site/src/solver/technique { Level }
 import ./search { Answers, find_answers, has_impossible_jigsaw }
 import ./spare { Spare, finishes, spare_clues }
 import ./style { Style, any_style }
-import ./suggest { Suggestion, suggestions }
+import ./suggest { Suggestion, find_suggestions }
 
 // Another seed gives other suggestions.
 pub data Question { puzzle: Puzzle, skill: Level, seed: Int, style: Style = any_style }
 
 pub type Review =
   | finished(spares: List<Spare>, trimmed: Puzzle)
-  | stalled(answers: Answers, offers: List<Suggestion>)
+  | stalled(answers: Answers, suggestions: List<Suggestion>)
   | broken
 
 pub fn Question.review(self) -> Review {
@@ -23,13 +23,13 @@ pub fn Question.review(self) -> Review {
     spares == spare_clues(@puzzle, @skill) and lean == spare.trimmed(@puzzle, @skill)
   }
 
-  claim if result is :stalled(answers, offers) {
+  claim if result is :stalled(answers, suggestions) {
     answers.is_true_of(@puzzle.clues)
-      and every offer in offers { offer.is_true_of(@puzzle, @skill) }
+      and every suggestion in suggestions { suggestion.is_true_of(@puzzle, @skill) }
   }
 
-  claim if result is :stalled(_, offers) {
-    every offer in offers { @style.kinds.has(offer.clue.kind()) }
+  claim if result is :stalled(_, suggestions) {
+    every suggestion in suggestions { @style.kinds.has(suggestion.clue.kind()) }
   }
 
   // No other clue can hide that the regions fit no grid.
@@ -43,9 +43,9 @@ pub fn Question.review(self) -> Review {
   }
 
   // Taking a suggestion never costs the setter a clue, or leaves the puzzle with no answer.
-  claim if result is :stalled(answers, offers) {
-    every offer in offers {
-      answers.example() is some(answer) and offer.does_no_harm(@puzzle, answer)
+  claim if result is :stalled(answers, suggestions) {
+    every suggestion in suggestions {
+      answers.example() is some(answer) and suggestion.does_no_harm(@puzzle, answer)
     }
   }
 
@@ -55,7 +55,8 @@ pub fn Question.review(self) -> Review {
       answers = find_answers(@puzzle.clues, @seed)
       :stalled(
         answers,
-        answers.example().map(it => suggestions(@puzzle, @skill, it, @seed, style: @style)) else [],
+        answers.example().map(it => find_suggestions(@puzzle, @skill, it, @seed, style: @style))
+          else [],
       )
     }
     :broken(_) => :broken

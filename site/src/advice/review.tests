@@ -23,6 +23,6 @@ test "a search that finds an answer, and then runs out of guesses, still leads t
     cage(8, "D3 D4"), cage(11, "C2 B2 C3"), cage(5, "D6 E6"), cage(7, "E3 E2"),
   ]
   asked = Question { puzzle: Puzzle(clues: boxes + cages), skill: :fiendish, seed: 1 }
-  :stalled(answers, offers) = asked.review() else panic("it's undecided")
-  expect answers.example() is not none and not offers.is_empty()
+  :stalled(answers, suggestions) = asked.review() else panic("it's undecided")
+  expect answers.example() is not none and not suggestions.is_empty()
 }

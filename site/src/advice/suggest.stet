@@ -31,43 +31,46 @@ pub spec fn Suggestion.does_no_harm(self, puzzle: Puzzle, answer: Answer) -> Boo
 }
 
 // The best clue that was found of each kind in the style, with the most helpful first.
-pub fn suggestions(
+pub fn find_suggestions(
   puzzle: Puzzle,
   skill: Level,
   answer: Answer,
   seed: Int,
   style: Style = any_style,
 ) -> List<Suggestion> {
-  claim every offer in result { style.kinds.has(offer.clue.kind()) }
-  claim every offer in result { is_safe(offer.clue, puzzle, answer) and offer.is_helpful() }
-  claim every offer in result { offer.is_true_of(puzzle, skill) }
-  claim every offer in result {
-    if solves(answer, puzzle.clues) { offer.does_no_harm(puzzle, answer) }
+  claim every suggestion in result { style.kinds.has(suggestion.clue.kind()) }
+  claim every suggestion in result {
+    is_safe(suggestion.clue, puzzle, answer) and suggestion.is_helpful()
+  }
+
+  claim every suggestion in result { suggestion.is_true_of(puzzle, skill) }
+  claim every suggestion in result {
+    if solves(answer, puzzle.clues) { suggestion.does_no_harm(puzzle, answer) }
   }
 
   before = solve(puzzle.clues, skill).board
   open = before.open_among(all_cells)
-  var rng = random.new(seed), offers = List<Suggestion>()
+  var rng = random.new(seed), suggestions = List<Suggestion>()
   for kind in Kind.all {
-    invariant every offer in offers {
-      style.kinds.has(offer.clue.kind())
-        and is_safe(offer.clue, puzzle, answer)
-        and offer.is_helpful()
+    invariant every suggestion in suggestions {
+      style.kinds.has(suggestion.clue.kind())
+        and is_safe(suggestion.clue, puzzle, answer)
+        and suggestion.is_helpful()
     }
 
     if not style.kinds.has(kind) { continue }
     clues = sample(edit rng, kind, open, answer).filter(clue => is_safe(clue, puzzle, answer))
-    if best_of(clues, puzzle, skill, before) is some(best) { offers.push(best) }
+    if best_of(clues, puzzle, skill, before) is some(best) { suggestions.push(best) }
   }
 
-  offers.sort_by(rank)
-  prove every offer in offers {
-    if solves(answer, puzzle.clues) { offer.does_no_harm(puzzle, answer) }
+  suggestions.sort_by(rank)
+  prove every suggestion in suggestions {
+    if solves(answer, puzzle.clues) { suggestion.does_no_harm(puzzle, answer) }
   } by {
-    suggestions_do_no_harm(offer.clue, puzzle, answer)
+    suggestions_do_no_harm(suggestion.clue, puzzle, answer)
   }
 
-  offers
+  suggestions
 }
 
 fn best_of(clues: [Clue], puzzle: Puzzle, skill: Level, before: Board) -> Suggestion? {
@@ -78,8 +81,8 @@ fn best_of(clues: [Clue], puzzle: Puzzle, skill: Level, before: Board) -> Sugges
 
   var helpful = List<Suggestion>()
   for clue in clues.first_items(tries_for_each_kind) {
-    offer = try_out(clue, puzzle, skill, before)
-    if offer.is_helpful() { helpful.push(offer) }
+    suggestion = try_out(clue, puzzle, skill, before)
+    if suggestion.is_helpful() { helpful.push(suggestion) }
   }
 
   helpful.min_by(rank)
@@ -118,8 +121,12 @@ fn Suggestion.is_helpful(self) -> Bool { @cells_gained > 0 or @marks_cleared > 0
 
 // The lowest rank is the best. Of two clues that finish the puzzle, that's the one that leaves more
 // for the friend to work out.
-fn rank(offer: Suggestion) -> (Int, Int, Int) {
-  (-offer.cells_gained, -offer.marks_cleared, offer.grade.map(grade => -Int(grade)) else 0)
+fn rank(suggestion: Suggestion) -> (Int, Int, Int) {
+  (
+    -suggestion.cells_gained,
+    -suggestion.marks_cleared,
+    suggestion.grade.map(grade => -Int(grade)) else 0,
+  )
 }
 
 // A clue of this kind through each of these cells, in a random order and with no duplicates.

@@ -6,16 +6,16 @@ const full = "123456 456123 231564 564231 312645 645312"
 
 test "with four cells left, each suggestion decides all four" {
   nearly = Puzzle(clues: boxes + givens(".23.56 .56.23 231564 564231 312645 645312"))
-  offers = suggestions(nearly, :fiendish, notation.answer(full), 1)
-  expect offers.map(it => it.clue.kind().name).sorted() == ["cage", "chain", "given"]
-  expect offers.all(it => it.cells_gained == 4 and it.marks_cleared == 4)
-  for offer in offers {
-    expect offer.grade == solve(nearly.clues + [offer.clue]).grade()
+  suggestions = find_suggestions(nearly, :fiendish, notation.answer(full), 1)
+  expect suggestions.map(it => it.clue.kind().name).sorted() == ["cage", "chain", "given"]
+  expect suggestions.all(it => it.cells_gained == 4 and it.marks_cleared == 4)
+  for suggestion in suggestions {
+    expect suggestion.grade == solve(nearly.clues + [suggestion.clue]).grade()
   }
 }
 
 test "a finished puzzle gets no suggestions" {
-  expect suggestions(Puzzle(clues: givens(full)), :gentle, notation.answer(full), 1).is_empty()
+  expect find_suggestions(Puzzle(clues: givens(full)), :gentle, notation.answer(full), 1).is_empty()
 }
 
 test "taking the first suggestion again and again finishes a puzzle, at any skill" {
@@ -25,9 +25,9 @@ test "taking the first suggestion again and again finishes a puzzle, at any skil
   for seed in 0..20 {
     if solve(growing.clues, skill).is_solved() { break }
     answer = find_answers(growing.clues, seed).example() else panic("it should have an answer")
-    offers = suggestions(growing, skill, answer, seed)
-    expect offers.is_sorted_by(it => -it.cells_gained)
-    growing = growing.plus(offers[0].clue)
+    suggestions = find_suggestions(growing, skill, answer, seed)
+    expect suggestions.is_sorted_by(it => -it.cells_gained)
+    growing = growing.plus(suggestions[0].clue)
   }
 
   expect solve(growing.clues, skill).is_solved()

@@ -28,7 +28,7 @@ pub view AdvicePanel() {
         }
       </header>
       match adviser.findings {
-        some(:stalled(answers, offers)) => <Offers answers={answers} offers={offers}/>
+        some(:stalled(answers, found)) => <Suggestions answers={answers} suggestions={found}/>
         some(:finished(spares, trimmed)) => <Spares count={spares.size} trimmed={trimmed}/>
         else => <p class="muted">"Trying things out…"</p>
       }
@@ -36,10 +36,12 @@ pub view AdvicePanel() {
   }
 }
 
-view Offers(answers: Answers, offers: [Suggestion]) {
+view Suggestions(answers: Answers, suggestions: [Suggestion]) {
   <p class="muted">{diagnosis(answers)}</p>
-  for offer in offers key offer.clue.kind().name { <Offer offer={offer}/> }
-  if offers.is_empty() and answers.example() is not none {
+  for suggestion in suggestions key suggestion.clue.kind().name {
+    <SuggestionButton suggestion={suggestion}/>
+  }
+  if suggestions.is_empty() and answers.example() is not none {
     <p>
       "None of the clues that were tried would help. Ask for other ideas"
       if work.style == any_style { "." } else { ", or tick more kinds of clue." }
@@ -55,22 +57,22 @@ table diagnosis(answers: Answers) -> Str {
   :unknown         => "Trial and error gave up on these clues, which may contradict each other."
 }
 
-view Offer(offer: Suggestion) {
+view SuggestionButton(suggestion: Suggestion) {
   <button
-    class="plain offer"
-    data-kind={offer.clue.kind().name}
-    on.click={hand.add(offer.clue)}
-    on.pointerenter={hand.point_out(ListEntry.single(offer.clue))}
+    class="plain suggestion"
+    data-kind={suggestion.clue.kind().name}
+    on.click={hand.add(suggestion.clue)}
+    on.pointerenter={hand.point_out(ListEntry.single(suggestion.clue))}
     on.pointerleave={hand.point_out(none)}
-    on.focus={hand.point_out(ListEntry.single(offer.clue))}
+    on.focus={hand.point_out(ListEntry.single(suggestion.clue))}
     on.blur={hand.point_out(none)}
   >
-    <Icon name={kind_icon(offer.clue.kind())}/>
+    <Icon name={kind_icon(suggestion.clue.kind())}/>
     <span>
-      <strong>{proposal(offer.clue)}</strong>
-      <small>{benefit(offer)}</small>
+      <strong>{proposal(suggestion.clue)}</strong>
+      <small>{benefit(suggestion)}</small>
     </span>
-    if offer.grade is some(grade) { <LevelBadge level={grade.level}/> }
+    if suggestion.grade is some(grade) { <LevelBadge level={grade.level}/> }
   </button>
 }
 
@@ -84,13 +86,13 @@ fn proposal(clue: Clue) -> Text {
   }
 }
 
-fn benefit(offer: Suggestion) -> Text {
-  if offer.grade is not none { return "Finishes the puzzle" }
-  if offer.cells_gained > 0 {
-    return "Decides {offer.cells_gained.with_noun("more cell", "more cells")}"
+fn benefit(suggestion: Suggestion) -> Text {
+  if suggestion.grade is not none { return "Finishes the puzzle" }
+  if suggestion.cells_gained > 0 {
+    return "Decides {suggestion.cells_gained.with_noun("more cell", "more cells")}"
   }
 
-  "Rules out {offer.marks_cleared.with_noun("candidate", "candidates")}"
+  "Rules out {suggestion.marks_cleared.with_noun("candidate", "candidates")}"
 }
 
 view Spares(count: Int, trimmed: Puzzle) {

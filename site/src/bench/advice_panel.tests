@@ -14,10 +14,11 @@ test "a suggestion decides as many cells as it says" {
   set_time_limit(120s)
   tab = open_bench(boxes + givens("1.3... 4....3 .3.5.. 5..... .1.... ....12"))
   wait(1s)
-  offer = ".offer[data-kind={each("given", "cage", "chain")}]"
-  promised = tab.texts(css("{offer} small"))[0].words().list()[1].to_int() else panic("no count")
+  suggestion = ".suggestion[data-kind={each("given", "cage", "chain")}]"
+  promised =
+    tab.texts(css("{suggestion} small"))[0].words().list()[1].to_int() else panic("no count")
   before = drawn(tab, ":is(.given, .found)").size
-  tab.click(css(offer))
+  tab.click(css(suggestion))
   expect drawn(tab, ":is(.clues .given, .found)").size == before + promised
   expect tab.is_visible("17 clues")
 }
@@ -25,11 +26,11 @@ test "a suggestion decides as many cells as it says" {
 test "a suggestion shows on the grid first, and gives the grade that it promised" {
   tab = open_bench(givens(two_ways))
   wait(1s)
-  offer = ".offer[data-kind=cage]"
-  expect tab.texts(css("{offer} :is(small, .badge)")) == ["Finishes the puzzle", "Gentle"]
-  tab.hover(css(offer))
+  suggestion = ".suggestion[data-kind=cage]"
+  expect tab.texts(css("{suggestion} :is(small, .badge)")) == ["Finishes the puzzle", "Gentle"]
+  tab.hover(css(suggestion))
   expect drawn(tab, ".pointed .cage-total").size == 1 and verdict_on(tab) == "Undecided"
-  tab.click(css(offer))
+  tab.click(css(suggestion))
   expect tab.texts(css(".verdict :is(h2, .badge)")) == ["Solved", "Gentle"]
 }
 
@@ -37,7 +38,7 @@ test "a suggestion that's withdrawn from under the pointer leaves the grid too" 
   set_time_limit(120s)
   tab = open_bench(givens(two_ways))
   wait(1s)
-  tab.hover(css(".offer[data-kind=cage]"))
+  tab.hover(css(".suggestion[data-kind=cage]"))
   expect tab.count(css(".pointed")) == 1
   _ = open_bench(givens("11"))
   expect tab.is_visible("Contradiction") and tab.count(css(".pointed")) == 0
@@ -46,17 +47,17 @@ test "a suggestion that's withdrawn from under the pointer leaves the grid too" 
 test "other ideas are different ones" {
   tab = open_tab("/")
   wait(1s)
-  first = tab.texts(css(".offer"))
+  first = tab.texts(css(".suggestion"))
   tab.click("Other ideas")
   wait(1s)
-  expect tab.count(css(".offer")) == 3 and tab.texts(css(".offer")) != first
+  expect tab.count(css(".suggestion")) == 3 and tab.texts(css(".suggestion")) != first
 }
 
 test "a contradiction that the solver can't see stays undecided, with a warning and no suggestions" {
   cages = [cage(7, "A1 A2"), cage(7, "B1 B2"), cage(15, "C1 C2 D1 D2"), cage(14, "E1 E2 F1 F2")]
   tab = open_bench(boxes + cages)
   wait(1s)
-  expect verdict_on(tab) == "Undecided" and tab.count(css(".offer")) == 0
+  expect verdict_on(tab) == "Undecided" and tab.count(css(".suggestion")) == 0
   expect tab.has_text(css(".advice"), "no grid fits these clues")
 }
 
@@ -64,7 +65,7 @@ test "a search that gives up says so, and a puzzle with two answers says that" {
   set_time_limit(120s)
   tab = open_bench(five_of_them)
   wait(1s)
-  expect verdict_on(tab) == "Undecided" and tab.count(css(".offer")) == 0
+  expect verdict_on(tab) == "Undecided" and tab.count(css(".suggestion")) == 0
   expect tab.texts(css(".advice p"))
     == ["Trial and error gave up on these clues, which may contradict each other."]
 
@@ -77,7 +78,7 @@ test "a jigsaw that has answers is undecided, and gets suggestions" {
   set_time_limit(120s)
   tab = open_bench(jigsaw("aaaabb aacbbb ccccbd ecdddd eeeffd eeffff"))
   wait(1s)
-  expect verdict_on(tab) == "Undecided" and tab.count(css(".offer")) > 0
+  expect verdict_on(tab) == "Undecided" and tab.count(css(".suggestion")) > 0
   expect tab.texts(css(".advice p")) == ["So far there's more than one answer."]
 }
 
@@ -111,8 +112,8 @@ test "a suggestion rules out as many candidates as it says" {
   set_time_limit(120s)
   tab = open_tab("/")
   wait(1s)
-  promise = tab.texts(css(".offer[data-kind=cage] small"))
-  tab.click(css(".offer[data-kind=cage]"))
+  promise = tab.texts(css(".suggestion[data-kind=cage] small"))
+  tab.click(css(".suggestion[data-kind=cage]"))
   gone = drawn(tab, ".marks").size * 6 - drawn(tab, ".marks text").size
   expect promise == ["Rules out {gone} candidates"]
 }
@@ -125,7 +126,7 @@ test "the advice is for the chosen skill" {
   expect tab.count(css("li.spare")) > 0
   tab.type("The solver's skill", "Up to gentle")
   wait(1s)
-  expect tab.count(css("li.spare")) == 0 and tab.count(css(".offer")) > 0
+  expect tab.count(css("li.spare")) == 0 and tab.count(css(".suggestion")) > 0
   expect tab.has_text(css(".advice"), "just one answer, but these techniques can't reach it")
 }
 
@@ -153,7 +154,7 @@ test "an ordinary puzzle of cages gets suggestions, however often other ideas ar
     if presses > 0 { tab.click("Other ideas") }
     wait(1s)
     expect tab.texts(css(".advice p")) == ["So far there's more than one answer."]
-    expect tab.count(css(".offer")) > 0
+    expect tab.count(css(".suggestion")) > 0
   }
 }
 

@@ -16,8 +16,8 @@ pub live findings: Review? = @latest?.reply_to(@question)
 
 pub live spares: List<Spare> = if @findings is some(:finished(found, _)) { found } else { [] }
 
-pub live offered: List<Clue> = if @findings is some(:stalled(_, offers)) {
-  offers.map(it => it.clue)
+pub live suggested: List<Clue> = if @findings is some(:stalled(_, suggestions)) {
+  suggestions.map(it => it.clue)
 } else {
   []
 }

@@ -36,11 +36,11 @@ test "suggestions keep to the ticked kinds, and drawing by hand doesn't" {
   set_time_limit(120s)
   tab = open_bench(birthday)
   wait(1s)
-  expect tab.count(css(".offer")) == 3
+  expect tab.count(css(".suggestion")) == 3
   tick_only(tab, "Cages")
-  expect tab.count(css(".offer:not([data-kind=cage])")) == 0
+  expect tab.count(css(".suggestion:not([data-kind=cage])")) == 0
   wait(1s)
-  expect tab.count(css(".offer")) == 1 and tab.count(css(".offer[data-kind=cage]")) == 1
+  expect tab.count(css(".suggestion")) == 1 and tab.count(css(".suggestion[data-kind=cage]")) == 1
   for button in [cell("F6"), "3"] { tab.click(button) }
   expect drawn(tab, ".given") == ["2", "5", "3"]
 }
@@ -50,7 +50,7 @@ test "when no clue of the ticked kinds would help, the advice says to tick more"
   tab = open_bench(boxes)
   tick_only(tab, "Regions")
   wait(1s)
-  expect tab.count(css(".offer")) == 0 and tab.has_text(css(".advice"), "or tick more kinds")
+  expect tab.count(css(".suggestion")) == 0 and tab.has_text(css(".advice"), "or tick more kinds")
 }
 
 const finish = css("#finish")
@@ -212,7 +212,7 @@ test "an edit during the search shows at once, gets its advice, and no offer com
   tab.click("3")
   expect drawn(tab, ".given") == ["3"]
   always(() => is_quiet(tab), () => wait(1m))
-  expect tab.count(css(".offer")) > 0
+  expect tab.count(css(".suggestion")) > 0
 }
 
 test "any change ends a search or withdraws its offer, and changing back doesn't revive it" {
@@ -322,9 +322,9 @@ test "no offer comes twice, and the usual advice goes on while the search looks 
 
   expect seen.size == 8 and seen.has("The offer adds the 4 at D1. It removes nothing.")
   for button in ["Another", "Other ideas"] { tab.click(button) }
-  expect tab.count(css(".offer")) == 0
+  expect tab.count(css(".suggestion")) == 0
   wait(100ms)
-  expect tab.count(css(".offer")) == 1 and tab.is_visible("Stop")
+  expect tab.count(css(".suggestion")) == 1 and tab.is_visible("Stop")
   wait(30s)
   expect news_on(tab).starts_with("The search found no other Gentle puzzle")
 }

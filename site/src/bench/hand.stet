@@ -21,7 +21,7 @@ type Gesture { earlier: List<Cell>, has_moved: Bool = false }
 
 pub var tool = Tool.digit
 pub var cursor: Cell = 0
-pub var draft = Sketch { kind: :given }
+pub var sketch = Sketch { kind: :given }
 var gesture: Gesture? = none
 
 // Once typing a total has begun, this is its first digit, or 0 if that's still to come.
@@ -31,18 +31,18 @@ pub live is_typing_total = @tens is not none
 // The entry or suggestion that the setter is pointing at, which the grid picks out.
 pub var pointed: ListEntry? = none
 
-pub live choices = @draft.choices()
+pub live choices = @sketch.choices()
 
 pub fn pick_up(next: Tool) {
   if next == @tool { return }
   put_down()
   @tool = next
-  if next.draws is some(kind) { @draft.kind = kind }
+  if next.draws is some(kind) { @sketch.kind = kind }
 }
 
 // Drops the half-drawn clue, even in the middle of a drag.
 pub fn put_down() {
-  @draft.cells = []
+  @sketch.cells = []
   @gesture = none
   @tens = none
   @pointed = none
@@ -88,15 +88,15 @@ pub fn press(cell: Cell) {
   @tens = none
   if @tool is :erase { erase() }
   if @tool.draws is none { return }
-  @gesture = Gesture { earlier: @draft.cells }
-  @draft.press(cell)
+  @gesture = Gesture { earlier: @sketch.cells }
+  @sketch.press(cell)
 }
 
 pub fn sweep(cell: Cell) {
   from = @cursor
   if cell == from or @gesture is none { return }
   if edit @gesture is some(held) { held.has_moved = true }
-  if @tool is :digit { @draft.press(cell) } else { @draft.sweep(from, cell) }
+  if @tool is :digit { @sketch.press(cell) } else { @sketch.sweep(from, cell) }
   @cursor = cell
 }
 
@@ -106,16 +106,16 @@ pub fn release() {
 }
 
 pub fn abandon() {
-  if @gesture.take() is some(held) { @draft.cells = held.earlier }
+  if @gesture.take() is some(held) { @sketch.cells = held.earlier }
 }
 
 // A tap on a sketched cell takes it out again, and a first tap on a clue picks that up to change.
 fn tap(earlier: [Cell]) {
   if @tool is :digit { return }
   if earlier.has(@cursor) {
-    @draft.drop(@cursor)
-  } else if earlier.is_empty() and clue_under_cursor(@draft.kind) is some(clue) {
-    @draft.cells = clue.cells
+    @sketch.drop(@cursor)
+  } else if earlier.is_empty() and clue_under_cursor(@sketch.kind) is some(clue) {
+    @sketch.cells = clue.cells
   }
 }
 
@@ -139,7 +139,7 @@ fn clue_under_cursor(kind: Kind) -> Clue? {
 pub fn move_to(cell: Cell) {
   @cursor = cell
   @tens = none
-  if @tool is :digit { @draft.press(cell) }
+  if @tool is :digit { @sketch.press(cell) }
 }
 
 pub fn type_digit(digit: Int) {

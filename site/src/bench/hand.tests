@@ -65,9 +65,9 @@ test "a half-drawn clue goes with Cancel, another tool or Undo" {
   tab.click("Use the six sudoku boxes")
   tab.click("Chain")
   click_cells(tab, "A1 B2")
-  expect tab.count(css(".draft > *")) == 1
+  expect tab.count(css(".sketch > *")) == 1
   tab.click(each("Cancel", "Cage", "Undo"))
-  expect tab.count(css(".draft > *, #grid .chain, .choice")) == 0
+  expect tab.count(css(".sketch > *, #grid .chain, .choice")) == 0
 }
 
 test "a second finger doesn't disturb a drag" {

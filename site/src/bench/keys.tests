@@ -37,7 +37,7 @@ test "Escape or another tool ends a drag, and letting go then adds nothing" {
   tab.press(each("escape", "r"))
   tab.point_at(css("#grid"), 450.0, 50.0)
   tab.pointer_up()
-  expect tab.is_disabled("Undo") and tab.count(css(".draft > *")) == 0
+  expect tab.is_disabled("Undo") and tab.count(css(".sketch > *")) == 0
 }
 
 test "keys don't reach the grid from behind the help" {

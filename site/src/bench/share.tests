@@ -134,7 +134,7 @@ test "the bench and Share both say that an impossible jigsaw can't be solved" {
   expect verdict_on(tab) == "Undecided" and tab.is_visible("Trying things out…")
   wait(1s)
   expect tab.has_text(css(".advice"), "no grid fits these clues")
-  expect verdict_on(tab) == "Undecided" and tab.count(css(".offer")) == 0
+  expect verdict_on(tab) == "Undecided" and tab.count(css(".suggestion")) == 0
   tab.click("Share")
   expect tab.has_text(css(".preview"), "your friend can't solve this")
 }

@@ -48,8 +48,8 @@ pub view Sheet() {
     if walkthrough.shown_step is some(step) { <Spotlight step={step}/> }
     <Clues clues={work.clues}/>
     if walkthrough.shown_step is some(step) { <Conclusion step={step}/> }
-    <g class="draft"><Highlight kind={hand.draft.kind} cells={hand.draft.cells}/></g>
-    if hand.pointed is some(entry) and is_listed_or_offered(entry) {
+    <g class="sketch"><Highlight kind={hand.sketch.kind} cells={hand.sketch.cells}/></g>
+    if hand.pointed is some(entry) and is_listed_or_suggested(entry) {
       <g class="pointed">
         for clue in entry.clues() key clue.corner() {
           <Highlight kind={clue.kind()} cells={clue.cells}/>
@@ -60,8 +60,8 @@ pub view Sheet() {
   </Surface>
 }
 
-fn is_listed_or_offered(entry: ListEntry) -> Bool {
-  work.entries.has(entry) or (entry is :single(clue) and adviser.offered.has(clue))
+fn is_listed_or_suggested(entry: ListEntry) -> Bool {
+  work.entries.has(entry) or (entry is :single(clue) and adviser.suggested.has(clue))
 }
 
 fn explain_cursor() {

@@ -30,7 +30,7 @@ pub view Tray() {
     if hand.tool is :explain { <Walkthrough/> }
     <p class.muted={hand.tool is :explain}>{prompt()}</p>
     if not hand.choices.is_empty() { <Choices/> }
-    if not hand.draft.cells.is_empty() {
+    if not hand.sketch.cells.is_empty() {
       <button
         class="link"
         on.click={
@@ -47,10 +47,10 @@ pub view Tray() {
 }
 
 fn prompt() -> Text {
-  size = hand.draft.cells.size
+  size = hand.sketch.cells.size
   match hand.tool {
     :digit if size == 0 => "Click a cell to give its digit."
-    :digit => "Which digit goes in {cell_name(hand.draft.cells[0])}?"
+    :digit => "Which digit goes in {cell_name(hand.sketch.cells[0])}?"
     :erase => "Click a clue to remove it. Digits go first, then chains, cages and regions."
     :explain => "Click a cell to see the step that decides it."
     _ if size == 1 => "Now add a cell next to it."

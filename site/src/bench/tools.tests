@@ -17,7 +17,7 @@ test "the tray follows a region as it's clicked out, and a seventh cell is ignor
     expect tab.texts(css(".tray p")) == [said]
   }
 
-  expect points_of(tab, ".draft .highlight") == "295,5 295,195 5,195 5,5"
+  expect points_of(tab, ".sketch .highlight") == "295,5 295,195 5,195 5,5"
   tab.click("Add region")
   expect tab.is_visible("1 clue") and points_of(tab, ".region") == "299,1 299,199 1,199 1,1"
 }

@@ -10,7 +10,7 @@ const throw_away = "Throw away the puzzle on the bench"
 
 fn friends_address() -> Text { "/#play={link.encode(Puzzle("From Bo", givens("654")))}" }
 
-// Looks for a puzzle of two clues, wherever the page might offer it.
+// Looks for a puzzle of two clues, wherever the page might keep it.
 fn fetch_back(tab: BrowserTab) {
   if not tab.is_disabled("Undo") { return tab.click("Undo") }
   tab.click("New")

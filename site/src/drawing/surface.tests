@@ -103,7 +103,7 @@ test "at the foot of the page, each tool acts on the cells that were pointed at"
     }
     else => {
       stroke(tab, "C5")
-      expect points_of(tab, ".draft .highlight") == "295,405 295,595 5,595 5,405"
+      expect points_of(tab, ".sketch .highlight") == "295,405 295,595 5,595 5,405"
       expect entries_on(tab) == ["Sudoku boxes"]
     }
   }

@@ -41,7 +41,7 @@ test "dropping a cell never leaves two pieces" {
   expect cage.cells == cells("B1 C1")
 }
 
-test "a sketch offers each clue that its cells allow" {
+test "a sketch can become each clue that its cells allow" {
   expect pressed(:cage, "A1").choices().is_empty()
   expect pressed(:cage, "B1 A1").choices().first() == notation.cage(3, "A1 B1")
   expect pressed(:chain, "B1 A1").choices() == [notation.chain("B1 A1")]
