@@ -20,7 +20,7 @@ Every row and column holds 1 to 6. The rest is up to you.
 - **Take a suggestion.** The bench tries a sample of clues of each kind, and offers the best that it found.
 - **Explain** replays the solve a step at a time. Click a cell, a wave or a technique to jump to it.
 - **Lower the solver's skill** to set an easier puzzle. The verdict and the advice follow it.
-- **The six boxes are one entry** in the list of clues, and so is a jigsaw. One click takes all six off.
+- **The six boxes are one item** in the list of clues, and so is a jigsaw. One click takes all six off.
 - **Pin** a digit, cage or chain in the list of clues, and the bench never takes it away.
 - **Tick the kinds of clue** that the bench may propose. You can still draw any kind by hand.
 - **Finish it for me** looks for a finished puzzle at exactly the solver's skill, and shows it before anything
@@ -60,9 +60,9 @@ visit to the bench or to another link. Only a reload, or another tab's change to
 - A region, a cage or a chain has two to six cells, and never repeats a digit. Regions and cages join
   at edges, and a chain may also go through corners.
 - Two clues of one kind can't share a cell, so a new one replaces those that it overlaps.
-- Six regions of six cells are one entry in the list, wherever they came from. It's "Sudoku boxes" if all are
-  two rows by three columns, or all are three by two, and otherwise "Jigsaw". Any other clue is an entry by
-  itself. Removing an entry takes its clues and nothing else, as one step for Undo. The heading and the New
+- Six regions of six cells are one item in the list, wherever they came from. It's "Sudoku boxes" if all are
+  two rows by three columns, or all are three by two, and otherwise "Jigsaw". Any other clue is an item by
+  itself. Removing an item takes its clues and nothing else, as one step for Undo. The heading and the New
   menu still count six clues, and on the grid each region is still erased or redrawn alone.
 - On the bench, keys act on the cursor's cell only while the grid has the focus. A finger draws with the
   Region, Cage and Chain tools. Otherwise its drag scrolls the page, and changes nothing.
@@ -131,8 +131,8 @@ The rules in the table are proved. They share three gaps:
 
 | Proved | Only tested | In site/src |
 |-|-|-|
-| Every clue is in exactly one entry of the list. Six regions of six cells always share an entry, and no other clues do. Removing an entry takes its clues and their pins, and nothing else. | The entry's name. | rules/listing.stet |
-| An entry is called spare only if the solver, at the chosen skill, still finishes without all of its clues. In a solved puzzle, every such entry is found. | | advice/spare.stet, advice/review.stet |
+| Every clue is in exactly one item of the list. Six regions of six cells always share an item, and no other clues do. Removing an item takes its clues and their pins, and nothing else. | The item's name. | rules/listing.stet |
+| An item is called spare only if the solver, at the chosen skill, still finishes without all of its clues. In a solved puzzle, every such item is found. | | advice/spare.stet, advice/review.stet |
 | A trimmed puzzle still finishes at that skill, gains no clue, and keeps its title, regions, pinned clues and pins. If any other clue is spare, Trim removes at least one. | That afterward only regions and pinned clues are spare. The proof says less: each other clue that stays is needed in the puzzle with some or none of the trimmed clues put back. | advice/spare.stet, advice/review.stet |
 | Spare clues and suggestions are never reused for another puzzle, or for other pins, skill or ticked kinds. | The same, for the figures on digits and totals. | advice/review.stet |
 | A solve that leaves a cell blank is Undecided, or else a Contradiction. It's Undecided only when no technique within the skill finds anything more. | That a technique finds all that it should. | solver/solver.stet |
@@ -169,7 +169,7 @@ grids, with boxes, a full set of irregular regions or neither, and clues of ever
 
 | In site/src | |
 |-|-|
-| rules/ | The grid, clues, puzzles, the list's entries, links and play. `solves`, in clue.stet, defines a right answer. |
+| rules/ | The grid, clues, puzzles, the list's items, links and play. `solves`, in clue.stet, defines a right answer. |
 | solver/ | The techniques, the referee and the record of a solve |
 | advice/ | Spare clues, suggestions, forecasts, hints and Finish it for me |
 | drawing/ | The SVG that both screens share, and the frame that keeps it still while it's in use |
@@ -181,4 +181,4 @@ nothing to sort, and tabs, since every panel should stay in sight while you draw
 in a dialog, since you can go on drawing beside it, and the four ticks are plain checkboxes and not a
 MultiSelect, so that they all show. The notice of unreadable work isn't a toast, which would cover part
 of the bench for as long as it stayed. Digits, and the player's few keys, are read directly, since they're
-entry and not commands to list.
+typing and not commands to list.

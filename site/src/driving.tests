@@ -49,7 +49,7 @@ pub fn description_of(tab: BrowserTab, name: Str) -> Text? {
 
 pub fn verdict_on(tab: BrowserTab) -> Text { tab.texts(css(".verdict h2"))[0] }
 
-pub fn entries_on(tab: BrowserTab) -> List<Text> { tab.texts(css(".clue-list li > span")) }
+pub fn items_on(tab: BrowserTab) -> List<Text> { tab.texts(css(".clue-list li > span")) }
 
 // The pinned clues, as the list of clues names them.
 pub fn pins_on(tab: BrowserTab) -> List<Text> {

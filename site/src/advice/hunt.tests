@@ -4,7 +4,7 @@ import /site/src/rules/clue { Kind }
 import /site/src/rules/notation { cage, chain, given }
 import /site/src/rules/puzzle { boxes }
 import /site/src/solver/trials { random_puzzle }
-import ./spare { spare_clues }
+import ./spare { spare_items }
 import ./style { only }
 import ./wish { nearly, wish_for, with_pins }
 
@@ -40,8 +40,8 @@ fn expect_granted(wish: Wish, offer: Offer) {
   expect before.pins.all(it => after.clues.has(it)) and (wish.may_remove or offer.removed() == [])
   expect after.clues.filter(it => it.rule is :region)
     == before.clues.filter(it => it.rule is :region)
-  expect spare_clues(after, wish.level)
-    .all(it => it.entry.clues().all(clue => before.clues.has(clue)))
+  expect spare_items(after, wish.level)
+    .all(it => it.item.clues().all(clue => before.clues.has(clue)))
   for clue in offer.added() {
     expect wish.style.kinds.has(clue.kind())
     if clue.rule is :chain {

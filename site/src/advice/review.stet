@@ -4,7 +4,7 @@ import /site/src/rules/puzzle { Puzzle }
 import /site/src/solver/solver { solve }
 import /site/src/solver/technique { Level }
 import ./search { Answers, find_answers, has_impossible_jigsaw }
-import ./spare { Spare, finishes, spare_clues }
+import ./spare { Spare, finishes, spare_items }
 import ./style { Style, any_style }
 import ./suggest { Suggestion, find_suggestions }
 
@@ -20,7 +20,7 @@ pub fn Question.review(self) -> Review {
   claim (result is :finished(_, _)) == finishes(@puzzle, @skill)
   claim (result is :stalled(_, _)) == (solve(@puzzle.clues, @skill).outcome is :undecided)
   claim if result is :finished(spares, lean) {
-    spares == spare_clues(@puzzle, @skill) and lean == spare.trimmed(@puzzle, @skill)
+    spares == spare_items(@puzzle, @skill) and lean == spare.trimmed(@puzzle, @skill)
   }
 
   claim if result is :stalled(answers, suggestions) {
@@ -35,11 +35,11 @@ pub fn Question.review(self) -> Review {
   // No other clue can hide that the regions fit no grid.
   claim if has_impossible_jigsaw(@puzzle.clues) { result is :broken | :stalled(:impossible, _) }
 
-  // Removing an entry that's called spare, or trimming, never stalls the solver that the setter
+  // Removing an item that's called spare, or trimming, never stalls the solver that the setter
   // chose.
   claim if result is :finished(spares, lean) {
     finishes(lean, @skill)
-      and every it in spares { finishes(it.entry.removed_from(@puzzle), @skill) }
+      and every it in spares { finishes(it.item.removed_from(@puzzle), @skill) }
   }
 
   // Taking a suggestion never costs the setter a clue, or leaves the puzzle with no answer.
@@ -50,7 +50,7 @@ pub fn Question.review(self) -> Review {
   }
 
   match solve(@puzzle.clues, @skill).outcome {
-    :solved(_) => :finished(spare_clues(@puzzle, @skill), spare.trimmed(@puzzle, @skill))
+    :solved(_) => :finished(spare_items(@puzzle, @skill), spare.trimmed(@puzzle, @skill))
     :undecided => {
       answers = find_answers(@puzzle.clues, @seed)
       :stalled(

@@ -1,4 +1,4 @@
-import /site/src/rules/listing { list_entries }
+import /site/src/rules/listing { list_items }
 import /site/src/rules/notation { cage }
 import /site/src/rules/puzzle { boxes }
 import /site/src/solver/trials { random_puzzle }
@@ -9,7 +9,7 @@ test "the spare clues and Trim are for the chosen skill" {
   (built, _) = random_puzzle(each(0..6), it => solve(it.clues, skill).is_solved())
   :finished(spares, lean) =
     Question { puzzle: built, skill, seed: 1 }.review() else panic("it's solved")
-  expect spares.map(it => it.entry) == list_entries(built).filter(gone => {
+  expect spares.map(it => it.item) == list_items(built).filter(gone => {
     solve(built.clues.filter(it => not gone.clues().has(it)), skill).is_solved()
   })
 

@@ -1,27 +1,27 @@
 import /site/src/rules/clue { Clue }
-import /site/src/rules/listing { ListEntry, list_entries }
+import /site/src/rules/listing { ListItem, list_items }
 import /site/src/rules/puzzle { Puzzle }
 import /site/src/solver/solver { solve }
 import /site/src/solver/technique { Level, Technique }
 
-// `grade` is what the puzzle's grade would be without the entry's clues.
-pub data Spare { entry: ListEntry, grade: Technique? }
+// `grade` is what the puzzle's grade would be without the item's clues.
+pub data Spare { item: ListItem, grade: Technique? }
 
 pub fn finishes(puzzle: Puzzle, skill: Level) -> Bool { solve(puzzle.clues, skill).is_solved() }
 
-// Each of these could go, though perhaps not two of them together. An entry of six regions is tried
+// Each of these could go, though perhaps not two of them together. An item of six regions is tried
 // as a whole: any one of the usual boxes can go, even where the puzzle can't do without them all.
-pub fn spare_clues(puzzle: Puzzle, skill: Level) -> List<Spare> {
-  // An entry is called spare only if the solver still finishes without it.
+pub fn spare_items(puzzle: Puzzle, skill: Level) -> List<Spare> {
+  // An item is called spare only if the solver still finishes without it.
   claim every spare in result {
-    list_entries(puzzle).has(spare.entry) and finishes(spare.entry.removed_from(puzzle), skill)
+    list_items(puzzle).has(spare.item) and finishes(spare.item.removed_from(puzzle), skill)
   }
 
-  // In a finished puzzle, no such entry is missed.
+  // In a finished puzzle, no such item is missed.
   claim if finishes(puzzle, skill) {
-    every entry in list_entries(puzzle) {
-      if finishes(entry.removed_from(puzzle), skill) {
-        any spare in result { spare.entry == entry }
+    every item in list_items(puzzle) {
+      if finishes(item.removed_from(puzzle), skill) {
+        any spare in result { spare.item == item }
       }
     }
   } else {
@@ -29,14 +29,14 @@ pub fn spare_clues(puzzle: Puzzle, skill: Level) -> List<Spare> {
   }
 
   claim every spare in result {
-    spare.grade == solve(spare.entry.removed_from(puzzle).clues, skill).grade()
+    spare.grade == solve(spare.item.removed_from(puzzle).clues, skill).grade()
   }
 
   var spares = List<Spare>()
   if not finishes(puzzle, skill) { return spares }
-  for entry in list_entries(puzzle) {
-    without = solve(entry.removed_from(puzzle).clues, skill)
-    if without.is_solved() { spares.push(Spare { entry, grade: without.grade() }) }
+  for item in list_items(puzzle) {
+    without = solve(item.removed_from(puzzle).clues, skill)
+    if without.is_solved() { spares.push(Spare { item, grade: without.grade() }) }
   }
 
   spares

@@ -5,20 +5,20 @@ import /site/src/solver/trials { random_puzzle }
 // A1, D1, A2 and D2 can swap their 1s and 4s, so it takes one more clue to finish this.
 const two_ways = ".23.56 .56.23 231564 564231 312645 645312"
 
-fn spare_entry(extra: [Clue], clue: Clue, skill: Level = :fiendish) -> Spare? {
-  spare_clues(Puzzle(clues: givens(two_ways) + extra), skill)
-    .first_where(it => it.entry == :single(clue))
+fn spare_item(extra: [Clue], clue: Clue, skill: Level = :fiendish) -> Spare? {
+  spare_items(Puzzle(clues: givens(two_ways) + extra), skill)
+    .first_where(it => it.item == :single(clue))
 }
 
 test "the one clue that settles a puzzle isn't spare" {
-  expect spare_entry([given(1, "A1")], given(1, "A1")) is none
-  expect spare_entry([given(1, "A1")], given(2, "B1")) is not none
+  expect spare_item([given(1, "A1")], given(1, "A1")) is none
+  expect spare_item([given(1, "A1")], given(2, "B1")) is not none
 }
 
 test "two clues that do the same job are each spare, but trimming keeps one" {
   both: List<Clue> = [given(1, "A1"), chain("A1 A2")]
-  expect spare_entry(both, both[0]) == Spare { entry: :single(both[0]), grade: :chain_squeeze }
-  expect spare_entry(both, both[1]) == Spare { entry: :single(both[1]), grade: :naked_single }
+  expect spare_item(both, both[0]) == Spare { item: :single(both[0]), grade: :chain_squeeze }
+  expect spare_item(both, both[1]) == Spare { item: :single(both[1]), grade: :naked_single }
 
   lean = trimmed(Puzzle(clues: givens(two_ways) + both), :fiendish)
   expect both.count(it => lean.clues.has(it)) == 1
@@ -27,24 +27,24 @@ test "two clues that do the same job are each spare, but trimming keeps one" {
 test "a clue isn't spare if going without it needs more skill than the solver has" {
   (built, _) = random_puzzle(3, it => finishes(it, :gentle))
   lean = trimmed(built, :gentle)
-  expect spare_clues(lean, :gentle).all(it => it.entry.kind() is :region)
-  expect spare_clues(lean, :fiendish).any(it => it.entry.kind() is not :region)
+  expect spare_items(lean, :gentle).all(it => it.item.kind() is :region)
+  expect spare_items(lean, :fiendish).any(it => it.item.kind() is not :region)
 }
 
 test "the boxes are only spare if all six can go, and the grade is the one without them all" {
   plenty = Puzzle(clues: boxes + givens(".52346 4.3251 51.432 234.15 3251.4 64152."))
-  expect spare_clues(plenty, :fiendish).filter(it => it.entry.kind() is :region)
-    == [Spare { entry: :six_regions(boxes), grade: :naked_single }]
+  expect spare_items(plenty, :fiendish).filter(it => it.item.kind() is :region)
+    == [Spare { item: :six_regions(boxes), grade: :naked_single }]
 
   lean = trimmed(plenty, :fiendish)
   expect boxes.all(box => finishes(lean.minus(box), :fiendish))
-  expect spare_clues(lean, :fiendish).is_empty()
+  expect spare_items(lean, :fiendish).is_empty()
 }
 
 test "nothing is spare in a puzzle that's undecided or contradictory" {
-  expect spare_clues(Puzzle(clues: givens(two_ways)), :fiendish).is_empty()
+  expect spare_items(Puzzle(clues: givens(two_ways)), :fiendish).is_empty()
   wrong = givens(two_ways) + [given(1, "A1"), chain("A2 A1")]
-  expect spare_clues(Puzzle(clues: wrong), :fiendish).is_empty()
+  expect spare_items(Puzzle(clues: wrong), :fiendish).is_empty()
 }
 
 test "trimming keeps the answer, the title and the regions, and leaves nothing else spare" {
@@ -54,7 +54,7 @@ test "trimming keeps the answer, the title and the regions, and leaves nothing e
   lean = trimmed(built.titled("For Ada"), skill)
   expect solve(lean.clues, skill).outcome == :solved(answer) and lean.title == "For Ada"
   expect lean.clues.filter(it => it.rule is :region) == built.clues.filter(it => it.rule is :region)
-  expect spare_clues(lean, skill).all(it => it.entry.kind() is :region)
+  expect spare_items(lean, skill).all(it => it.item.kind() is :region)
 }
 
 test "trimming leaves the pinned clues, and no other that's spare with those in place" {
@@ -67,6 +67,6 @@ test "trimming leaves the pinned clues, and no other that's spare with those in 
 
   lean = trimmed(pinned, :steady)
   expect lean.pins == pinned.pins and pinned.pins.all(it => lean.clues.has(it))
-  expect spare_clues(lean, :steady)
-    .all(it => it.entry.clues().all(clue => clue.rule is :region or lean.pins.has(clue)))
+  expect spare_items(lean, :steady)
+    .all(it => it.item.clues().all(clue => clue.rule is :region or lean.pins.has(clue)))
 }

@@ -6,7 +6,7 @@ import /site/src/advice/suggest { Suggestion }
 import /site/src/drawing/symbols { LevelBadge, kind_icon }
 import /site/src/rules/clue { Clue }
 import /site/src/rules/grid { cell_name }
-import /site/src/rules/listing { ListEntry }
+import /site/src/rules/listing { ListItem }
 import /site/src/rules/puzzle { Puzzle }
 import ./adviser
 import ./hand
@@ -62,9 +62,9 @@ view SuggestionButton(suggestion: Suggestion) {
     class="plain suggestion"
     data-kind={suggestion.clue.kind().name}
     on.click={hand.add(suggestion.clue)}
-    on.pointerenter={hand.point_out(ListEntry.single(suggestion.clue))}
+    on.pointerenter={hand.point_out(ListItem.single(suggestion.clue))}
     on.pointerleave={hand.point_out(none)}
-    on.focus={hand.point_out(ListEntry.single(suggestion.clue))}
+    on.focus={hand.point_out(ListItem.single(suggestion.clue))}
     on.blur={hand.point_out(none)}
   >
     <Icon name={kind_icon(suggestion.clue.kind())}/>
@@ -98,7 +98,7 @@ fn benefit(suggestion: Suggestion) -> Text {
 view Spares(count: Int, trimmed: Puzzle) {
   live removable = work.clues.size - trimmed.clues.size
   live has_spare_pin =
-    adviser.spares.any(it => it.entry is :single(clue) and work.current.pins.has(clue))
+    adviser.spares.any(it => it.item is :single(clue) and work.current.pins.has(clue))
 
   <p>
     match count {
@@ -121,7 +121,7 @@ view Spares(count: Int, trimmed: Puzzle) {
     </small>
   } else if count > 0 {
     <small class="muted">"Only regions are spare. The solver needs every other clue."</small>
-  } else if work.entries.first_where(it => it is :six_regions(_)) is some(regions) {
+  } else if work.items.first_where(it => it is :six_regions(_)) is some(regions) {
     <small class="muted">"That counts {regions.name()} as one."</small>
   }
 }

@@ -1,6 +1,6 @@
 import test_tabs { css, open_tab, wait }
 import /site/src/driving {
-  cell, cells_with, drawn, entries_on, five_of_them, open_bench, pins_on, verdict_on,
+  cell, cells_with, drawn, items_on, five_of_them, open_bench, pins_on, verdict_on,
 }
 import /site/src/rules/notation { cage, chain, given, givens, jigsaw }
 import /site/src/rules/puzzle { boxes }
@@ -187,13 +187,13 @@ test "boxes that can all go are marked spare and counted once, and Trim keeps th
   tab = open_bench(boxes + givens(".52346 4.3251 51.432 234.15 3251.4 64152."))
   wait(1s)
   expect verdict_on(tab) == "Solved" and tab.is_visible("36 clues")
-  expect tab.count(css("li.spare")) == 31 and entries_on(tab).size == 31
+  expect tab.count(css("li.spare")) == 31 and items_on(tab).size == 31
   expect tab.attribute(css("li.spare", showing: "Sudoku boxes"), "data-tip")
     == "Without it, the hardest technique is Naked single."
   expect tab.has_text(css(".advice"), "any one of the 31 clues")
 
   tab.click("Trim 19 clues")
-  expect tab.is_visible("17 clues") and entries_on(tab).has("Sudoku boxes")
+  expect tab.is_visible("17 clues") and items_on(tab).has("Sudoku boxes")
 }
 
 test "boxes that can only go one at a time aren't spare, until they're listed one by one" {

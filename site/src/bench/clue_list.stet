@@ -1,7 +1,7 @@
 import icons { Icon }
 import /site/src/rules/clue { Clue, Kind }
 import /site/src/rules/grid { cell_name }
-import /site/src/rules/listing { ListEntry, pattern_name }
+import /site/src/rules/listing { ListItem, pattern_name }
 import /site/src/rules/wording { capitalized }
 import ./adviser
 import ./examples { Examples }
@@ -31,31 +31,31 @@ view Welcome() {
 }
 
 view ClueGroup(kind: Kind) {
-  live members = work.entries.filter(it => it.kind() == kind).sorted_by(it => it.corner())
+  live members = work.items.filter(it => it.kind() == kind).sorted_by(it => it.corner())
 
   if @members.is_empty() { return }
   <div>
     <h3>{kind.plural}</h3>
     <ul>
-      for entry in @members key entry.corner() { <EntryTag entry={entry}/> }
+      for item in @members key item.corner() { <ItemTag item={item}/> }
     </ul>
   </div>
 }
 
-view EntryTag(entry: ListEntry) {
-  live spare = adviser.spares.first_where(it => it.entry == entry)
+view ItemTag(item: ListItem) {
+  live spare = adviser.spares.first_where(it => it.item == item)
   live tip = (@spare?.grade).map(grade => "Without it, the hardest technique is {grade.label}.")
-  live is_pinned = entry is :single(clue) and work.current.pins.has(clue)
+  live is_pinned = item is :single(clue) and work.current.pins.has(clue)
 
   <li
     class.spare={@spare is not none}
     data-tip={@tip}
-    on.pointerenter={hand.point_out(entry)}
+    on.pointerenter={hand.point_out(item)}
     on.pointerleave={hand.point_out(none)}
-    on.focusin={hand.point_out(entry)}
+    on.focusin={hand.point_out(item)}
     on.focusout={hand.point_out(none)}
   >
-    if entry is :single(clue) and clue.rule is not :region {
+    if item is :single(clue) and clue.rule is not :region {
       <button
         class="plain pin"
         aria-label="Pin {clue.name()}"
@@ -66,21 +66,21 @@ view EntryTag(entry: ListEntry) {
         <Icon name={icons.pin}/>
       </button>
     }
-    <span>{label(entry)}</span>
+    <span>{label(item)}</span>
     if @spare is not none { <em>" spare"</em> }
     <button
       class="plain"
-      aria-label="Remove {entry.name()}"
+      aria-label="Remove {item.name()}"
       data-tip={@tip}
-      on.click={hand.remove(entry)}
+      on.click={hand.remove(item)}
     >
       <Icon name={icons.x}/>
     </button>
   </li>
 }
 
-fn label(entry: ListEntry) -> Text {
-  match entry {
+fn label(item: ListItem) -> Text {
+  match item {
     :single(clue) => short_name(clue)
     :six_regions(regions) => capitalized(pattern_name(regions))
   }

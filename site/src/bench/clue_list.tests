@@ -1,6 +1,6 @@
 import test_tabs { BrowserTab, css, open_tab, wait }
 import /site/src/driving {
-  birthday, cell, click_cells, drag_through, drawn, entries_on, link_on, open_bench, pins_on,
+  birthday, cell, click_cells, drag_through, drawn, items_on, link_on, open_bench, pins_on,
   points_of, verdict_on,
 }
 import /site/src/rules/link
@@ -89,7 +89,7 @@ fn draw_regions(tab: BrowserTab, regions: [Str]) {
   }
 }
 
-test "the boxes are one entry, which the keyboard can pick out and remove" {
+test "the boxes are one item, which the keyboard can pick out and remove" {
   set_time_limit(120s)
   tab = open_tab("/")
   tab.click("Start with sudoku boxes")
@@ -112,33 +112,33 @@ test "removing the boxes leaves the other clues and their pins, and is one step 
   tab.click("Pin the 2 at A1")
   whole: List<Text> = ["2 at A1", "5 at B1", "Sudoku boxes", "10 at C3"]
   rest: List<Text> = ["2 at A1", "5 at B1", "10 at C3"]
-  expect heading_on(tab) == "9 clues" and entries_on(tab) == whole
+  expect heading_on(tab) == "9 clues" and items_on(tab) == whole
   (address, saved) = (link_on(tab), tab.stored(:local, "bench"))
 
   tab.click(remove_boxes)
-  expect heading_on(tab) == "3 clues" and entries_on(tab) == rest and pins_on(tab) == ["2 at A1"]
+  expect heading_on(tab) == "3 clues" and items_on(tab) == rest and pins_on(tab) == ["2 at A1"]
   tab.click("Undo")
-  expect heading_on(tab) == "9 clues" and entries_on(tab) == whole and pins_on(tab) == ["2 at A1"]
+  expect heading_on(tab) == "9 clues" and items_on(tab) == whole and pins_on(tab) == ["2 at A1"]
   expect link_on(tab) == address and tab.stored(:local, "bench") == saved
   tab.click("Redo")
-  expect heading_on(tab) == "3 clues" and entries_on(tab) == rest
+  expect heading_on(tab) == "3 clues" and items_on(tab) == rest
 }
 
-test "a jigsaw that's drawn by hand is one entry, until one of its regions is erased" {
+test "a jigsaw that's drawn by hand is one item, until one of its regions is erased" {
   set_time_limit(5m)
   tab = open_tab("/")
   draw_regions(tab, [
     "A1 B1 C1 D1 A2 B2", "E1 F1 E2 D2 F2 E3", "C2 C3 B3 A3 D3 B4",
     "F3 F4 E4 D4 C4 F5", "A4 A5 B5 C5 A6 B6", "D5 E5 D6 C6 E6 F6",
   ])
-  expect entries_on(tab) == ["Jigsaw"]
+  expect items_on(tab) == ["Jigsaw"]
   tab.reload()
-  expect entries_on(tab) == ["Jigsaw"]
+  expect items_on(tab) == ["Jigsaw"]
 
   for target in ["Erase", cell("A1")] { tab.click(target) }
-  expect entries_on(tab) == ["E1", "C2", "F3", "A4", "D5"]
+  expect items_on(tab) == ["E1", "C2", "F3", "A4", "D5"]
   tab.click("Undo")
-  expect entries_on(tab) == ["Jigsaw"]
+  expect items_on(tab) == ["Jigsaw"]
   tab.click("Remove the jigsaw")
   expect tab.count(css("#grid .region")) == 0
 }
@@ -151,9 +151,9 @@ test "the sixth upright box turns the other five into sudoku boxes" {
   ]
   tab = open_tab("/")
   draw_regions(tab, upright[..5])
-  expect entries_on(tab) == ["A1", "C1", "E1", "A4", "C4"]
+  expect items_on(tab) == ["A1", "C1", "E1", "A4", "C4"]
   draw_regions(tab, upright[5..])
-  expect entries_on(tab) == ["Sudoku boxes"]
+  expect items_on(tab) == ["Sudoku boxes"]
 }
 
 test "once a box is redrawn smaller, the regions are listed one by one, even if they cover the grid" {
@@ -161,19 +161,19 @@ test "once a box is redrawn smaller, the regions are listed one by one, even if 
   tab = open_bench(boxes)
   tab.click("Region")
   drag_through(tab, "A1 B1 C1")
-  expect entries_on(tab) == ["A1", "D1", "A3", "D3", "A5", "D5"]
+  expect items_on(tab) == ["A1", "D1", "A3", "D3", "A5", "D5"]
   drag_through(tab, "A2 B2 C2")
-  expect entries_on(tab) == ["A1", "D1", "A2", "A3", "D3", "A5", "D5"]
+  expect items_on(tab) == ["A1", "D1", "A2", "A3", "D3", "A5", "D5"]
 }
 
-test "the regions of an example or a link are one entry, and the New menu counts six for it" {
+test "the regions of an example or a link are one item, and the New menu counts six for it" {
   set_time_limit(120s)
   tab = open_tab("/")
   tab.click("Open Crooked House")
-  expect heading_on(tab) == "11 clues" and entries_on(tab)[0] == "Jigsaw"
+  expect heading_on(tab) == "11 clues" and items_on(tab)[0] == "Jigsaw"
   tab.visit("/#play={link.encode(Puzzle("From Bo", boxes))}")
   tab.click("Edit on the bench (shows the answer)")
-  expect entries_on(tab) == ["Sudoku boxes"]
+  expect items_on(tab) == ["Sudoku boxes"]
   for button in ["New", "Empty grid", "New"] { tab.click(button) }
   expect tab.is_visible("Back to: From Bo (6 clues)")
 }
@@ -184,7 +184,7 @@ test "the grid picks out the boxes under the pointer, until another tab breaks t
   tab.hover(remove_boxes)
   expect tab.count(css(".pointed polygon")) == 6
   _ = open_bench(boxes[1..])
-  expect entries_on(tab).size == 5 and tab.count(css(".pointed")) == 0
+  expect items_on(tab).size == 5 and tab.count(css(".pointed")) == 0
 }
 
 test "on a phone, one tap takes the boxes off" {
@@ -193,5 +193,5 @@ test "on a phone, one tap takes the boxes off" {
   tab.resize(390, 800)
   expect not tab.overflows_horizontally(css("html"))
   tab.tap(remove_boxes)
-  expect entries_on(tab) == ["2 at A1", "5 at B1", "10 at C3"] and tab.count(css(".pointed")) == 0
+  expect items_on(tab) == ["2 at A1", "5 at B1", "10 at C3"] and tab.count(css(".pointed")) == 0
 }

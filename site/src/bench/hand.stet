@@ -2,7 +2,7 @@
 import widgets/toasts
 import /site/src/rules/clue { Clue, Kind }
 import /site/src/rules/grid { Cell }
-import /site/src/rules/listing { ListEntry }
+import /site/src/rules/listing { ListItem }
 import /site/src/rules/puzzle { Puzzle, boxes, is_same_draft }
 import /site/src/rules/sketch { Sketch }
 import ./work
@@ -28,8 +28,8 @@ var gesture: Gesture? = none
 var tens: Int? = none
 pub live is_typing_total = @tens is not none
 
-// The entry or suggestion that the setter is pointing at, which the grid picks out.
-pub var pointed: ListEntry? = none
+// The list's item, or the suggestion, that the setter is pointing at, which the grid picks out.
+pub var pointed: ListItem? = none
 
 pub live choices = @sketch.choices()
 
@@ -48,7 +48,7 @@ pub fn put_down() {
   @pointed = none
 }
 
-pub fn point_out(take entry: ListEntry?) { @pointed = entry }
+pub fn point_out(take item: ListItem?) { @pointed = item }
 
 pub fn change_to(next: Puzzle) {
   work.change_to(next)
@@ -75,7 +75,7 @@ pub fn redo() {
 }
 
 pub fn add(clue: Clue) { change_to(work.current.plus(clue)) }
-pub fn remove(entry: ListEntry) { change_to(entry.removed_from(work.current)) }
+pub fn remove(item: ListItem) { change_to(item.removed_from(work.current)) }
 
 pub fn add_boxes() {
   var boxed = copy work.current

@@ -6,7 +6,7 @@ import /site/src/drawing/picture { Chain, ClueShape, Clues, Numeral, PencilMarks
 import /site/src/drawing/surface { Surface }
 import /site/src/rules/clue { Kind }
 import /site/src/rules/grid { Cell, all_cells }
-import /site/src/rules/listing { ListEntry }
+import /site/src/rules/listing { ListItem }
 import /site/src/rules/wording { list_digits }
 import /site/src/solver/board { Board }
 import ./adviser
@@ -49,9 +49,9 @@ pub view Sheet() {
     <Clues clues={work.clues}/>
     if walkthrough.shown_step is some(step) { <Conclusion step={step}/> }
     <g class="sketch"><Highlight kind={hand.sketch.kind} cells={hand.sketch.cells}/></g>
-    if hand.pointed is some(entry) and is_listed_or_suggested(entry) {
+    if hand.pointed is some(item) and is_listed_or_suggested(item) {
       <g class="pointed">
-        for clue in entry.clues() key clue.corner() {
+        for clue in item.clues() key clue.corner() {
           <Highlight kind={clue.kind()} cells={clue.cells}/>
           if not work.clues.has(clue) { <ClueShape clue={clue}/> }
         }
@@ -60,8 +60,8 @@ pub view Sheet() {
   </Surface>
 }
 
-fn is_listed_or_suggested(entry: ListEntry) -> Bool {
-  work.entries.has(entry) or (entry is :single(clue) and adviser.suggested.has(clue))
+fn is_listed_or_suggested(item: ListItem) -> Bool {
+  work.items.has(item) or (item is :single(clue) and adviser.suggested.has(clue))
 }
 
 fn explain_cursor() {

@@ -5,7 +5,7 @@ import extra/undo
 import /site/src/advice/style { Style, any_style }
 import /site/src/rules/clue { Kind }
 import /site/src/rules/desk { Desk }
-import /site/src/rules/listing { list_entries }
+import /site/src/rules/listing { list_items }
 import /site/src/rules/puzzle { Puzzle }
 import /site/src/solver/solver
 import /site/src/solver/technique { Level }
@@ -31,7 +31,7 @@ pub live owes_notice = @has_new_loss or @saved.value.owes_notice
 pub live current = @saved.value.puzzle
 pub live shelf = @saved.value.shelf
 pub live clues = @current.clues
-pub live entries = list_entries(@current)
+pub live items = list_items(@current)
 pub live skill = @saved.value.skill
 pub live style = @saved.value.style
 pub live solve = solver.solve(@clues, @skill)

@@ -1,6 +1,6 @@
 import test_tabs { BrowserTab, css, open_tab, wait }
 import /site/src/bench/examples
-import /site/src/driving { cell, cells_with, drawn, entries_on, open_bench, points_of, swipe_up }
+import /site/src/driving { cell, cells_with, drawn, items_on, open_bench, points_of, swipe_up }
 import /site/src/rules/link
 import /site/src/rules/notation { given }
 import /site/src/rules/puzzle { boxes }
@@ -104,7 +104,7 @@ test "at the foot of the page, each tool acts on the cells that were pointed at"
     else => {
       stroke(tab, "C5")
       expect points_of(tab, ".sketch .highlight") == "295,405 295,595 5,595 5,405"
-      expect entries_on(tab) == ["Sudoku boxes"]
+      expect items_on(tab) == ["Sudoku boxes"]
     }
   }
 

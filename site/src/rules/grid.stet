@@ -7,7 +7,7 @@ pub const cell_count = 36
 pub type Cell = Int where 0 <= it < cell_count
 pub type Digit = Int where 1 <= it <= side
 
-// A grid that may have blanks, and one that has none.
+// The digits that are entered in a grid that may have blanks, and those of one that has none.
 pub type Entries = [Digit?; cell_count]
 pub type Answer = [Digit; cell_count]
 

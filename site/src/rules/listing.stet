@@ -1,23 +1,23 @@
-// How a puzzle's clues are gathered into the entries of the setter's list.
+// How a puzzle's clues are gathered into the items of the setter's list of clues.
 import ./clue { Clue, Kind }
 import ./grid { Cell, column_of, row_of, side }
 import ./puzzle { Puzzle, compete }
 
 // Six regions of six cells cover the grid, and a setter thinks of them as one thing.
-pub type ListEntry = single(Clue) | six_regions(List<Clue>)
+pub type ListItem = single(Clue) | six_regions(List<Clue>)
 
-pub fn list_entries(puzzle: Puzzle) -> List<ListEntry> {
-  // Every clue belongs to exactly one entry, and no entry has a clue from elsewhere.
-  claim every clue in puzzle.clues { result.count(entry => entry.clues().has(clue)) == 1 }
-  claim every entry in result {
-    every clue in entry.clues() { puzzle.clues.has(clue) }
+pub fn list_items(puzzle: Puzzle) -> List<ListItem> {
+  // Every clue belongs to exactly one item, and no item has a clue from elsewhere.
+  claim every clue in puzzle.clues { result.count(item => item.clues().has(clue)) == 1 }
+  claim every item in result {
+    every clue in item.clues() { puzzle.clues.has(clue) }
   }
 
-  // The regions are one entry just when there are six of six cells. No other clues ever are.
+  // The regions are one item just when there are six of six cells. No other clues ever are.
   spec own_regions = puzzle.clues.filter(it => it.rule is :region)
   spec is_full_set = own_regions.size == 6 and every it in own_regions { it.cells.size == 6 }
   claim result.has(:six_regions(own_regions)) == is_full_set
-  claim every entry in result { entry is :single(_) or entry == :six_regions(own_regions) }
+  claim every item in result { item is :single(_) or item == :six_regions(own_regions) }
 
   prove every at, clue in puzzle.clues { puzzle.clues.count(it => it == clue) == 1 } by {
     comes_once(puzzle, at)
@@ -25,16 +25,16 @@ pub fn list_entries(puzzle: Puzzle) -> List<ListEntry> {
 
   regions = puzzle.clues.filter(it => it.rule is :region)
   if regions.size != side or regions.any(it => it.cells.size != side) {
-    return puzzle.clues.map(it => ListEntry.single(it))
+    return puzzle.clues.map(it => ListItem.single(it))
   }
 
   others = puzzle.clues.filter(it => it.rule is not :region)
-  singles = others.map(it => ListEntry.single(it))
+  singles = others.map(it => ListItem.single(it))
   prove every clue in puzzle.clues {
-    singles.count(entry => entry.clues().has(clue)) == others.count(it => it == clue)
+    singles.count(item => item.clues().has(clue)) == others.count(it => it == clue)
   }
 
-  singles + [ListEntry.six_regions(regions)]
+  singles + [ListItem.six_regions(regions)]
 }
 
 // A second copy of a clue would compete with the first.
@@ -46,15 +46,15 @@ proof fn comes_once(puzzle: Puzzle, at: Int) {
   prove compete(clue, clue)
 }
 
-pub fn ListEntry.clues(self) -> List<Clue> {
+pub fn ListItem.clues(self) -> List<Clue> {
   match self {
     :single(clue) => [clue]
     :six_regions(regions) => regions
   }
 }
 
-pub fn ListEntry.removed_from(self, puzzle: Puzzle) -> Puzzle {
-  // It takes the entry's clues, and nothing else.
+pub fn ListItem.removed_from(self, puzzle: Puzzle) -> Puzzle {
+  // It takes the item's clues, and nothing else.
   claim result.title == puzzle.title
   claim every clue: Clue {
     result.clues.has(clue) == (puzzle.clues.has(clue) and not @clues().has(clue))
@@ -70,17 +70,17 @@ pub fn ListEntry.removed_from(self, puzzle: Puzzle) -> Puzzle {
   }
 }
 
-pub fn ListEntry.kind(self) -> Kind {
+pub fn ListItem.kind(self) -> Kind {
   if self is :single(clue) { clue.kind() } else { :region }
 }
 
 // The first of its cells in reading order.
-pub fn ListEntry.corner(self) -> Cell {
+pub fn ListItem.corner(self) -> Cell {
   if self is :single(clue) { clue.corner() } else { 0 }
 }
 
-// What to call the entry in the middle of a sentence.
-pub fn ListEntry.name(self) -> Text {
+// What to call the item in the middle of a sentence.
+pub fn ListItem.name(self) -> Text {
   match self {
     :single(clue) => clue.name()
     :six_regions(regions) => "the {pattern_name(regions)}"
