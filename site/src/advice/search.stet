@@ -1,8 +1,12 @@
 // Looks for answers by trial and error. That's no human technique, so it never decides a verdict.
 // It gives suggestions an answer to agree with, and tells the setter why a solve has stalled.
+//
+// It gives up when its guesses run out, with one exception. Six regions of six cells, called a
+// jigsaw here even if they're the boxes, are known to be quick to search to the end by themselves.
 import random { Rng }
 import /site/src/rules/clue { Clue, lines, solves }
-import /site/src/rules/grid { Answer, all_cells, side }
+import /site/src/rules/grid { Answer, all_cells }
+import /site/src/rules/puzzle { six_regions_in }
 import /site/src/solver/board { Board, obeys }
 import /site/src/solver/clash { find_clash }
 import /site/src/solver/solver { solve }
@@ -32,6 +36,11 @@ pub spec fn has_impossible_jigsaw(clues: [Clue]) -> Bool {
     and every answer: Answer { not solves(answer, regions) }
 }
 
+// Six regions of six cells, and no other clue.
+spec fn is_bare_jigsaw(clues: [Clue]) -> Bool {
+  clues.size == 6 and every clue in clues { clue.rule is :region and clue.cells.size == 6 }
+}
+
 pub fn Answers.example(self) -> Answer? {
   match self {
     :one(answer) | :at_least_one(answer) | :several(answer) => answer
@@ -51,26 +60,28 @@ type Search { rules: List<Clue>, rng: Rng, guesses_left: Size?, found: List<Answ
 pub fn find_answers(clues: [Clue], seed: Int, budgets: [Size] = usual_budgets) -> Answers {
   claim result.is_true_of(clues)
 
-  // It never gives up on a jigsaw.
+  // It never gives up on a bare jigsaw. With other clues it may, unless the jigsaw fits no grid.
   claim if is_bare_jigsaw(clues) { result is :impossible | :several(_) }
   claim if has_impossible_jigsaw(clues) { result is :impossible }
 
-  quick = search_within(clues, seed, budgets)
-  if not is_bare_jigsaw(clues) {
-    return if quick is :unknown and regions_fit_no_grid(clues, seed) { :impossible } else { quick }
-  }
+  answers = search_within(clues, seed, budgets)
+  if answers is :impossible { return answers }
 
-  answer = (quick.example() else fill_jigsaw(clues, seed)) else return :impossible
-  proof no_answer_is_alone(clues, answer)
-  :several(answer)
+  // An answer to all the clues fits their jigsaw. If none was found, it's searched by itself.
+  jigsaw = six_regions_in(clues) else return answers
+  filled = (answers.example() else fill_jigsaw(jigsaw, seed)) else return :impossible
+
+  // That settles nothing about other clues. With none, swapping two digits gives a second answer.
+  if clues.size > jigsaw.size { return answers }
+  proof no_answer_is_alone(clues, filled)
+  :several(filled)
 }
 
-// It only looks at a full set of regions, since the search of those is known to end soon.
-pub fn regions_fit_no_grid(clues: [Clue], seed: Int) -> Bool {
+// This is false if there aren't six regions of six cells, whether or not a grid fits.
+pub fn six_regions_fit_no_grid(clues: [Clue], seed: Int) -> Bool {
   claim result == has_impossible_jigsaw(clues)
 
-  regions = clues.filter(it => it.rule is :region)
-  is_bare_jigsaw(regions) and fill_jigsaw(regions, seed) is none
+  six_regions_in(clues) is some(jigsaw) and fill_jigsaw(jigsaw, seed) is none
 }
 
 fn fill_jigsaw(regions: [Clue], seed: Int) -> Answer? {
@@ -86,11 +97,6 @@ fn fill_jigsaw(regions: [Clue], seed: Int) -> Answer? {
   }
 
   none
-}
-
-// Six regions of six cells, and no other clue.
-fn is_bare_jigsaw(clues: [Clue]) -> Bool {
-  clues.size == side and clues.all(it => it.rule is :region and it.cells.size == side)
 }
 
 fn search_within(clues: [Clue], seed: Int, budgets: [Size]) -> Answers {

@@ -4,7 +4,7 @@ import /site/src/rules/grid { Answer }
 import /site/src/rules/puzzle { Puzzle }
 import /site/src/solver/solver { solve }
 import /site/src/solver/technique { Level, Technique }
-import ./search { find_answers, has_impossible_jigsaw, regions_fit_no_grid }
+import ./search { find_answers, has_impossible_jigsaw, six_regions_fit_no_grid }
 import ./spare { finishes }
 import ./style { Style }
 
@@ -35,7 +35,7 @@ pub fn Wish.obstacle(self, seed: Int) -> Obstacle? {
   fixed = @fixed_clues()
   report = solve(fixed, @level)
   if report.is_solved() { return :already_solved(report.grade()) }
-  if regions_fit_no_grid(@puzzle.clues, seed) { return :impossible_jigsaw }
+  if six_regions_fit_no_grid(@puzzle.clues, seed) { return :impossible_jigsaw }
   if find_answers(fixed, seed) is :impossible { return :no_grid_fits }
   if @addable_kinds().is_empty() and @loose_clues().is_empty() { return :nothing_may_change }
   none

@@ -1,7 +1,7 @@
 // How a puzzle's clues are gathered into the items of the setter's list of clues.
 import ./clue { Clue, Kind }
-import ./grid { Cell, column_of, row_of, side }
-import ./puzzle { Puzzle, compete }
+import ./grid { Cell, column_of, row_of }
+import ./puzzle { Puzzle, compete, six_regions_in }
 
 // Six regions of six cells cover the grid, and a setter thinks of them as one thing.
 pub type ListItem = single(Clue) | six_regions(List<Clue>)
@@ -23,11 +23,7 @@ pub fn list_items(puzzle: Puzzle) -> List<ListItem> {
     comes_once(puzzle, at)
   }
 
-  regions = puzzle.clues.filter(it => it.rule is :region)
-  if regions.size != side or regions.any(it => it.cells.size != side) {
-    return puzzle.clues.map(it => ListItem.single(it))
-  }
-
+  regions = six_regions_in(puzzle.clues) else return puzzle.clues.map(it => ListItem.single(it))
   others = puzzle.clues.filter(it => it.rule is not :region)
   singles = others.map(it => ListItem.single(it))
   prove every clue in puzzle.clues {

@@ -30,6 +30,13 @@ pub const boxes: List<Clue> = List.filled_by(side, box => {
   Clue { rule: :region, cells }
 })
 
+// The regions among these clues, if there are six of six cells. In a puzzle, those cover the grid,
+// as the boxes do or as a jigsaw.
+pub fn six_regions_in(clues: [Clue]) -> List<Clue>? {
+  regions = clues.filter(it => it.rule is :region)
+  if regions.size == side and regions.all(it => it.cells.size == side) { regions } else { none }
+}
+
 pub fn Puzzle.new(title: Str = "", clues: [Clue] = []) -> Puzzle {
   var puzzle = Puzzle { title }
 
