@@ -17,26 +17,26 @@ pub fn Wish.loose_clues(self) -> List<Clue> { @puzzle.clues.filter(it => not @mu
 pub fn Wish.addable_kinds(self) -> List<Kind> { @style.kinds.filter(it => it != :region) }
 
 // A reason not to search. A puzzle that's all givens is solved with no grade.
-pub type Obstacle =
-  | already_solved(grade: Technique?)
-  | impossible_jigsaw
-  | no_grid_fits
-  | nothing_may_change
+pub type Obstacle = already_solved(grade: Technique?) | no_grid_fits(Culprit) | nothing_may_change
+
+// Which clues were found to fit no grid. Leave to remove clues can loosen the fixed ones, but it
+// never frees a region. So it's no use asking for that when six regions are to blame by themselves.
+pub type Culprit = six_regions | fixed_clues
 
 pub fn Wish.obstacle(self, seed: Int) -> Obstacle? {
   claim (result is some(:already_solved(_))) == solve(@fixed_clues(), @level).is_solved()
   claim if result is some(:already_solved(grade)) { grade == solve(@fixed_clues(), @level).grade() }
-  claim if result is some(:impossible_jigsaw | :no_grid_fits) {
+  claim if result is some(:no_grid_fits(_)) {
     every answer: Answer { not solves(answer, @fixed_clues()) }
   }
 
-  claim (result is some(:impossible_jigsaw)) == has_impossible_jigsaw(@puzzle.clues)
+  claim (result is some(:no_grid_fits(:six_regions))) == has_impossible_jigsaw(@puzzle.clues)
 
   fixed = @fixed_clues()
   report = solve(fixed, @level)
   if report.is_solved() { return :already_solved(report.grade()) }
-  if six_regions_fit_no_grid(@puzzle.clues, seed) { return :impossible_jigsaw }
-  if find_answers(fixed, seed) is :impossible { return :no_grid_fits }
+  if six_regions_fit_no_grid(@puzzle.clues, seed) { return :no_grid_fits(:six_regions) }
+  if find_answers(fixed, seed) is :impossible { return :no_grid_fits(:fixed_clues) }
   if @addable_kinds().is_empty() and @loose_clues().is_empty() { return :nothing_may_change }
   none
 }

@@ -71,15 +71,16 @@ test "so are clues that must stay and fit no grid, whether or not the solver can
   clues = two_rows_of_cages(14)
   for count in [3, 4] {
     pinned = with_pins(Puzzle(clues: clues), clues[6..6 + count])
-    expect wish_for(:steady, pinned).obstacle(1) == :no_grid_fits
+    expect wish_for(:steady, pinned).obstacle(1) == :no_grid_fits(:fixed_clues)
     expect (wish_for(:steady, pinned, may_remove: true).obstacle(1) is none) == (count == 3)
   }
 
-  expect wish_for(:gentle, Puzzle(clues: givens("11"))).obstacle(1) == :no_grid_fits
+  expect wish_for(:gentle, Puzzle(clues: givens("11"))).obstacle(1) == :no_grid_fits(:fixed_clues)
   for others in [givens(""), givens("1"), givens("11")] {
     hopeless = Puzzle(clues: impossible_jigsaw + others)
     for may_remove in [false, true] {
-      expect wish_for(:gentle, hopeless, may_remove: may_remove).obstacle(1) == :impossible_jigsaw
+      expect wish_for(:gentle, hopeless, may_remove: may_remove).obstacle(1)
+        == :no_grid_fits(:six_regions)
     }
   }
 }

@@ -138,10 +138,9 @@ fn explain(obstacle: Obstacle, wish: Wish) -> Text {
         "The clues that must stay are {solved}. To make room for others, unpin or erase some."
       }
     }
-    :no_grid_fits if could_use_leave(wish) =>
+    :no_grid_fits(:fixed_clues) if could_use_leave(wish) =>
       "No grid fits these clues. Erase one, or tick “{leave}”."
-    :no_grid_fits | :impossible_jigsaw =>
-      "No grid fits the clues that must stay. Unpin or erase one."
+    :no_grid_fits(_) => "No grid fits the clues that must stay. Unpin or erase one."
     :nothing_may_change => "This never adds regions, so tick another kind of clue."
   }
 }
