@@ -1,8 +1,9 @@
 import test_tabs { becomes_true, css, open_tab, wait }
 import ./bench/examples
-import ./driving { cell, crooked, five_of_them, impossible_jigsaw, link_on, open_bench, verdict_on }
+import ./driving { cell, link_on, open_bench, verdict_on }
 import ./rules/clue { Clue }
 import ./rules/notation { cage, chain, given }
+import ./samples { crooked, five_of_them, impossible_jigsaw }
 
 test "the cursor follows a click and the arrow keys, and stops at the edge" with test_tabs {
   set_time_limit(120s)

@@ -1,11 +1,11 @@
-// Steps and questions that the page tests share.
+// Steps and questions that the page tests share. Their puzzles are in samples.tests.
 import json
 import test_tabs { BrowserTab, css, open_tab }
 import ./drawing/geometry { center }
-import ./rules/clue { Clue, Total }
+import ./rules/clue { Clue }
 import ./rules/grid { all_cells, cell_name }
-import ./rules/notation { cage, given, jigsaw }
-import ./rules/puzzle { Puzzle, boxes }
+import ./rules/notation
+import ./rules/puzzle { Puzzle }
 
 pub fn cell(name: Str) -> Text { css(".target[data-cell={name}]") }
 
@@ -76,15 +76,3 @@ pub fn swipe_up(tab: BrowserTab) {
   tab.finger_move(css("#grid"), 250.0, 150.0)
   tab.finger_up()
 }
-
-// The first two rows add up to 42, so this has no answer unless the last total is 13.
-pub fn two_rows_of_cages(last: Total) -> List<Clue> {
-  boxes + [cage(7, "A1 A2"), cage(7, "B1 B2"), cage(15, "C1 C2 D1 D2"), cage(last, "E1 E2 F1 F2")]
-}
-
-pub const birthday = boxes + [given(2, "A1"), given(5, "B1"), cage(10, "C3 D3 C4 D4")]
-pub const crooked = jigsaw("aaaabb aacbbb ccccbd ecdddd eeeffd eeffff")
-
-// No grid fits these regions. Nor does one fit five of them, but the search gives up on those.
-pub const impossible_jigsaw = jigsaw("aaaadd abbbbd accbbd eccccd effffd eeeeff")
-pub const five_of_them = impossible_jigsaw.filter(it => not it.cells.has(notation.at("A6")))

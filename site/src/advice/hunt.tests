@@ -1,12 +1,12 @@
 import /site/src/bench/examples
-import /site/src/driving { birthday, crooked, two_rows_of_cages }
 import /site/src/rules/clue { Kind }
 import /site/src/rules/notation { cage, chain, given }
 import /site/src/rules/puzzle { boxes }
+import /site/src/samples { birthday, boxed_two_ways, crooked, two_rows_of_cages }
 import /site/src/solver/trials { random_puzzle }
 import ./spare { spare_items }
 import ./style { only }
-import ./wish { nearly, wish_for, with_pins }
+import ./wish { wish_for, with_pins }
 
 // In a browser, this many take about ten seconds, of the thirty that the page allows.
 const usual_attempts = 50
@@ -24,7 +24,7 @@ fn first_offer(
   none
 }
 
-// The ticket's promises, in other words than those of Offer's claims.
+// What's true of every offer, in other words than those of Offer's claims.
 fn expect_granted(wish: Wish, offer: Offer) {
   (before, after) = (wish.puzzle, offer.puzzle)
   for skill in Level.all {
@@ -94,7 +94,7 @@ test "the boxes can be finished with only chains, or only digits" {
 }
 
 test "leave to remove clues isn't used when they can all stay" {
-  expect granted(wish_for(:gentle, nearly, may_remove: true), each(0..5)).removed() == []
+  expect granted(wish_for(:gentle, boxed_two_ways, may_remove: true), each(0..5)).removed() == []
 }
 
 test "the puzzle on the bench is never offered back, even if it's at the right level" {

@@ -1,8 +1,9 @@
-import /site/src/driving { five_of_them, impossible_jigsaw }
 import /site/src/rules/clue { solves }
-import /site/src/rules/grid { Cell, Entries, all_digits, cell_count }
+import /site/src/rules/grid { Cell, Entries, all_digits }
 import /site/src/rules/notation { cage, givens, jigsaw }
-import /site/src/rules/puzzle { boxes }
+import /site/src/samples {
+  five_of_them, impossible_jigsaw, misleading_cages, two_rows_of_cages, two_ways,
+}
 import /site/src/solver/trials {
   Frame, random_answer, random_caged_start, random_clue, random_jigsaw, random_start, try_to_fill,
 }
@@ -67,13 +68,7 @@ test "it agrees with a plain count, as clues are added until no answer is left" 
 }
 
 test "it finds a contradiction that's beyond the solver" {
-  // The first two rows add up to 42, but these cages make 43.
-  clues = boxes + [
-    cage(7, "A1 A2"),
-    cage(7, "B1 B2"),
-    cage(15, "C1 C2 D1 D2"),
-    cage(14, "E1 E2 F1 F2"),
-  ]
+  clues = two_rows_of_cages(14)
   expect solve(clues).outcome is :undecided and find_answers(clues, 1) is :impossible
 }
 
@@ -81,14 +76,12 @@ expect find_answers([], 1) is :several(_)
 
 test "running out of guesses is never taken for having no answer, or just one" {
   // Each of this puzzle's two answers takes four guesses to reach.
-  two_ways = givens(".23.56 .56.23 231564 564231 312645 645312")
   expect find_answers(two_ways, 1, budgets: [Size(each(0..4))]) is :unknown
   expect find_answers(two_ways, 1, budgets: [Size(each(4..8))]) is :at_least_one(_)
   expect find_answers(two_ways, 1, budgets: [8]) is :several(_)
 }
 
 test "an answer that's found again in a later try isn't counted twice" {
-  two_ways = givens(".23.56 .56.23 231564 564231 312645 645312")
   outcomes = List.filled_by(20, seed => find_answers(two_ways, seed, budgets: [4, 4]))
   expect outcomes.any(it => it is :at_least_one(_)) and outcomes.any(it => it is :several(_))
 }
@@ -134,7 +127,6 @@ test "the usual budgets settle ordinary unfinished puzzles" {
 
 test "a puzzle on which about half of the tries go astray is settled, seed after seed" {
   set_time_limit(120s)
-  cages = [cage(12, "A4 B4 A5"), cage(16, "C2 D2 E2 F2"), cage(5, "C5 D5"), cage(11, "B5 A6 B6")]
-  outcomes = List.filled_by(300, seed => find_answers(boxes + cages, seed))
+  outcomes = List.filled_by(300, seed => find_answers(misleading_cages, seed))
   expect outcomes.count(it => it is not :several(_)) == 0
 }

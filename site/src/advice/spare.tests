@@ -1,13 +1,10 @@
-import /site/src/rules/notation { chain, given, givens }
+import /site/src/rules/notation { chain, given }
 import /site/src/rules/puzzle { boxes }
+import /site/src/samples { spare_boxes, two_ways }
 import /site/src/solver/trials { random_puzzle }
 
-// A1, D1, A2 and D2 can swap their 1s and 4s, so it takes one more clue to finish this.
-const two_ways = ".23.56 .56.23 231564 564231 312645 645312"
-
 fn spare_item(extra: [Clue], clue: Clue, skill: Level = :fiendish) -> Spare? {
-  spare_items(Puzzle(clues: givens(two_ways) + extra), skill)
-    .first_where(it => it.item == :single(clue))
+  spare_items(Puzzle(clues: two_ways + extra), skill).first_where(it => it.item == :single(clue))
 }
 
 test "the one clue that settles a puzzle isn't spare" {
@@ -20,7 +17,7 @@ test "two clues that do the same job are each spare, but trimming keeps one" {
   expect spare_item(both, both[0]) == Spare { item: :single(both[0]), grade: :chain_squeeze }
   expect spare_item(both, both[1]) == Spare { item: :single(both[1]), grade: :naked_single }
 
-  lean = trimmed(Puzzle(clues: givens(two_ways) + both), :fiendish)
+  lean = trimmed(Puzzle(clues: two_ways + both), :fiendish)
   expect both.count(it => lean.clues.has(it)) == 1
 }
 
@@ -32,7 +29,7 @@ test "a clue isn't spare if going without it needs more skill than the solver ha
 }
 
 test "the boxes are only spare if all six can go, and the grade is the one without them all" {
-  plenty = Puzzle(clues: boxes + givens(".52346 4.3251 51.432 234.15 3251.4 64152."))
+  plenty = Puzzle(clues: spare_boxes)
   expect spare_items(plenty, :fiendish).filter(it => it.item.kind() is :region)
     == [Spare { item: :six_regions(boxes), grade: :naked_single }]
 
@@ -42,8 +39,8 @@ test "the boxes are only spare if all six can go, and the grade is the one witho
 }
 
 test "nothing is spare in a puzzle that's undecided or contradictory" {
-  expect spare_items(Puzzle(clues: givens(two_ways)), :fiendish).is_empty()
-  wrong = givens(two_ways) + [given(1, "A1"), chain("A2 A1")]
+  expect spare_items(Puzzle(clues: two_ways), :fiendish).is_empty()
+  wrong = two_ways + [given(1, "A1"), chain("A2 A1")]
   expect spare_items(Puzzle(clues: wrong), :fiendish).is_empty()
 }
 

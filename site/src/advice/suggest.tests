@@ -1,21 +1,20 @@
 import /site/src/rules/notation { givens }
 import /site/src/rules/puzzle { boxes }
+import /site/src/samples { boxed_two_ways, full_grid }
 import ./search { find_answers }
 
-const full = "123456 456123 231564 564231 312645 645312"
-
 test "with four cells left, each suggestion decides all four" {
-  nearly = Puzzle(clues: boxes + givens(".23.56 .56.23 231564 564231 312645 645312"))
-  suggestions = find_suggestions(nearly, :fiendish, notation.answer(full), 1)
+  suggestions = find_suggestions(boxed_two_ways, :fiendish, notation.answer(full_grid), 1)
   expect suggestions.map(it => it.clue.kind().name).sorted() == ["cage", "chain", "given"]
   expect suggestions.all(it => it.cells_gained == 4 and it.marks_cleared == 4)
   for suggestion in suggestions {
-    expect suggestion.grade == solve(nearly.clues + [suggestion.clue]).grade()
+    expect suggestion.grade == solve(boxed_two_ways.clues + [suggestion.clue]).grade()
   }
 }
 
 test "a finished puzzle gets no suggestions" {
-  expect find_suggestions(Puzzle(clues: givens(full)), :gentle, notation.answer(full), 1).is_empty()
+  expect find_suggestions(Puzzle(clues: givens(full_grid)), :gentle, notation.answer(full_grid), 1)
+    .is_empty()
 }
 
 test "taking the first suggestion again and again finishes a puzzle, at any skill" {

@@ -1,6 +1,6 @@
-import /site/src/driving { impossible_jigsaw, two_rows_of_cages }
 import /site/src/rules/notation { chain, given, givens, region }
 import /site/src/rules/puzzle { boxes }
+import /site/src/samples { boxed_two_ways, impossible_jigsaw, two_rows_of_cages }
 import ./style { any_style, only }
 
 pub fn wish_for(
@@ -18,43 +18,42 @@ pub fn with_pins(puzzle: Puzzle, pins: [Clue]) -> Puzzle {
   pinned
 }
 
-// A1, D1, A2 and D2 can swap their 1s and 4s, so it takes one more clue to finish this.
-pub const nearly = Puzzle("Hi", boxes + givens(".23.56 .56.23 231564 564231 312645 645312"))
-const done = nearly.plus(given(1, "A1"))
+const done = boxed_two_ways.plus(given(1, "A1"))
 
 test "a finished puzzle is offered with its grade, and with what it adds and removes" {
   found = done.minus(given(2, "F6"))
-  offer = wish_for(:gentle, nearly, may_remove: true).offer(found) else panic("it's refused")
+  offer =
+    wish_for(:gentle, boxed_two_ways, may_remove: true).offer(found) else panic("it's refused")
   expect offer.grade == :naked_single
   expect offer.added() == [given(1, "A1")] and offer.removed() == [given(2, "F6")]
 }
 
 test "a puzzle that's unfinished, too easy, retitled or newly pinned isn't offered" {
-  expect wish_for(:gentle, nearly).offer(done) is not none
-  expect wish_for(:steady, nearly).offer(done) is none
-  for found in [nearly, done.titled(""), done.with_pin(given(1, "A1"), true)] {
-    expect wish_for(:gentle, nearly).offer(found) is none
+  expect wish_for(:gentle, boxed_two_ways).offer(done) is not none
+  expect wish_for(:steady, boxed_two_ways).offer(done) is none
+  for found in [boxed_two_ways, done.titled(""), done.with_pin(given(1, "A1"), true)] {
+    expect wish_for(:gentle, boxed_two_ways).offer(found) is none
   }
 }
 
 test "a clue is only removed with leave, and never if it's pinned or a region" {
   last = given(2, "F6")
-  expect wish_for(:gentle, nearly).offer(done.minus(last)) is none
-  expect wish_for(:gentle, nearly, may_remove: true).offer(done.minus(boxes[0])) is none
-  pinned = nearly.with_pin(last, true)
+  expect wish_for(:gentle, boxed_two_ways).offer(done.minus(last)) is none
+  expect wish_for(:gentle, boxed_two_ways, may_remove: true).offer(done.minus(boxes[0])) is none
+  pinned = boxed_two_ways.with_pin(last, true)
   expect wish_for(:gentle, pinned, may_remove: true).offer(done.minus(last)) is none
 }
 
 test "an added clue can't be unticked, spare, a diagonal chain or a region" {
-  asked = wish_for(:gentle, nearly)
-  expect asked.offer(nearly.plus(chain("A1 A2"))) is not none
-  expect wish_for(:gentle, nearly, style: only([:cage, :chain])).offer(done) is none
+  asked = wish_for(:gentle, boxed_two_ways)
+  expect asked.offer(boxed_two_ways.plus(chain("A1 A2"))) is not none
+  expect wish_for(:gentle, boxed_two_ways, style: only([:cage, :chain])).offer(done) is none
   expect asked.offer(done.plus(given(4, "D1"))) is none
 
-  diagonal = nearly.plus(chain("D2 C1"))
+  diagonal = boxed_two_ways.plus(chain("D2 C1"))
   expect finishes(diagonal, :gentle) and asked.offer(diagonal) is none
 
-  unboxed = Puzzle(clues: nearly.clues[6..])
+  unboxed = Puzzle(clues: boxed_two_ways.clues[6..])
   framed = unboxed.plus(region("A2 A3 B3 C3"))
   expect finishes(framed, :gentle) and wish_for(:gentle, unboxed).offer(framed) is none
 }
@@ -87,6 +86,6 @@ test "so are clues that must stay and fit no grid, whether or not the solver can
 
 test "with only regions ticked, there's nothing to search for unless a clue may be removed" {
   regions = only([:region])
-  expect wish_for(:gentle, nearly, style: regions).obstacle(1) == :nothing_may_change
+  expect wish_for(:gentle, boxed_two_ways, style: regions).obstacle(1) == :nothing_may_change
   expect wish_for(:gentle, done, style: regions, may_remove: true).obstacle(1) is none
 }

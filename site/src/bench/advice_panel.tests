@@ -1,14 +1,13 @@
 import test_tabs { css, open_tab, wait }
-import /site/src/driving {
-  cell, cells_with, drawn, items_on, five_of_them, open_bench, pins_on, verdict_on,
-}
-import /site/src/rules/notation { cage, chain, given, givens, jigsaw }
+import /site/src/driving { cell, cells_with, drawn, items_on, open_bench, pins_on, verdict_on }
+import /site/src/rules/notation { chain, given, givens }
 import /site/src/rules/puzzle { boxes }
+import /site/src/samples {
+  crooked, five_of_them, misleading_cages, one_way, spare_boxes, two_rows_of_cages, two_ways,
+}
 import ./examples
 
 with test_tabs
-
-const two_ways = ".23.56 .56.23 231564 564231 312645 645312"
 
 test "a suggestion decides as many cells as it says" {
   set_time_limit(120s)
@@ -24,7 +23,7 @@ test "a suggestion decides as many cells as it says" {
 }
 
 test "a suggestion shows on the grid first, and gives the grade that it promised" {
-  tab = open_bench(givens(two_ways))
+  tab = open_bench(two_ways)
   wait(1s)
   suggestion = ".suggestion[data-kind=cage]"
   expect tab.texts(css("{suggestion} :is(small, .badge)")) == ["Finishes the puzzle", "Gentle"]
@@ -36,7 +35,7 @@ test "a suggestion shows on the grid first, and gives the grade that it promised
 
 test "a suggestion that's withdrawn from under the pointer leaves the grid too" {
   set_time_limit(120s)
-  tab = open_bench(givens(two_ways))
+  tab = open_bench(two_ways)
   wait(1s)
   tab.hover(css(".suggestion[data-kind=cage]"))
   expect tab.count(css(".pointed")) == 1
@@ -54,8 +53,7 @@ test "other ideas are different ones" {
 }
 
 test "a contradiction that the solver can't see stays undecided, with a warning and no suggestions" {
-  cages = [cage(7, "A1 A2"), cage(7, "B1 B2"), cage(15, "C1 C2 D1 D2"), cage(14, "E1 E2 F1 F2")]
-  tab = open_bench(boxes + cages)
+  tab = open_bench(two_rows_of_cages(14))
   wait(1s)
   expect verdict_on(tab) == "Undecided" and tab.count(css(".suggestion")) == 0
   expect tab.has_text(css(".advice"), "no grid fits these clues")
@@ -69,21 +67,21 @@ test "a search that gives up says so, and a puzzle with two answers says that" {
   expect tab.texts(css(".advice p"))
     == ["Trial and error gave up on these clues, which may contradict each other."]
 
-  _ = open_bench(givens(two_ways))
+  _ = open_bench(two_ways)
   wait(1s)
   expect tab.texts(css(".advice p")) == ["So far there's more than one answer."]
 }
 
 test "a jigsaw that has answers is undecided, and gets suggestions" {
   set_time_limit(120s)
-  tab = open_bench(jigsaw("aaaabb aacbbb ccccbd ecdddd eeeffd eeffff"))
+  tab = open_bench(crooked)
   wait(1s)
   expect verdict_on(tab) == "Undecided" and tab.count(css(".suggestion")) > 0
   expect tab.texts(css(".advice p")) == ["So far there's more than one answer."]
 }
 
 test "when one of two spare clues goes, the other is never again called spare" {
-  tab = open_bench(givens(two_ways) + [given(1, "A1"), chain("A1 A2")])
+  tab = open_bench(two_ways + [given(1, "A1"), chain("A1 A2")])
   wait(1s)
   spare_chain = css("li.spare", showing: "A1 to A2")
   expect tab.is_visible(spare_chain) and tab.count(css("li.spare")) == 34
@@ -99,7 +97,7 @@ test "when one of two spare clues goes, the other is never again called spare" {
 
 test "trimming removes as many clues as it says, and leaves a finished puzzle with none spare" {
   set_time_limit(120s)
-  tab = open_bench(givens(two_ways) + [chain("A1 A2")])
+  tab = open_bench(one_way)
   wait(1s)
   promised = tab.texts(css(".advice button"))[0].words().list()[1].to_int() else panic("no count")
   tab.click(css(".advice button"))
@@ -148,8 +146,7 @@ test "a clue that a lower skill needs is never called spare once that skill is c
 
 test "an ordinary puzzle of cages gets suggestions, however often other ideas are asked for" {
   set_time_limit(5m)
-  cages = [cage(12, "A4 B4 A5"), cage(16, "C2 D2 E2 F2"), cage(5, "C5 D5"), cage(11, "B5 A6 B6")]
-  tab = open_bench(boxes + cages)
+  tab = open_bench(misleading_cages)
   for presses in 0..=20 {
     if presses > 0 { tab.click("Other ideas") }
     wait(1s)
@@ -184,7 +181,7 @@ test "Trim works round a pinned clue, which is still marked spare" {
 
 test "boxes that can all go are marked spare and counted once, and Trim keeps them" {
   set_time_limit(120s)
-  tab = open_bench(boxes + givens(".52346 4.3251 51.432 234.15 3251.4 64152."))
+  tab = open_bench(spare_boxes)
   wait(1s)
   expect verdict_on(tab) == "Solved" and tab.is_visible("36 clues")
   expect tab.count(css("li.spare")) == 31 and items_on(tab).size == 31

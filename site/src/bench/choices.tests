@@ -1,12 +1,13 @@
 import test_tabs { css, wait }
 import /site/src/driving { cell, drag_through, open_bench }
 import /site/src/rules/notation { cage, given, givens }
+import /site/src/samples { two_ways }
 
 with test_tabs
 
 test "each digit says whether it would finish the puzzle or contradict it" {
   set_time_limit(120s)
-  tab = open_bench(givens(".23.56 .56.23 231564 564231 312645 645312"))
+  tab = open_bench(two_ways)
   tab.click(cell("A1"))
   wait(1s)
   digits = ["1", "2", "3", "4", "5", "6"]

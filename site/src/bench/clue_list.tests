@@ -1,11 +1,12 @@
 import test_tabs { BrowserTab, css, open_tab, wait }
 import /site/src/driving {
-  birthday, cell, click_cells, drag_through, drawn, items_on, link_on, open_bench, pins_on,
-  points_of, verdict_on,
+  cell, click_cells, drag_through, drawn, items_on, link_on, open_bench, pins_on, points_of,
+  verdict_on,
 }
 import /site/src/rules/link
 import /site/src/rules/notation { cage, chain, given, region }
 import /site/src/rules/puzzle { Puzzle, boxes }
+import /site/src/samples { birthday }
 
 with test_tabs
 

@@ -1,12 +1,9 @@
 import test_tabs { BrowserTab, becomes_true, css, open_tab, wait }
-import /site/src/advice/wish { nearly }
-import /site/src/driving {
-  birthday, cell, crooked, drawn, impossible_jigsaw, link_on, open_bench, pins_on, press_keys,
-  two_rows_of_cages, verdict_on,
-}
+import /site/src/driving { cell, drawn, link_on, open_bench, pins_on, press_keys, verdict_on }
 import /site/src/rules/link
 import /site/src/rules/notation { cage, chain, given }
 import /site/src/rules/puzzle { Puzzle, boxes }
+import /site/src/samples { birthday, boxed_two_ways, crooked, impossible_jigsaw, two_rows_of_cages }
 
 with test_tabs
 
@@ -311,7 +308,7 @@ test "no offer comes twice, and the usual advice goes on while the search looks 
   set_time_limit(10m)
 
   // Any of four cells can be given either of two digits.
-  tab = open_bench(nearly.clues)
+  tab = open_bench(boxed_two_ways.clues)
   tick_only(tab, "Digits")
   tab.type(level_menu, "Gentle")
   var seen = Set<Text?>()

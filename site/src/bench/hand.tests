@@ -1,7 +1,5 @@
 import test_tabs { css, open_tab }
-import /site/src/driving {
-  cell, cells_with, click_cells, drag_through, drawn, hold_through, points_of, swipe_up,
-}
+import /site/src/driving { cell, cells_with, click_cells, drag_through, drawn, points_of, swipe_up }
 
 with test_tabs
 

@@ -1,10 +1,10 @@
 import test_tabs { css, open_tab, wait }
 import /site/src/driving {
-  cells_with, drawn, five_of_them, link_on, open_bench, points_of, press_keys, two_rows_of_cages,
-  verdict_on,
+  cells_with, drawn, link_on, open_bench, points_of, press_keys, verdict_on,
 }
 import /site/src/rules/notation { cage, chain, given, givens, jigsaw, region }
 import /site/src/rules/puzzle
+import /site/src/samples { five_of_them, full_grid, two_rows_of_cages }
 
 with test_tabs
 
@@ -141,7 +141,7 @@ test "the bench and Share both say that an impossible jigsaw can't be solved" {
 
 test "a full grid with a blank title has no grade, and is given a name wherever it needs one" {
   set_time_limit(120s)
-  tab = open_bench(givens("123456 456123 231564 564231 312645 645312"))
+  tab = open_bench(givens(full_grid))
   expect tab.texts(css(".verdict :is(h2, .badge, p)")) == [
     "Solved",
     "It has exactly one answer. But every cell is given, so there's nothing to solve.",

@@ -1,6 +1,7 @@
 import test_tabs { css, open_tab }
 import /site/src/driving { cell, cells_with, drawn, open_bench }
 import /site/src/rules/notation { cage, givens }
+import /site/src/samples { two_waves, two_ways_less_f6 }
 
 with test_tabs
 
@@ -12,7 +13,7 @@ test "the bench begins empty, with every cell undecided" {
 }
 
 test "cells are colored by the wave that they fall in, and givens aren't colored" {
-  tab = open_bench(givens("..3456 456123 .31564 564231 312645 64531."))
+  tab = open_bench(two_waves)
   expect cells_with(tab, "heat") == "A1 B1 A3 F6" and drawn(tab, ".found") == ["1", "2", "2", "2"]
   expect tab.attribute(css("#grid .heat[data-cell=B1]"), "style") == "--lateness: 0;"
   expect tab.attribute(css("#grid .heat[data-cell=A1]"), "style") == "--lateness: 20;"
@@ -22,7 +23,7 @@ test "cells are colored by the wave that they fall in, and givens aren't colored
 
 test "a stalled solve is undecided and has no grade, until one more clue settles it" {
   set_time_limit(120s)
-  tab = open_bench(givens(".23.56 .56.23 231564 564231 312645 64531."))
+  tab = open_bench(two_ways_less_f6)
   expect tab.texts(css(".verdict :is(h2, span, strong)")) == ["Undecided", "32 of 36 cells"]
   expect cells_with(tab, "undecided") == "A1 D1 A2 D2"
   expect drawn(tab, ".marks[data-cell=D2] text") == ["1", "4"]

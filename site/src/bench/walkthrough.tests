@@ -5,13 +5,12 @@ import /site/src/rules/grid
 import /site/src/rules/link
 import /site/src/rules/notation { cage, given, givens }
 import /site/src/rules/puzzle { Puzzle, boxes }
+import /site/src/samples { two_waves }
 
 with test_tabs
 
-const two_waves = "..3456 456123 .31564 564231 312645 64531."
-
 test "each step is told, and shown on the grid as it stood then" {
-  tab = open_bench(givens(two_waves))
+  tab = open_bench(two_waves)
   tab.click("Explain")
   expect tab.is_disabled("Previous step") and cells_with(tab, "found") == ""
   tab.click("Next step")
@@ -25,7 +24,7 @@ test "each step is told, and shown on the grid as it stood then" {
 
 test "a cell or a wave leads to its step, and changes no clue" {
   set_time_limit(120s)
-  tab = open_bench(givens(two_waves))
+  tab = open_bench(two_waves)
   tab.click("Wave 2: 1 cell, by Naked single")
   expect tab.is_visible("So A1 is 1.")
   tab.click(cell("F6"))

@@ -1,24 +1,21 @@
 import random
-import test_tabs { BrowserTab, css, open_tab, wait }
+import test_tabs { css, open_tab, wait }
 import /site/src/bench/examples
 import /site/src/driving {
-  cell, cells_with, description_of, drawn, five_of_them, impossible_jigsaw, open_bench, points_of,
-  press_keys, two_rows_of_cages, verdict_on,
+  cell, cells_with, description_of, drawn, open_bench, points_of, press_keys, verdict_on,
 }
 import /site/src/rules/clue { Clue }
-import /site/src/rules/notation { cage, chain, givens }
+import /site/src/rules/notation { cage, givens }
 import /site/src/rules/puzzle { boxes }
+import /site/src/samples { five_of_them, impossible_jigsaw, one_way, two_rows_of_cages }
 import /site/src/solver/trials { random_answer, random_clue }
 
 with test_tabs
 
-// The answer has 1 at A1 and D2, and 4 at D1 and A2. Only the chain stops those from swapping.
-const nearly_done = givens(".23.56 .56.23 231564 564231 312645 645312") + [chain("A1 A2")]
-
 fn address_of(clues: [Clue]) -> Text { "/#play={link.encode(Puzzle("For Ada", clues))}" }
 
 test "a link shows the title, the grade and just the rules that apply, and hides the answer" {
-  tab = open_tab(address_of(nearly_done))
+  tab = open_tab(address_of(one_way))
   expect tab.texts(css(".heading > *")) == ["For Ada", "Gentle Hardest technique: Chain squeeze"]
   expect tab.texts(css(".rules li")).map(rule => rule.first_bytes(11))
     == ["Fill every ", "The black d", "Digits rise"]
@@ -38,7 +35,7 @@ test "an address that has already been sent draws the clues that it was made fro
 }
 
 test "a full grid wins only when it obeys the chain too" {
-  tab = open_tab(address_of(nearly_done))
+  tab = open_tab(address_of(one_way))
   tab.focus(css("#grid"))
   press_keys(tab, "4 down 1 right 3 right right 4 up 1")
   expect drawn(tab, ".written") == ["4", "1", "1", "4"] and cells_with(tab, "conflict") == "A1 A2"
@@ -52,7 +49,7 @@ test "a full grid wins only when it obeys the chain too" {
 
 test "digits and notes can be undone, and are kept for each puzzle" {
   set_time_limit(120s)
-  tab = open_tab(address_of(nearly_done))
+  tab = open_tab(address_of(one_way))
   tab.press("1")
   tab.click(cell("D1"))
   for button in ["Notes", "4", "2", "Erase", "Undo"] { tab.click(button) }
@@ -73,7 +70,7 @@ test "the arrows work before the grid is clicked, and after the keypad is" {
 }
 
 test "hints point out a mistake, and then lead a step at a time to a digit" {
-  tab = open_tab(address_of(nearly_done))
+  tab = open_tab(address_of(one_way))
   for button in ["4", "Hint"] { tab.click(button) }
   expect tab.texts(css(".hint p")) == ["Look again at A1, which can't be right."]
   for button in ["Erase", "Hint"] { tab.click(button) }
@@ -103,7 +100,7 @@ test "a friend is warned about an undecided or contradictory puzzle" {
 
 test "playing leaves the bench alone, and editing the puzzle there can be undone" {
   tab = open_bench(givens("12"))
-  tab.visit(address_of(nearly_done))
+  tab.visit(address_of(one_way))
   tab.click("The Puzzle Setter's Bench")
   expect tab.is_visible("2 clues")
   tab.back()
@@ -114,7 +111,7 @@ test "playing leaves the bench alone, and editing the puzzle there can be undone
 }
 
 test "a damaged link says so" {
-  tab = open_tab(address_of(nearly_done).first_bytes(60))
+  tab = open_tab(address_of(one_way).first_bytes(60))
   expect tab.is_visible("This link's puzzle can't be read")
   tab.click("Go to the bench")
   expect tab.is_visible("0 of 36 cells")
@@ -203,7 +200,7 @@ test "a friend hears that there is or may be no answer just when the setter does
     impossible_jigsaw + [cage(7, "A1 B1")],
     five_of_them,
     two_rows_of_cages(12),
-    nearly_done,
+    one_way,
   ]
   var seen = Set<(Bool, Bool, Bool)>()
   for clues in by_hand + List.filled_by(10, it => mismatched_clues(40 + it)) {
@@ -305,7 +302,7 @@ type Doing = type_digit | undo | redo | wander | reload | other_types | other_di
 test "wherever a friend goes, Undo and redo have just their own moves since another tab's last" {
   set_time_limit(5m)
   var rng = random.new(each(0..6))
-  addresses = ["One", "Two"].map(it => "/#play={link.encode(Puzzle(it, nearly_done))}") + ["/#"]
+  addresses = ["One", "Two"].map(it => "/#play={link.encode(Puzzle(it, one_way))}") + ["/#"]
   (own, other) = (open_tab(addresses[0]), open_tab("/"))
   var games = [Recalled {}, Recalled {}], place = 0
   often: List<Doing> = [:type_digit, :type_digit, :undo, :wander, :wander, :wander]
@@ -357,7 +354,7 @@ test "wherever a friend goes, Undo and redo have just their own moves since anot
 
 test "a change that this tab never heard of ends Undo too, once the friend is back at the game" {
   set_time_limit(120s)
-  tab = open_tab(address_of(nearly_done))
+  tab = open_tab(address_of(one_way))
   tab.press("1")
   [key] = tab.stored_keys(:local) else panic("just the game is saved")
   theirs = tab.stored(:local, key)

@@ -1,22 +1,21 @@
+import /site/src/samples { full_grid }
 import ./notation { answer, cage, chain, entries, given, region }
 
-const rows = "123456 456123 231564 564231 312645 645312"
-
 test "an answer has to obey the rows, the columns and each clue" {
-  expect solves(answer(rows), [])
+  expect solves(answer(full_grid), [])
   expect not solves(answer("213456 456123 231564 564231 312645 645312"), [])
   expect not solves(answer("423456 156123 231564 564231 312645 645312"), [])
 
   kept = [given(5, "B2"), region("A1 B1 A2"), cage(8, "A1 B1 B2"), chain("A1 B2 C2")]
-  expect solves(answer(rows), kept)
+  expect solves(answer(full_grid), kept)
 
   broken = each(given(4, "B2"), region("B1 B2 A2 A3"), cage(9, "A1 B1 B2"), chain("C2 B2 A1"))
-  expect not solves(answer(rows), [broken])
-  expect broken.is_broken_by(entries(rows))
+  expect not solves(answer(full_grid), [broken])
+  expect broken.is_broken_by(entries(full_grid))
 }
 
 test "a cage can't repeat a digit, even to make its total" {
-  expect not cage(13, "B1 B2 A2 A3").holds_in(answer(rows))
+  expect not cage(13, "B1 B2 A2 A3").holds_in(answer(full_grid))
 }
 
 test "blanks break nothing, but the digits around them can" {

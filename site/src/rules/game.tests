@@ -1,3 +1,4 @@
+import /site/src/samples { full_grid }
 import ./notation { at, cage, cells, chain, given }
 
 test "a given can't be written over or rubbed out" (moves: List<Move>) {
@@ -26,7 +27,7 @@ test "only the digits that break a rule are in conflict" {
 }
 
 test "a game is won by a full grid that obeys every clue" {
-  full = notation.entries("123456 456123 231564 564231 312645 645312")
+  full = notation.entries(full_grid)
   expect is_won(full, [cage(3, "A1 B1")]) and not is_won(full, [cage(4, "A1 B1")])
   expect not is_won(notation.entries("123456 456123 231564 564231 312645 64531."), [])
 }

@@ -1,10 +1,9 @@
 import random
-import /site/src/rules/notation { answer, at, cage, cells, chain, givens, region }
+import /site/src/rules/notation { answer, cage, cells, chain, givens, region }
 import /site/src/rules/puzzle { boxes }
+import /site/src/samples { full_grid, two_waves, two_ways_less_f6 }
 import ./textbook { Position }
 import ./trials { Frame, random_answer, random_clue, random_jigsaw, random_puzzle, random_start }
-
-const full = "123456 456123 231564 564231 312645 645312"
 
 fn clash_reason(clues: [Clue]) -> Text? {
   if solve(clues).outcome is :broken(found) { found.reason } else { none }
@@ -16,20 +15,20 @@ test "an empty grid is undecided, and has no grade" {
 }
 
 test "a puzzle with two answers is undecided in just the cells where they differ" {
-  stalled = solve(givens(".23.56 .56.23 231564 564231 312645 64531."))
+  stalled = solve(two_ways_less_f6)
   expect stalled.outcome is :undecided and stalled.grade() is none
   expect stalled.board.open_among(grid.all_cells) == cells("A1 D1 A2 D2")
 }
 
 test "cells fall in waves, each of which needs the one before" {
-  finished = solve(givens("..3456 456123 .31564 564231 312645 64531."))
-  expect finished.outcome == :solved(answer(full)) and finished.grade() == :naked_single
+  finished = solve(two_waves)
+  expect finished.outcome == :solved(answer(full_grid)) and finished.grade() == :naked_single
   expect cells("B1 A3 F6 A1 C1").map(cell => finished.wave_of(cell)) == [1, 1, 1, 2, none]
   expect finished.wave_count() == 2
 }
 
 test "a full grid is solved without any technique" {
-  finished = solve(givens(full))
+  finished = solve(givens(full_grid))
   expect finished.is_solved() and finished.grade() is none
 }
 
