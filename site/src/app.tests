@@ -1,6 +1,6 @@
 import test_tabs { becomes_true, css, open_tab, wait }
-import ./bench/examples
-import ./driving { cell, link_on, open_bench, verdict_on }
+import ./bench/examples { crooked_house, warm_spell }
+import ./driving { address_of, cell, link_on, open_bench, verdict_on }
 import ./rules/clue { Clue }
 import ./rules/notation { cage, chain, given }
 import ./samples { crooked, five_of_them, impossible_jigsaw }
@@ -19,13 +19,13 @@ test "both screens fit a small phone, even with a long title" with test_tabs {
   tab.resize(340, 700)
   tab.click("Open Crooked House")
   expect not tab.overflows_horizontally(css("html"))
-  tab.visit("/#play={link.encode(examples.all[2].titled("W".repeat(60)))}")
+  tab.visit(address_of(crooked_house.titled("W".repeat(60))))
   expect tab.is_visible("Hint") and not tab.overflows_horizontally(css("html"))
 }
 
 test "clicking at random breaks neither screen" with test_tabs {
   set_time_limit(5m)
-  tab = open_tab(each("/", "/#play={link.encode(examples.all[0])}"))
+  tab = open_tab(each("/", address_of(warm_spell)))
   tab.run_random_steps(40)
   expect tab.count(css("#grid")) == 1
 }

@@ -4,6 +4,7 @@ import test_tabs { BrowserTab, css, open_tab }
 import ./drawing/geometry { center }
 import ./rules/clue { Clue }
 import ./rules/grid { all_cells, cell_name }
+import ./rules/link
 import ./rules/notation
 import ./rules/puzzle { Puzzle }
 
@@ -56,6 +57,13 @@ pub fn pins_on(tab: BrowserTab) -> List<Text> {
   tab.texts(css(".clue-list .pin[aria-pressed=true] + span"))
 }
 
+const before_the_code = "#play="
+
+// The address at which a friend plays this puzzle.
+pub fn address_of(puzzle: Puzzle) -> Text { "/{before_the_code}{link.encode(puzzle)}" }
+
+pub fn puzzle_at(address: Str) -> Puzzle? { link.decode(try address.cut_text(before_the_code).1) }
+
 // Share's link, without the site's name.
 pub fn link_on(tab: BrowserTab) -> Text {
   tab.click("Share")
@@ -69,6 +77,9 @@ pub fn open_bench(clues: [Clue]) -> BrowserTab {
   tab.store(:local, "bench", `{"puzzle":` + json.encode(Puzzle(clues: clues)) + "}")
   tab
 }
+
+// A friend's tab, on the link to a puzzle of these clues.
+pub fn open_game(clues: [Clue]) -> BrowserTab { open_tab(address_of(Puzzle("For Ada", clues))) }
 
 // Swipes up the grid from C5, which scrolls the page if the window is short.
 pub fn swipe_up(tab: BrowserTab) {

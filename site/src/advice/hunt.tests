@@ -1,4 +1,4 @@
-import /site/src/bench/examples
+import /site/src/bench/examples { warm_spell }
 import /site/src/rules/clue { Kind }
 import /site/src/rules/notation { cage, chain, given }
 import /site/src/rules/puzzle { boxes }
@@ -75,7 +75,7 @@ test "a birthday in the corner gets a tricky finish with only cages" {
 
 test "a solved puzzle can be made harder round its pins" {
   set_time_limit(5m)
-  pinned = with_pins(examples.all[0], [given(1, "A1"), chain("A4 B4 C4 C3")])
+  pinned = with_pins(warm_spell, [given(1, "A1"), chain("A4 B4 C4 C3")])
   expect granted(wish_for(:tricky, pinned, may_remove: true), each(0..10)).removed() != []
 }
 
@@ -99,7 +99,7 @@ test "leave to remove clues isn't used when they can all stay" {
 
 test "the puzzle on the bench is never offered back, even if it's at the right level" {
   set_time_limit(120s)
-  expect granted(wish_for(:gentle, examples.all[0], may_remove: true), each(0..5)).removed() != []
+  expect granted(wish_for(:gentle, warm_spell, may_remove: true), each(0..5)).removed() != []
 }
 
 test "no gentle puzzle has only cages, and no other level is offered in its place" {

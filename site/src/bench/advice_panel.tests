@@ -5,7 +5,7 @@ import /site/src/rules/puzzle { boxes }
 import /site/src/samples {
   crooked, five_of_them, misleading_cages, one_way, spare_boxes, two_rows_of_cages, two_ways,
 }
-import ./examples
+import ./examples { small_change, warm_spell }
 
 with test_tabs
 
@@ -132,7 +132,7 @@ test "a clue that a lower skill needs is never called spare once that skill is c
   set_time_limit(120s)
 
   // This example is tricky, and the 3 makes it steady.
-  tab = open_bench(examples.all[1].clues + [given(3, "A1")])
+  tab = open_bench(small_change.clues + [given(3, "A1")])
   wait(1s)
   spare_three = css("li.spare", showing: "3 at A1")
   expect tab.is_visible(spare_three) and tab.is_visible("Trim 1 clue")
@@ -195,7 +195,7 @@ test "boxes that can all go are marked spare and counted once, and Trim keeps th
 
 test "boxes that can only go one at a time aren't spare, until they're listed one by one" {
   set_time_limit(120s)
-  tab = open_bench(examples.all[0].clues)
+  tab = open_bench(warm_spell.clues)
   wait(1s)
   expect tab.count(css("li.spare")) == 0
   expect tab.texts(css(".advice :is(p, small)"))

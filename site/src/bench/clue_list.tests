@@ -1,12 +1,12 @@
 import test_tabs { BrowserTab, css, open_tab, wait }
 import /site/src/driving {
-  cell, click_cells, drag_through, drawn, items_on, link_on, open_bench, pins_on, points_of,
-  verdict_on,
+  address_of, cell, click_cells, drag_through, drawn, items_on, link_on, open_bench, pins_on,
+  points_of, verdict_on,
 }
-import /site/src/rules/link
 import /site/src/rules/notation { cage, chain, given, region }
 import /site/src/rules/puzzle { Puzzle, boxes }
 import /site/src/samples { birthday }
+import ./examples { small_change }
 
 with test_tabs
 
@@ -36,7 +36,7 @@ test "an example opens, and clearing it can be undone" {
 
 test "the pointer and the keyboard can both find what a spare clue does to the grade" {
   set_time_limit(120s)
-  tab = open_bench(examples.all[1].clues + [given(3, "A1")])
+  tab = open_bench(small_change.clues + [given(3, "A1")])
   wait(1s)
   if each("pointer", "keyboard") == "pointer" {
     tab.hover("Remove the 3 at A1")
@@ -172,7 +172,7 @@ test "the regions of an example or a link are one item, and the New menu counts 
   tab = open_tab("/")
   tab.click("Open Crooked House")
   expect heading_on(tab) == "11 clues" and items_on(tab)[0] == "Jigsaw"
-  tab.visit("/#play={link.encode(Puzzle("From Bo", boxes))}")
+  tab.visit(address_of(Puzzle("From Bo", boxes)))
   tab.click("Edit on the bench (shows the answer)")
   expect items_on(tab) == ["Sudoku boxes"]
   for button in ["New", "Empty grid", "New"] { tab.click(button) }

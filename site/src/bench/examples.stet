@@ -7,7 +7,7 @@ import /site/src/rules/puzzle { Puzzle, boxes }
 import /site/src/solver/solver { solve }
 import ./hand
 
-const warm_spell = Puzzle(
+pub const warm_spell = Puzzle(
   "Warm Spell",
   boxes + [
     chain("A4 B4 C4 C3"), chain("F2 F3 E3 E2"), chain("D2 D1 E1"), chain("F6 F5 E5"),
@@ -15,7 +15,7 @@ const warm_spell = Puzzle(
   ],
 )
 
-const small_change = Puzzle(
+pub const small_change = Puzzle(
   "Small Change",
   boxes + [
     cage(8, "E5 F5"), cage(16, "E1 F1 F2 F3"), cage(13, "D2 D3 E3 E4"), cage(13, "B2 B3 C3"),
@@ -23,7 +23,7 @@ const small_change = Puzzle(
   ],
 )
 
-const crooked_house = Puzzle(
+pub const crooked_house = Puzzle(
   "Crooked House",
   jigsaw("aaaabb acabbb cccddb eccddd eeefdf eeffff") + [
     cage(11, "E4 F4"), cage(4, "A4 B4"), cage(12, "C4 B5 C5"), cage(11, "F1 F2 F3"),

@@ -1,6 +1,7 @@
 import test_tabs { BrowserTab, becomes_true, css, open_tab, wait }
-import /site/src/driving { cell, drawn, link_on, open_bench, pins_on, press_keys, verdict_on }
-import /site/src/rules/link
+import /site/src/driving {
+  cell, drawn, link_on, open_bench, pins_on, press_keys, puzzle_at, verdict_on,
+}
 import /site/src/rules/notation { cage, chain, given }
 import /site/src/rules/puzzle { Puzzle, boxes }
 import /site/src/samples { birthday, boxed_two_ways, crooked, impossible_jigsaw, two_rows_of_cages }
@@ -62,9 +63,7 @@ fn is_quiet(tab: BrowserTab) -> Bool {
 
 fn offer_on(tab: BrowserTab) -> Text? { tab.attribute(css(".finish .picture"), "aria-label") }
 
-fn puzzle_on(tab: BrowserTab) -> Puzzle {
-  link.decode(link_on(tab).replace("/#play=", "")) else panic("it's not a puzzle")
-}
+fn puzzle_on(tab: BrowserTab) -> Puzzle { puzzle_at(link_on(tab)) else panic("it's not a puzzle") }
 
 // Presses the button, and waits for whatever comes of it.
 fn search(tab: BrowserTab, button: Str = finish) {

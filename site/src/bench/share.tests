@@ -1,6 +1,6 @@
 import test_tabs { css, open_tab, wait }
 import /site/src/driving {
-  cells_with, drawn, link_on, open_bench, points_of, press_keys, verdict_on,
+  cells_with, drawn, link_on, open_bench, points_of, press_keys, puzzle_at, verdict_on,
 }
 import /site/src/rules/notation { cage, chain, given, givens, jigsaw, region }
 import /site/src/rules/puzzle
@@ -71,9 +71,8 @@ test "whatever follows typing a title, every tab and every link has it" {
 
   for tab in [typist, other] {
     if tab.count(css(".share")) == 0 { tab.click("Share") }
-    code = tab.value("Link").cut_text("#play=").1 else panic("it should have a code")
     expect tab.value("Title") == "For Ada"
-    expect link.decode(code) == puzzle.Puzzle("For Ada", [given(1, "A1")])
+    expect puzzle_at(tab.value("Link")) == puzzle.Puzzle("For Ada", [given(1, "A1")])
   }
 }
 

@@ -1,8 +1,7 @@
 import test_tabs { BrowserTab, css, open_tab }
-import /site/src/driving { cell, cells_with, drawn, open_bench, press_keys }
+import /site/src/driving { address_of, cell, cells_with, drawn, open_bench, press_keys }
 import /site/src/rules/clue { Clue }
 import /site/src/rules/grid
-import /site/src/rules/link
 import /site/src/rules/notation { cage, given, givens }
 import /site/src/rules/puzzle { Puzzle, boxes }
 import /site/src/samples { two_waves }
@@ -94,7 +93,7 @@ test "the rule of 21 names nothing more when its sum uses no digit from outside"
 
 test "a hint tells the rule of 21 in the same way, when the friend wrote the digit" {
   set_time_limit(120s)
-  tab = open_tab("/#play={link.encode(Puzzle(clues: boxes + overhanging))}")
+  tab = open_tab(address_of(Puzzle(clues: boxes + overhanging)))
   press_keys(tab, "down right right right 5 right 2")
   for _ in 0..3 { tab.click("Hint") }
   expect tab.texts(css(".hint p")) == [overhang_told]

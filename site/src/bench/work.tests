@@ -1,14 +1,12 @@
 import test_tabs { BrowserTab, css, open_blank_tab, open_tab, wait }
-import /site/src/driving { cell, cells_with, drawn, link_on, open_bench, pins_on }
-import /site/src/rules/link
+import /site/src/driving { address_of, cell, cells_with, drawn, link_on, open_bench, pins_on }
 import /site/src/rules/notation { givens }
 
 with test_tabs
 
 const edit_it = "Edit on the bench (shows the answer)"
 const throw_away = "Throw away the puzzle on the bench"
-
-fn friends_address() -> Text { "/#play={link.encode(Puzzle("From Bo", givens("654")))}" }
+const from_bo = Puzzle("From Bo", givens("654"))
 
 // Looks for a puzzle of two clues, wherever the page might keep it.
 fn fetch_back(tab: BrowserTab) {
@@ -21,7 +19,7 @@ fn fetch_back(tab: BrowserTab) {
 test "a look at a friend's answer in another tab doesn't cost the setter their own puzzle" {
   set_time_limit(120s)
   own = open_bench(givens("12"))
-  other = open_tab(friends_address())
+  other = open_tab(address_of(from_bo))
   other.click(edit_it)
   other.close()
   fetch_back(own)
@@ -32,7 +30,7 @@ test "however another puzzle is opened, the setter's own outlasts the tab's hist
   set_time_limit(5m)
   tab = open_bench(givens("12"))
   way_in = each("Empty grid", "Example: Warm Spell", edit_it)
-  if way_in == edit_it { tab.visit(friends_address()) } else { tab.click("New") }
+  if way_in == edit_it { tab.visit(address_of(from_bo)) } else { tab.click("New") }
   tab.click(way_in)
   expect drawn(tab, ".given") != ["1", "2"]
 
@@ -50,7 +48,7 @@ test "however another puzzle is opened, the setter's own outlasts the tab's hist
 test "each puzzle that was put aside is listed once, until it's thrown away" {
   set_time_limit(120s)
   tab = open_bench(givens("12"))
-  tab.visit(friends_address())
+  tab.visit(address_of(from_bo))
   for button in [edit_it, "New", "Example: Warm Spell", "New", "Empty grid", "New"] {
     tab.click(button)
   }
@@ -260,7 +258,7 @@ test "whatever is saved over unreadable work, every visit has the notice until i
   first_save = each("digit", "skill", "title", "friend's puzzle")
   tab = open_with_saved(
     off_the_grid,
-    if first_save == "friend's puzzle" { friends_address() } else { "/" },
+    if first_save == "friend's puzzle" { address_of(from_bo) } else { "/" },
   )
   match first_save {
     "digit" => tab.press_in(css("#grid"), "5")

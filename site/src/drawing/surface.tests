@@ -1,7 +1,8 @@
 import test_tabs { BrowserTab, css, open_tab, wait }
-import /site/src/bench/examples
-import /site/src/driving { cell, cells_with, drawn, items_on, open_bench, points_of, swipe_up }
-import /site/src/rules/link
+import /site/src/bench/examples { warm_spell }
+import /site/src/driving {
+  address_of, cell, cells_with, drawn, items_on, open_bench, points_of, swipe_up,
+}
 import /site/src/rules/notation { given }
 import /site/src/rules/puzzle { boxes }
 
@@ -18,13 +19,9 @@ fn standing(tab: BrowserTab) -> (Text?, List<Text>) {
 test "wherever a finger scrolls the page, it changes nothing else, and a tap still picks a cell" {
   set_time_limit(5m)
   place = each("Digit", "Erase", "Explain", "play")
-  tab = open_bench(examples.all[0].clues)
+  tab = open_bench(warm_spell.clues)
   tab.resize(390, 600)
-  if place == "play" {
-    tab.visit("/#play={link.encode(examples.all[0])}")
-  } else {
-    tab.click(place)
-  }
+  if place == "play" { tab.visit(address_of(warm_spell)) } else { tab.click(place) }
 
   tab.tap(cell("B2"))
   (before, top) = (standing(tab), tab.bounding_box(css("#grid")))
@@ -125,7 +122,7 @@ test "on a phone that's held sideways, a finger draws where it goes" {
 
 test "on a phone that's held sideways, a friend writes where they pressed" {
   set_time_limit(120s)
-  tab = open_tab("/#play={link.encode(examples.all[0])}")
+  tab = open_tab(address_of(warm_spell))
   tab.resize(844, 390)
   before = position(tab)
   stroke(tab, "B2", pointer: each(Pointer.all))
@@ -161,11 +158,7 @@ test "whatever the tool, window and scrolling, a stroke goes where it's aimed an
   tab = open_bench(boxes + [given(5, "C5")])
   tab.resize(width, height)
   for place in ["Digit", "Region", "Cage", "Chain", "Erase", "Explain", "play"] {
-    if place == "play" {
-      tab.visit("/#play={link.encode(examples.all[0])}")
-    } else {
-      tab.click(place)
-    }
+    if place == "play" { tab.visit(address_of(warm_spell)) } else { tab.click(place) }
 
     scroll_down(tab, -to_the_foot)
     scroll_down(tab, scrolled)

@@ -1,8 +1,9 @@
 import random
 import test_tabs { css, open_tab, wait }
-import /site/src/bench/examples
+import /site/src/bench/examples { small_change, warm_spell }
 import /site/src/driving {
-  cell, cells_with, description_of, drawn, open_bench, points_of, press_keys, verdict_on,
+  address_of, cell, cells_with, description_of, drawn, open_bench, open_game, points_of, press_keys,
+  verdict_on,
 }
 import /site/src/rules/clue { Clue }
 import /site/src/rules/notation { cage, givens }
@@ -12,10 +13,8 @@ import /site/src/solver/trials { random_answer, random_clue }
 
 with test_tabs
 
-fn address_of(clues: [Clue]) -> Text { "/#play={link.encode(Puzzle("For Ada", clues))}" }
-
 test "a link shows the title, the grade and just the rules that apply, and hides the answer" {
-  tab = open_tab(address_of(one_way))
+  tab = open_game(one_way)
   expect tab.texts(css(".heading > *")) == ["For Ada", "Gentle Hardest technique: Chain squeeze"]
   expect tab.texts(css(".rules li")).map(rule => rule.first_bytes(11))
     == ["Fill every ", "The black d", "Digits rise"]
@@ -35,7 +34,7 @@ test "an address that has already been sent draws the clues that it was made fro
 }
 
 test "a full grid wins only when it obeys the chain too" {
-  tab = open_tab(address_of(one_way))
+  tab = open_game(one_way)
   tab.focus(css("#grid"))
   press_keys(tab, "4 down 1 right 3 right right 4 up 1")
   expect drawn(tab, ".written") == ["4", "1", "1", "4"] and cells_with(tab, "conflict") == "A1 A2"
@@ -49,11 +48,11 @@ test "a full grid wins only when it obeys the chain too" {
 
 test "digits and notes can be undone, and are kept for each puzzle" {
   set_time_limit(120s)
-  tab = open_tab(address_of(one_way))
+  tab = open_game(one_way)
   tab.press("1")
   tab.click(cell("D1"))
   for button in ["Notes", "4", "2", "Erase", "Undo"] { tab.click(button) }
-  tab.visit(address_of([]))
+  tab.visit(address_of(Puzzle("For Ada", [])))
   expect drawn(tab, ":is(.written, .marks text)").is_empty() and tab.is_disabled("Undo")
   tab.back()
   tab.reload()
@@ -62,7 +61,7 @@ test "digits and notes can be undone, and are kept for each puzzle" {
 }
 
 test "the arrows work before the grid is clicked, and after the keypad is" {
-  tab = open_tab(address_of([]))
+  tab = open_game([])
   tab.press("right")
   tab.click("3")
   press_keys(tab, "down 5")
@@ -70,7 +69,7 @@ test "the arrows work before the grid is clicked, and after the keypad is" {
 }
 
 test "hints point out a mistake, and then lead a step at a time to a digit" {
-  tab = open_tab(address_of(one_way))
+  tab = open_game(one_way)
   for button in ["4", "Hint"] { tab.click(button) }
   expect tab.texts(css(".hint p")) == ["Look again at A1, which can't be right."]
   for button in ["Erase", "Hint"] { tab.click(button) }
@@ -82,7 +81,7 @@ test "hints point out a mistake, and then lead a step at a time to a digit" {
 }
 
 test "a hint says when it has no idea, or the grid can't be finished, and Escape closes it" {
-  tab = open_tab(address_of([]))
+  tab = open_game([])
   tab.click("Hint")
   expect tab.texts(css(".hint p")) == ["The solver can't decide another cell from here either."]
   press_keys(tab, "1 right 1")
@@ -94,13 +93,13 @@ test "a hint says when it has no idea, or the grid can't be finished, and Escape
 }
 
 test "a friend is warned about an undecided or contradictory puzzle" {
-  expect open_tab(address_of(givens("1"))).has_text(css(".heading"), "Undecided")
-  expect open_tab(address_of(givens("11"))).has_text(css(".heading"), "contradict")
+  expect open_game(givens("1")).has_text(css(".heading"), "Undecided")
+  expect open_game(givens("11")).has_text(css(".heading"), "contradict")
 }
 
 test "playing leaves the bench alone, and editing the puzzle there can be undone" {
   tab = open_bench(givens("12"))
-  tab.visit(address_of(one_way))
+  tab.visit(address_of(Puzzle("For Ada", one_way)))
   tab.click("The Puzzle Setter's Bench")
   expect tab.is_visible("2 clues")
   tab.back()
@@ -111,21 +110,21 @@ test "playing leaves the bench alone, and editing the puzzle there can be undone
 }
 
 test "a damaged link says so" {
-  tab = open_tab(address_of(one_way).first_bytes(60))
+  tab = open_tab(address_of(Puzzle("For Ada", one_way)).first_bytes(60))
   expect tab.is_visible("This link's puzzle can't be read")
   tab.click("Go to the bench")
   expect tab.is_visible("0 of 36 cells")
 }
 
 test "the bench's key for Redo doesn't take back another move" {
-  tab = open_tab(address_of([]))
+  tab = open_game([])
   press_keys(tab, "1 right 2 ctrl+z ctrl+shift+z")
   expect drawn(tab, ".written") == ["1", "2"]
 }
 
 test "every kind of move that's undone can be redone" {
   set_time_limit(120s)
-  tab = open_tab(address_of([]))
+  tab = open_game([])
   var sheets: List<List<Text>> = [drawn(tab, ":is(.written, .marks text)")]
   for keys in ["1", "2", "right n 3", "4", "backspace", "left delete"] {
     press_keys(tab, keys)
@@ -142,7 +141,7 @@ test "every kind of move that's undone can be redone" {
 
 test "a friend is told when only the search finds that no grid fits" {
   set_time_limit(120s)
-  tab = open_tab(address_of(each(two_rows_of_cages(14), impossible_jigsaw)))
+  tab = open_game(each(two_rows_of_cages(14), impossible_jigsaw))
   wait(1s)
   expect tab.texts(css(".heading > *")) == [
     "For Ada",
@@ -155,7 +154,7 @@ const usual_warning =
 
 test "a friend can play while the search runs, and what it finds changes no digit or hint" {
   set_time_limit(120s)
-  tab = open_tab(address_of(impossible_jigsaw))
+  tab = open_game(impossible_jigsaw)
   for button in ["3", "Hint"] { tab.click(button) }
   expect drawn(tab, ".written") == ["3"] and tab.is_visible(usual_warning)
   first_hint = tab.texts(css(".hint p"))
@@ -167,7 +166,7 @@ test "a friend can play while the search runs, and what it finds changes no digi
 
 test "that no grid fits one link is never said of the next, even if the search was still running" {
   set_time_limit(120s)
-  tab = open_tab(address_of(two_rows_of_cages(14)))
+  tab = open_game(two_rows_of_cages(14))
   has_waited = each(true, false)
   if has_waited { wait(1s) }
   expect tab.has_text(css(".heading"), "no grid fits") == has_waited
@@ -175,7 +174,7 @@ test "that no grid fits one link is never said of the next, even if the search w
     () => not drawn(tab, ".cage-total").has("13")
       or tab.texts(css(".heading p")) == [usual_warning],
     () => {
-      tab.visit(address_of(two_rows_of_cages(13)))
+      tab.visit(address_of(Puzzle("For Ada", two_rows_of_cages(13))))
       wait(1s)
     },
   )
@@ -205,7 +204,7 @@ test "a friend hears that there is or may be no answer just when the setter does
   var seen = Set<(Bool, Bool, Bool)>()
   for clues in by_hand + List.filled_by(10, it => mismatched_clues(40 + it)) {
     open_bench(clues).close()
-    friend.visit(address_of(clues))
+    friend.visit(address_of(Puzzle("For Ada", clues)))
     wait(1s)
     (is_undecided, has_no_answer) =
       (verdict_on(setter) == "Undecided", setter.has_text(css(".bench"), "grid fits"))
@@ -221,11 +220,9 @@ test "a friend hears that there is or may be no answer just when the setter does
   expect seen.size == 5
 }
 
-fn example_address(number: Int) -> Text { "/#play={link.encode(examples.all[number])}" }
-
 test "Undo outlasts a visit to the bench, and to another link" {
   set_time_limit(120s)
-  tab = open_tab(example_address(0))
+  tab = open_tab(address_of(warm_spell))
   press_keys(tab, "2 right 3 right 4")
   expect cells_with(tab, "written") == "B1 C1 D1"
   for button in ["Start again", "The Puzzle Setter's Bench"] { tab.click(button) }
@@ -235,7 +232,7 @@ test "Undo outlasts a visit to the bench, and to another link" {
   tab.click("Undo")
   expect drawn(tab, ".written") == ["2", "3"]
 
-  tab.visit(example_address(1))
+  tab.visit(address_of(small_change))
   expect tab.is_visible("Small Change") and tab.is_disabled("Undo")
   tab.back()
   tab.click("Undo")
@@ -244,7 +241,7 @@ test "Undo outlasts a visit to the bench, and to another link" {
 
 test "each visit starts at the first blank cell, with no hint and Notes off, and keeps the game" {
   set_time_limit(120s)
-  tab = open_tab(example_address(0))
+  tab = open_tab(address_of(warm_spell))
   for target in [cell("F6"), "Notes"] { tab.click(target) }
   tab.press("2")
   tab.click("Hint")
@@ -261,15 +258,15 @@ test "each visit starts at the first blank cell, with no hint and Notes off, and
 
 test "another tab's move closes the hint" {
   set_time_limit(120s)
-  tab = open_tab(example_address(0))
+  tab = open_tab(address_of(warm_spell))
   tab.click("Hint")
   expect tab.count(css(".hint")) == 1
-  open_tab(example_address(0)).press("2")
+  open_tab(address_of(warm_spell)).press("2")
   expect drawn(tab, ".written") == ["2"] and tab.count(css(".hint")) == 0
 }
 
 test "a move, Undo or redo closes the hint, even if it changes nothing" {
-  tab = open_tab(example_address(0))
+  tab = open_tab(address_of(warm_spell))
   for key in ["backspace", "ctrl+z", "ctrl+shift+z"] {
     tab.click("Hint")
     expect tab.count(css(".hint")) == 1
@@ -280,10 +277,10 @@ test "a move, Undo or redo closes the hint, even if it changes nothing" {
 
 test "a move in another tab ends Undo, even while the first tab is at the bench" {
   set_time_limit(120s)
-  first = open_tab(example_address(0))
+  first = open_tab(address_of(warm_spell))
   first.press("5")
   first.click("Edit on the bench (shows the answer)")
-  second = open_tab(example_address(0))
+  second = open_tab(address_of(warm_spell))
   press_keys(second, "right 2")
   first.back()
   expect drawn(first, ".written") == ["5", "2"] and cells_with(first, "written") == "B1 C1"
@@ -302,7 +299,7 @@ type Doing = type_digit | undo | redo | wander | reload | other_types | other_di
 test "wherever a friend goes, Undo and redo have just their own moves since another tab's last" {
   set_time_limit(5m)
   var rng = random.new(each(0..6))
-  addresses = ["One", "Two"].map(it => "/#play={link.encode(Puzzle(it, one_way))}") + ["/#"]
+  addresses = ["One", "Two"].map(it => address_of(Puzzle(it, one_way))) + ["/#"]
   (own, other) = (open_tab(addresses[0]), open_tab("/"))
   var games = [Recalled {}, Recalled {}], place = 0
   often: List<Doing> = [:type_digit, :type_digit, :undo, :wander, :wander, :wander]
@@ -354,7 +351,7 @@ test "wherever a friend goes, Undo and redo have just their own moves since anot
 
 test "a change that this tab never heard of ends Undo too, once the friend is back at the game" {
   set_time_limit(120s)
-  tab = open_tab(address_of(one_way))
+  tab = open_game(one_way)
   tab.press("1")
   [key] = tab.stored_keys(:local) else panic("just the game is saved")
   theirs = tab.stored(:local, key)
