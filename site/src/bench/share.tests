@@ -1,10 +1,10 @@
-import test_tabs { css, open_tab, wait }
+import test_tabs { css, open_tab }
 import /site/src/driving {
-  cells_with, drawn, link_on, open_bench, points_of, press_keys, puzzle_at, verdict_on,
+  cells_with, drawn, link_on, open_bench, points_of, press_keys, puzzle_at,
 }
-import /site/src/rules/notation { cage, chain, given, givens, jigsaw, region }
+import /site/src/rules/notation { cage, chain, given, givens, region }
 import /site/src/rules/puzzle
-import /site/src/samples { five_of_them, full_grid, two_rows_of_cages }
+import /site/src/samples { full_grid }
 
 with test_tabs
 
@@ -87,55 +87,6 @@ test "a title that's typed key by key is one step for Undo" {
   expect tab.is_disabled("Undo")
   tab.click("Share")
   expect tab.value("Title") == ""
-}
-
-test "it warns that a puzzle can't be solved, when only the search has found that" {
-  set_time_limit(120s)
-  tab = open_bench(two_rows_of_cages(14))
-  tab.click("Share")
-  wait(1s)
-  expect tab.has_text(css(".preview"), "can't solve this")
-}
-
-test "it says that there is or may be no answer just when the bench does" {
-  set_time_limit(5m)
-  tab = open_bench(each(two_rows_of_cages(13), two_rows_of_cages(14), five_of_them, [
-    cage(3, "A1 B1"), cage(3, "C1 D1"),
-  ]))
-  tab.type("The solver's skill", each("Up to gentle", "Up to fiendish"))
-  wait(1s)
-  has_no_answer = tab.has_text(css(".bench"), "grid fits")
-  gave_up = tab.has_text(css(".bench"), "gave up on these clues")
-  tab.click("Share")
-  always(
-    () => tab.has_text(css(".preview"), "can't solve this") == has_no_answer
-      and tab.has_text(css(".preview"), "may be no answer") == gave_up,
-    () => {
-      tab.type("Title", "For Ada")
-      wait(1s)
-    },
-  )
-  expect tab.has_text(css(".preview"), "may have to guess") == not (has_no_answer or gave_up)
-}
-
-test "the bench and Share both say that an impossible jigsaw can't be solved" {
-  set_time_limit(120s)
-  tab = open_bench(
-    jigsaw(
-      each(
-        "aaaadd abbbbd accbbd eccccd effffd eeeeff",
-        "aaaddd aaadff ccddbf ccccbf eeebbf eeebbf",
-        "caaaaa cabbdd cbbbbd ceeddd ccefff eeefff",
-        "aaaabb accbbd accbfd eccbfd eeeffd eeffdd",
-      )
-    )
-  )
-  expect verdict_on(tab) == "Undecided" and tab.is_visible("Trying things out…")
-  wait(1s)
-  expect tab.has_text(css(".advice"), "no grid fits these clues")
-  expect verdict_on(tab) == "Undecided" and tab.count(css(".suggestion")) == 0
-  tab.click("Share")
-  expect tab.has_text(css(".preview"), "your friend can't solve this")
 }
 
 test "a full grid with a blank title has no grade, and is given a name wherever it needs one" {

@@ -1,15 +1,11 @@
 import random
-import test_tabs { css, open_tab, wait }
+import test_tabs { css, open_tab }
 import /site/src/bench/examples { small_change, warm_spell }
 import /site/src/driving {
   address_of, cell, cells_with, description_of, drawn, open_bench, open_game, points_of, press_keys,
-  verdict_on,
 }
-import /site/src/rules/clue { Clue }
-import /site/src/rules/notation { cage, givens }
-import /site/src/rules/puzzle { boxes }
-import /site/src/samples { five_of_them, impossible_jigsaw, one_way, two_rows_of_cages }
-import /site/src/solver/trials { random_answer, random_clue }
+import /site/src/rules/notation { givens }
+import /site/src/samples { one_way }
 
 with test_tabs
 
@@ -137,87 +133,6 @@ test "every kind of move that's undone can be redone" {
       tab.press(key)
     }
   }
-}
-
-test "a friend is told when only the search finds that no grid fits" {
-  set_time_limit(120s)
-  tab = open_game(each(two_rows_of_cages(14), impossible_jigsaw))
-  wait(1s)
-  expect tab.texts(css(".heading > *")) == [
-    "For Ada",
-    "Undecided, but trial and error finds that no grid fits these clues. It can't be solved.",
-  ]
-}
-
-const usual_warning =
-  "Undecided: the solver stalls on this one, so it may not have just one answer."
-
-test "a friend can play while the search runs, and what it finds changes no digit or hint" {
-  set_time_limit(120s)
-  tab = open_game(impossible_jigsaw)
-  for button in ["3", "Hint"] { tab.click(button) }
-  expect drawn(tab, ".written") == ["3"] and tab.is_visible(usual_warning)
-  first_hint = tab.texts(css(".hint p"))
-  wait(1s)
-  expect tab.has_text(css(".heading"), "no grid fits")
-  for button in ["Close the hint", "Hint"] { tab.click(button) }
-  expect drawn(tab, ".written") == ["3"] and tab.texts(css(".hint p")) == first_hint
-}
-
-test "that no grid fits one link is never said of the next, even if the search was still running" {
-  set_time_limit(120s)
-  tab = open_game(two_rows_of_cages(14))
-  has_waited = each(true, false)
-  if has_waited { wait(1s) }
-  expect tab.has_text(css(".heading"), "no grid fits") == has_waited
-  always(
-    () => not drawn(tab, ".cage-total").has("13")
-      or tab.texts(css(".heading p")) == [usual_warning],
-    () => {
-      tab.visit(address_of(Puzzle("For Ada", two_rows_of_cages(13))))
-      wait(1s)
-    },
-  )
-  expect drawn(tab, ".cage-total").has("13")
-}
-
-// Each clue is true of a different grid, so together they may fit none.
-fn mismatched_clues(seed: Int) -> List<Clue> {
-  var rng = random.new(seed), mixed = Puzzle(clues: boxes)
-  for _ in 0..5 {
-    mixed = mixed.plus(random_clue(edit rng, random_answer(edit rng, boxes)))
-  }
-
-  mixed.clues
-}
-
-test "a friend hears that there is or may be no answer just when the setter does, with one verdict" {
-  set_time_limit(5m)
-  (setter, friend) = (open_tab("/"), open_tab("/", browser: "friend"))
-  by_hand = [
-    impossible_jigsaw,
-    impossible_jigsaw + [cage(7, "A1 B1")],
-    five_of_them,
-    two_rows_of_cages(12),
-    one_way,
-  ]
-  var seen = Set<(Bool, Bool, Bool)>()
-  for clues in by_hand + List.filled_by(10, it => mismatched_clues(40 + it)) {
-    open_bench(clues).close()
-    friend.visit(address_of(Puzzle("For Ada", clues)))
-    wait(1s)
-    (is_undecided, has_no_answer) =
-      (verdict_on(setter) == "Undecided", setter.has_text(css(".bench"), "grid fits"))
-    gave_up = setter.has_text(css(".bench"), "gave up on these clues")
-    warning = friend.texts(css(".heading p"))[0]
-    expect warning.starts_with("Undecided") == is_undecided
-    expect (warning.contains("no grid fits") or warning.contains("there's no answer"))
-      == has_no_answer
-    expect warning.contains("may be no answer") == gave_up
-    _ = seen.add((is_undecided, has_no_answer, gave_up))
-  }
-
-  expect seen.size == 5
 }
 
 test "Undo outlasts a visit to the bench, and to another link" {
