@@ -37,6 +37,12 @@ pub fn cells_with(tab: BrowserTab, class: Str) -> Text {
   names.filter(name => tab.count(css("#grid .{class}[data-cell={name}]")) > 0).join(" ")
 }
 
+// The cells that have a part in the step that's shown.
+pub fn unfaded(tab: BrowserTab) -> Text {
+  faded = cells_with(tab, "faded")
+  all_cells.map(cell_name).filter(it => not faded.contains(it)).join(" ")
+}
+
 pub fn drawn(tab: BrowserTab, selector: Str) -> List<Text> { tab.texts(css("#grid {selector}")) }
 
 pub fn points_of(tab: BrowserTab, selector: Str) -> Text? {

@@ -31,6 +31,12 @@ pub fn two_rows_of_cages(last: Total) -> List<Clue> {
   boxes + [cage(7, "A1 A2"), cage(7, "B1 B2"), cage(15, "C1 C2 D1 D2"), cage(last, "E1 E2 F1 F2")]
 }
 
+// With a 2 at E2, the rule of 21 has this to say of row 1.
+pub const overhanging = [cage(10, "A1 B1 C1"), cage(16, "D1 E1 F1 E2 F2")]
+
+pub const overhang_told = "Row 1 adds up to 21. Its cages and digits make 26, "
+  + "and only F2 and the 2 at E2 stick out. That rules out 1, 4 and 6 at F2."
+
 // A jigsaw that has answers.
 pub const crooked = jigsaw("aaaabb aacbbb ccccbd ecdddd eeeffd eeffff")
 

@@ -1,10 +1,9 @@
-import test_tabs { BrowserTab, css, open_tab }
-import /site/src/driving { address_of, cell, cells_with, drawn, open_bench, press_keys }
+import test_tabs { BrowserTab, css }
+import /site/src/driving { cell, cells_with, drawn, open_bench, unfaded }
 import /site/src/rules/clue { Clue }
-import /site/src/rules/grid
 import /site/src/rules/notation { cage, given, givens }
-import /site/src/rules/puzzle { Puzzle, boxes }
-import /site/src/samples { two_waves }
+import /site/src/rules/puzzle { boxes }
+import /site/src/samples { overhang_told, overhanging, two_waves }
 
 with test_tabs
 
@@ -56,16 +55,6 @@ fn open_at_step(number: Int, clues: [Clue]) -> BrowserTab {
   tab
 }
 
-fn unfaded(tab: BrowserTab) -> Text {
-  faded = cells_with(tab, "faded")
-  grid.all_cells.map(grid.cell_name).filter(it => not faded.contains(it)).join(" ")
-}
-
-const overhanging = [cage(10, "A1 B1 C1"), cage(16, "D1 E1 F1 E2 F2")]
-
-const overhang_told = "Row 1 adds up to 21. Its cages and digits make 26, "
-  + "and only F2 and the 2 at E2 stick out. That rules out 1, 4 and 6 at F2."
-
 test "the rule of 21 names and shows a filled cell that sticks out beside the open one" {
   tab = open_at_step(5, overhanging + [given(2, "E2")])
   expect tab.texts(css(".telling p")) == [overhang_told]
@@ -89,13 +78,4 @@ test "the rule of 21 names nothing more when its sum uses no digit from outside"
     "Row 1 adds up to 21. Its cages and digits make 24, and only F2 sticks out. That",
   )
   expect unfaded(tab) == "A1 B1 C1 D1 E1 F1 F2"
-}
-
-test "a hint tells the rule of 21 in the same way, when the friend wrote the digit" {
-  set_time_limit(120s)
-  tab = open_tab(address_of(Puzzle(clues: boxes + overhanging)))
-  press_keys(tab, "down right right right 5 right 2")
-  for _ in 0..3 { tab.click("Hint") }
-  expect tab.texts(css(".hint p")) == [overhang_told]
-  expect unfaded(tab) == "A1 B1 C1 D1 E1 F1 E2 F2"
 }
