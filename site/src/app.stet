@@ -2,7 +2,7 @@
 import router
 import site
 import ./bench/bench { Bench }
-import ./play/notices { DamagedLink }
+import ./play/damaged_link { DamagedLink }
 import ./play/play { Games }
 import ./rules/link
 

@@ -2,15 +2,21 @@
 import storage
 import extra/undo
 import /site/src/advice/hint { Hint, find_hint }
+import /site/src/bench/edit_button { EditButton }
+import /site/src/drawing/heat { Logo }
 import /site/src/drawing/screen { Screen }
 import /site/src/drawing/surface { after_arrow }
 import /site/src/rules/game { Game, Move, is_won }
 import /site/src/rules/grid { Cell, Digit }
 import /site/src/rules/link
 import /site/src/rules/puzzle { Puzzle }
+import ./appraisal { appraise }
+import ./heading { Heading }
+import ./hints { HintCard }
 import ./keypad { Keypad }
-import ./notices { EditButton, Heading, HintCard, PlayMasthead, Rules, Victory }
 import ./play_sheet { PlaySheet }
+import ./rules_panel { RulesPanel }
+import ./victory { Victory }
 
 // A game stays open, out of sight, when the friend goes elsewhere. So it keeps its Undo, and still
 // hears if another tab changes it.
@@ -110,7 +116,7 @@ view Play(puzzle: Puzzle, is_shown: Bool) {
   <Screen on.keydown={press_key(event)}>
     <PlayMasthead/>
     <main class="play">
-      <Heading puzzle={puzzle}/>
+      <AppraisedHeading puzzle={puzzle}/>
       <PlaySheet
         puzzle={puzzle}
         played={@saved.value}
@@ -134,7 +140,7 @@ view Play(puzzle: Puzzle, is_shown: Bool) {
         if @help is some(shown) {
           <HintCard shown={shown} on.more={ask_for_hint()} on.close={@help = none}/>
         }
-        <Rules clues={puzzle.clues}/>
+        <RulesPanel clues={puzzle.clues}/>
         if not @has_won and @saved.value != Game {} {
           <button class="link" on.click={change_to(Game {})}>"Start again"</button>
         }
@@ -142,4 +148,15 @@ view Play(puzzle: Puzzle, is_shown: Bool) {
       </div>
     </main>
   </Screen>
+}
+
+view PlayMasthead() {
+  <header class="masthead"><a class="home" href="#"><Logo/>"The Puzzle Setter's Bench"</a></header>
+}
+
+// The search runs for as long as this is drawn.
+view AppraisedHeading(puzzle: Puzzle) {
+  live appraisal = appraise(puzzle)
+
+  <Heading title={puzzle.title} report={@appraisal.report} answers={@appraisal.answers}/>
 }
