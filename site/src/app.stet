@@ -3,7 +3,7 @@ import router
 import site
 import ./bench/bench { Bench }
 import ./play/damaged_link { DamagedLink }
-import ./play/play { Games }
+import ./play/games { Games }
 import ./rules/link
 
 const config = site.Config { base: "./" }

@@ -1,7 +1,22 @@
+// The hint that a friend has asked for, and the card that shows it.
 import icons { Icon }
-import /site/src/advice/hint { Hint }
+import /site/src/advice/hint { Hint, find_hint }
 import /site/src/drawing/symbols { TechniqueBadge }
-import /site/src/rules/grid { cell_name }
+import /site/src/rules/clue { Clue }
+import /site/src/rules/grid { Entries, cell_name }
+
+pub helper give_hints(clues: [Clue]) {
+  pub var shown: Hint? = none
+
+  // Asking again moves on through a hint's steps.
+  pub fn ask(entries: Entries) -> Hint {
+    next = @shown?.continued() else find_hint(clues, entries)
+    @shown = next
+    next
+  }
+
+  pub fn close() { @shown = none }
+}
 
 pub view HintCard(shown: Hint, on.more, on.close) {
   <section class="panel hint" role="status">

@@ -9,9 +9,9 @@ import /site/src/rules/grid { Cell, all_cells, column_of, row_of, side }
 import /site/src/rules/puzzle { Puzzle }
 import /site/src/rules/wording { list_digits }
 
-pub view PlaySheet(puzzle: Puzzle, played: Game, help: Hint?, has_won: Bool, edit cursor: Cell) {
+pub view PlaySheet(puzzle: Puzzle, played: Game, hint: Hint?, has_won: Bool, edit cursor: Cell) {
   live at_fault = conflicts(played.entries(puzzle), puzzle.clues)
-  live step = help?.current_step()
+  live step = hint?.current_step()
 
   // A hint talks about the solver's candidates, so those stand in for the player's notes.
   live marks = @step?.before.marks else played.notes
@@ -28,7 +28,7 @@ pub view PlaySheet(puzzle: Puzzle, played: Game, help: Hint?, has_won: Bool, edi
       <RegionTints puzzle={puzzle}/>
       <Square cell={@cursor} class="selected"/>
     }
-    for cell in all_cells if @at_fault.has(cell) or help == some(:mistake(cell)) {
+    for cell in all_cells if @at_fault.has(cell) or hint == some(:mistake(cell)) {
       <Square cell={cell} class="conflict"/>
     }
     for cell in all_cells if puzzle.givens()[cell] is none {
