@@ -1,12 +1,14 @@
 // Steps and questions that the page tests share. Their puzzles are in samples.tests.
 import json
-import test_tabs { BrowserTab, css, open_tab }
+import test_tabs { BrowserTab, css, open_blank_tab, open_tab }
 import ./drawing/geometry { center }
 import ./rules/clue { Clue }
 import ./rules/grid { all_cells, cell_name }
 import ./rules/link
 import ./rules/notation
 import ./rules/puzzle { Puzzle }
+
+pub const edit_it = "Edit on the bench (shows the answer)"
 
 pub fn cell(name: Str) -> Text { css(".target[data-cell={name}]") }
 
@@ -70,6 +72,10 @@ pub fn address_of(puzzle: Puzzle) -> Text { "/{before_the_code}{link.encode(puzz
 
 pub fn puzzle_at(address: Str) -> Puzzle? { link.decode(try address.cut_text(before_the_code).1) }
 
+pub fn shows_notice(tab: BrowserTab) -> Bool {
+  tab.count(css("[role=alert]"), showing: "Your saved puzzles couldn't be read") > 0
+}
+
 // Share's link, without the site's name.
 pub fn link_on(tab: BrowserTab) -> Text {
   tab.click("Share")
@@ -81,6 +87,14 @@ pub fn link_on(tab: BrowserTab) -> Text {
 pub fn open_bench(clues: [Clue]) -> BrowserTab {
   tab = open_tab("/")
   tab.store(:local, "bench", `{"puzzle":` + json.encode(Puzzle(clues: clues)) + "}")
+  tab
+}
+
+// This text is in storage before the page first loads.
+pub fn open_with_saved(text: Str?, address: Str = "/") -> BrowserTab {
+  tab = open_blank_tab()
+  tab.store(:local, "bench", text)
+  tab.visit(address)
   tab
 }
 

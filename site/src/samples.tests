@@ -20,6 +20,7 @@ pub const one_way = two_ways + [chain("A1 A2")]
 // Each row and column lacks one digit, so this is solved with or without the boxes.
 pub const spare_boxes = boxes + givens(".52346 4.3251 51.432 234.15 3251.4 64152.")
 
+pub const from_bo = Puzzle("From Bo", givens("654"))
 pub const birthday = boxes + [given(2, "A1"), given(5, "B1"), cage(10, "C3 D3 C4 D4")]
 
 // This has several answers, but about half of the search's tries go astray on it.

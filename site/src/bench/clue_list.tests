@@ -1,7 +1,7 @@
 import test_tabs { BrowserTab, css, open_tab, wait }
 import /site/src/driving {
-  address_of, cell, click_cells, drag_through, drawn, items_on, link_on, open_bench, pins_on,
-  points_of, verdict_on,
+  address_of, cell, click_cells, drag_through, drawn, edit_it, items_on, link_on, open_bench,
+  pins_on, points_of, verdict_on,
 }
 import /site/src/rules/notation { cage, chain, given, region }
 import /site/src/rules/puzzle { Puzzle, boxes }
@@ -173,7 +173,7 @@ test "the regions of an example or a link are one item, and the New menu counts 
   tab.click("Open Crooked House")
   expect heading_on(tab) == "11 clues" and items_on(tab)[0] == "Jigsaw"
   tab.visit(address_of(Puzzle("From Bo", boxes)))
-  tab.click("Edit on the bench (shows the answer)")
+  tab.click(edit_it)
   expect items_on(tab) == ["Sudoku boxes"]
   for button in ["New", "Empty grid", "New"] { tab.click(button) }
   expect tab.is_visible("Back to: From Bo (6 clues)")

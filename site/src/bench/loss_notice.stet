@@ -1,14 +1,46 @@
-// Tells the setter why the bench that they saved isn't there.
-import ./work
+// Tells the setter why the bench that they saved isn't there, until they dismiss the notice.
+//
+// A loss goes through two stages, and the notice is remembered differently in each.
+//
+// 1. The unreadable text is still in storage. Nothing is saved for the notice's sake, since another
+//    version might yet read that text. So only this tab knows of a dismissal, and each visit shows
+//    the notice again.
+// 2. The first save replaces that text, and with it the only sign of the loss. So unless the notice
+//    was dismissed, that save sets `owes_notice`, which every tab sees until one of them clears it.
+import storage
+import ./work { Saved }
+
+pub helper watch_for_loss(saved: storage.slot<Saved>) {
+  var is_dismissed_here = false
+
+  // Whether the next save has to set `owes_notice`.
+  pub live needs_saving = saved.is_unreadable and not @is_dismissed_here
+  pub live is_showing = @needs_saving or saved.value.owes_notice
+
+  pub fn dismiss() {
+    if saved.is_unreadable {
+      @is_dismissed_here = true
+    } else {
+      saved.change(it => it.owes_notice = false)
+    }
+  }
+
+  // Dismissing one loss mustn't hide the next.
+  task forget_the_dismissal {
+    run while not saved.is_unreadable
+
+    @is_dismissed_here = false
+  }
+}
 
 pub view LossNotice() {
-  if not work.owes_notice { return }
+  if not work.loss_notice.is_showing { return }
   <div class="alert warning loss-notice" role="alert">
     <p>"Your saved puzzles couldn't be read. You can carry on, and new work is saved as usual."</p>
     <button
       class="small"
       on.click={
-        work.dismiss_notice()
+        work.loss_notice.dismiss()
         Window.focus("grid")
       }
     >

@@ -9,24 +9,21 @@ import /site/src/rules/listing { list_items }
 import /site/src/rules/puzzle { Puzzle }
 import /site/src/solver/solver
 import /site/src/solver/technique { Level }
+import ./loss_notice { watch_for_loss }
 
-data Saved is Json {
+pub data Saved is Json {
   puzzle: Puzzle = Puzzle(),
   skill: Level = :fiendish,
   style: Style = any_style,
   shelf: List<Puzzle> = [],
-  // This was saved over work that couldn't be read, and the notice of that is yet to be dismissed.
+  // loss_notice.stet explains this.
   owes_notice: Bool = false,
 }
 
 // Undo mustn't erase what another tab has done.
 live saved = storage.slot("bench", Saved {}, on.outside_change: @history.clear())
 var history = undo.History<Desk>.new()
-
-// Dismissing the notice saves nothing over unreadable work, which another version might still read.
-var has_dismissed = false
-live has_new_loss = @saved.is_unreadable and not @has_dismissed
-pub live owes_notice = @has_new_loss or @saved.value.owes_notice
+pub live loss_notice = watch_for_loss(@saved)
 
 pub live current = @saved.value.puzzle
 pub live shelf = @saved.value.shelf
@@ -77,11 +74,6 @@ pub fn tick(kind: Kind, is_ticked: Bool) {
   change_saved(it => it.style = it.style.with_tick(kind, is_ticked))
 }
 
-pub fn dismiss_notice() {
-  @has_dismissed = @saved.is_unreadable
-  if @saved.value.owes_notice { change_saved(it => it.owes_notice = false) }
-}
-
 fn save(next: Desk) {
   change_saved(it => {
     it.puzzle = next.puzzle
@@ -90,15 +82,9 @@ fn save(next: Desk) {
 }
 
 fn change_saved(make_change: pure fn(edit Saved)) {
-  hides_a_loss = @has_new_loss
+  saves_notice = @loss_notice.needs_saving
   @saved.change(it => {
     make_change(edit it)
-    if hides_a_loss { it.owes_notice = true }
+    if saves_notice { it.owes_notice = true }
   })
-}
-
-task watch_for_the_next_loss {
-  run while not @saved.is_unreadable
-
-  @has_dismissed = false
 }

@@ -1,12 +1,13 @@
-import test_tabs { BrowserTab, css, open_blank_tab, open_tab, wait }
-import /site/src/driving { address_of, cell, cells_with, drawn, link_on, open_bench, pins_on }
+import test_tabs { BrowserTab, css, open_tab }
+import /site/src/driving {
+  address_of, cell, drawn, edit_it, link_on, open_bench, open_with_saved, pins_on, shows_notice,
+}
 import /site/src/rules/notation { givens }
+import /site/src/samples { from_bo }
 
 with test_tabs
 
-const edit_it = "Edit on the bench (shows the answer)"
 const throw_away = "Throw away the puzzle on the bench"
-const from_bo = Puzzle("From Bo", givens("654"))
 
 // Looks for a puzzle of two clues, wherever the page might keep it.
 fn fetch_back(tab: BrowserTab) {
@@ -210,83 +211,4 @@ test "a bench that was saved before there were pins opens with none" {
   old_draft = `{"title":"Mine","clues":[{"rule":{"given":2},"cells":[35]}]}`
   tab = open_with_saved(`{"puzzle":` + old_draft + `,"skill":"steady","shelf":[]}`)
   expect not shows_notice(tab) and tab.is_visible("Pin the 2 at F6") and pins_on(tab) == []
-}
-
-const one_draft = `{"shelf":[{"title":"","clues":[{"rule":{"given":2},"cells":[35]}]}]}`
-const off_the_grid = one_draft.replace("35", "36")
-
-fn open_with_saved(text: Str?, address: Str = "/") -> BrowserTab {
-  tab = open_blank_tab()
-  tab.store(:local, "bench", text)
-  tab.visit(address)
-  tab
-}
-
-fn shows_notice(tab: BrowserTab) -> Bool {
-  tab.count(css("[role=alert]"), showing: "Your saved puzzles couldn't be read") > 0
-}
-
-test "saved work that can't be read gets a notice, which stays until it's dismissed" {
-  set_time_limit(120s)
-  tab = open_with_saved(off_the_grid)
-  expect shows_notice(tab)
-  tab.press_in(css("#grid"), "5")
-  wait(1h)
-  expect shows_notice(tab) and drawn(tab, ".given") == ["5"]
-  tab.click("Dismiss")
-  expect not shows_notice(tab)
-  tab.reload()
-  expect not shows_notice(tab)
-    and drawn(tab, ".given") == ["5"]
-    and cells_with(tab, "given") == "A1"
-}
-
-test "there's a notice just when something is saved that can't be read, whatever is wrong with it" {
-  set_time_limit(5m)
-  todays = `{"puzzle":{"title":"Mine","clues":[]},"skill":"gentle","shelf":[]}`
-  readable: List<Text?> = [none, todays, one_draft]
-  damaged: List<Text?> = [
-    "", "[]", one_draft.first_bytes(30), todays.replace("gentle", "godlike"),
-    one_draft.replace(":2", ":7"), one_draft.replace("35", "34,35"),
-  ]
-  text = each(readable + damaged)
-  expect shows_notice(open_with_saved(text)) == damaged.has(text)
-}
-
-test "whatever is saved over unreadable work, every visit has the notice until it's dismissed" {
-  set_time_limit(5m)
-  first_save = each("digit", "skill", "title", "friend's puzzle")
-  tab = open_with_saved(
-    off_the_grid,
-    if first_save == "friend's puzzle" { address_of(from_bo) } else { "/" },
-  )
-  match first_save {
-    "digit" => tab.press_in(css("#grid"), "5")
-    "skill" => tab.type("The solver's skill", "Up to gentle")
-    "title" => {
-      tab.click("Share")
-      tab.type("Title", "Hi")
-    }
-    else => tab.click(edit_it)
-  }
-
-  expect shows_notice(tab) and tab.stored(:local, "bench.unread") == off_the_grid
-  later = open_tab("/")
-  expect shows_notice(later)
-  later.click("Dismiss")
-  expect not shows_notice(later) and not shows_notice(tab)
-}
-
-test "dismissing the notice leaves unreadable work alone, and doesn't hide a later loss" {
-  set_time_limit(120s)
-  tab = open_with_saved(off_the_grid)
-  for digit in ["5", "4"] {
-    tab.click("Dismiss")
-    expect not shows_notice(tab) and tab.stored(:local, "bench") == off_the_grid
-    tab.press(digit)
-    expect drawn(tab, ".given") == [digit]
-    expect not shows_notice(tab) and not shows_notice(open_tab("/"))
-    tab.store(:local, "bench", off_the_grid)
-    expect shows_notice(tab)
-  }
 }

@@ -1,7 +1,7 @@
 import random
 import test_tabs { css, open_tab }
 import /site/src/bench/examples { small_change, warm_spell }
-import /site/src/driving { address_of, cell, cells_with, drawn, open_game, press_keys }
+import /site/src/driving { address_of, cell, cells_with, drawn, edit_it, open_game, press_keys }
 import /site/src/samples { one_way }
 
 with test_tabs
@@ -46,7 +46,7 @@ test "a move in another tab ends Undo, even while the first tab is at the bench"
   set_time_limit(120s)
   first = open_tab(address_of(warm_spell))
   first.press("5")
-  first.click("Edit on the bench (shows the answer)")
+  first.click(edit_it)
   second = open_tab(address_of(warm_spell))
   press_keys(second, "right 2")
   first.back()

@@ -1,6 +1,6 @@
 import test_tabs { css, open_tab }
 import /site/src/driving {
-  address_of, cells_with, drawn, open_bench, open_game, points_of, press_keys,
+  address_of, cells_with, drawn, edit_it, open_bench, open_game, points_of, press_keys,
 }
 import /site/src/rules/notation { givens }
 import /site/src/samples { one_way }
@@ -51,7 +51,7 @@ test "playing leaves the bench alone, and editing the puzzle there can be undone
   tab.click("The Puzzle Setter's Bench")
   expect tab.is_visible("2 clues")
   tab.back()
-  tab.click("Edit on the bench (shows the answer)")
+  tab.click(edit_it)
   expect tab.is_visible("33 clues")
   tab.press("ctrl+z")
   expect tab.is_visible("2 clues")
