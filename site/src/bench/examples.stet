@@ -1,7 +1,6 @@
 // Finished puzzles to take apart.
-import /site/src/drawing/geometry { grid_size }
 import /site/src/drawing/heat { Heat }
-import /site/src/drawing/picture { Clues, Paper }
+import /site/src/drawing/picture { Clues, Picture }
 import /site/src/rules/notation { cage, chain, given, jigsaw }
 import /site/src/rules/puzzle { Puzzle, boxes }
 import /site/src/solver/solver { solve }
@@ -47,11 +46,10 @@ pub view Examples() {
 view Thumbnail(example: Puzzle) {
   live report = solve(example.clues)
 
-  <svg class="picture" viewBox="0 0 {grid_size} {grid_size}" aria-hidden="true">
-    <Paper/>
+  <Picture aria-hidden="true">
     <Heat report={@report} shown={@report.board}/>
     <Clues clues={example.clues}/>
-  </svg>
+  </Picture>
 }
 
 expect all.map(example => solve(example.clues).grade()?.level) == [:gentle, :tricky, :fiendish]

@@ -1,7 +1,6 @@
 // What the setter wishes for, and what "Finish it for me" makes of it.
 import /site/src/advice/wish { Obstacle, Offer, Wish }
-import /site/src/drawing/picture { Clues, Paper, Square }
-import /site/src/drawing/geometry { grid_size }
+import /site/src/drawing/picture { Clues, Picture, Square }
 import /site/src/drawing/symbols { LevelBadge }
 import /site/src/rules/clue { Clue, Kind }
 import /site/src/rules/grid { all_cells }
@@ -109,19 +108,16 @@ view News() {
 view OfferPicture(offer: Offer) {
   live added = offer.added()
 
-  <svg
-    class="picture"
-    viewBox="0 0 {grid_size} {grid_size}"
+  <Picture
     role="img"
     aria-label="The offer adds {names(@added)}. It removes {names(offer.removed())}."
   >
-    <Paper/>
     for cell in all_cells if @added.any(clue => clue.cells.has(cell)) {
       <Square class="touched" cell={cell}/>
     }
     <Clues clues={offer.puzzle.clues.filter(clue => not @added.has(clue))}/>
     <g class="added"><Clues clues={@added}/></g>
-  </svg>
+  </Picture>
 }
 
 fn names(clues: [Clue]) -> Text {

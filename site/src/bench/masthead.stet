@@ -1,7 +1,7 @@
 import icons { Icon }
 import widgets/menus
-import /site/src/drawing/heat { Logo }
 import /site/src/drawing/picture { Miniature }
+import /site/src/drawing/symbols { Logo }
 import /site/src/rules/puzzle { Puzzle, is_same_draft }
 import ./examples
 import ./hand

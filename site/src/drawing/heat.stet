@@ -40,20 +40,3 @@ pub view Hatching() {
     </pattern>
   </defs>
 }
-
-pub view Logo() {
-  <svg class="logo" viewBox="0 0 29 29" aria-hidden="true">
-    for tile in 0..9 {
-      (row, column) = (tile / 3, tile % 3)
-      <rect
-        class="heat"
-        style.--lateness={8 + 23 * (row + column)}
-        x={10 * column}
-        y={10 * row}
-        width="9"
-        height="9"
-        rx="2"
-      />
-    }
-  </svg>
-}

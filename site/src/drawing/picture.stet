@@ -23,13 +23,16 @@ pub view Paper() {
   <rect class="paper" width={grid_size} height={grid_size}/>
 }
 
-// A whole picture of a puzzle, with nothing solved.
-pub view Miniature(clues: [Clue], ...svg) {
+// The frame of a small picture of the grid, with its children drawn on the paper.
+pub view Picture(children: view(), ...svg) {
   <svg class="picture" viewBox="0 0 {grid_size} {grid_size}" ...>
     <Paper/>
-    <Clues clues={clues}/>
+    children()
   </svg>
 }
+
+// A whole picture of a puzzle, with nothing solved.
+pub view Miniature(clues: [Clue], ...svg) {<Picture ...><Clues clues={clues}/></Picture>}
 
 // The grid's lines, with the clues over them.
 pub view Clues(clues: [Clue]) {

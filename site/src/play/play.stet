@@ -1,7 +1,7 @@
 // The screen that a shared link opens. Its cursor and its Notes switch start afresh at each visit.
 import /site/src/bench/edit_button { EditButton }
-import /site/src/drawing/heat { Logo }
 import /site/src/drawing/screen { Screen }
+import /site/src/drawing/symbols { Logo }
 import /site/src/rules/game { Game }
 import /site/src/rules/grid { Cell, Digit }
 import /site/src/rules/puzzle { Puzzle }
