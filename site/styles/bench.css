@@ -137,7 +137,7 @@
   .bench { grid-template-columns: minmax(0, 1fr) 19rem; }
   .bench .middle { grid-row: 1 / span 8; position: sticky; top: 0; }
 
-  /* The end of the column beside it may have pushed the grid up. Held, it stays there as that end moves. */
+  /* The end of the column beside it may have pushed the grid up. Held, it stays there as that end moves. See src/drawing/screen.stet. */
   .held .middle { top: min(0px, var(--held-grid-top) * 1px); margin-bottom: calc(var(--held-height) * -1px); }
   .bench .side { display: contents; }
   .clue-list:has(li), .techniques { order: 1; }

@@ -1,7 +1,7 @@
 /* What both screens have round the grid. */
 .screen { max-width: 90rem; margin: 0 auto; padding: 0 1.25rem 1.5rem; }
 
-/* While the grid is in use, the page gets no shorter, and isn't scrolled to follow a panel. */
+/* While the grid is in use, the page gets no shorter, and isn't scrolled to follow a panel. See src/drawing/screen.stet. */
 .screen.held { min-height: calc(var(--held-height) * 1px); overflow-anchor: none; }
 
 .masthead { display: flex; flex-wrap: wrap; align-items: center; justify-content: space-between; gap: 0.5rem; padding: 0.8rem 0; }

@@ -1,4 +1,10 @@
 // What both screens are drawn in. It keeps the grid from moving under someone's hand.
+//
+// This file only measures. It sets the class `held` and two lengths, and two rules do the holding:
+// - `.screen.held`, in styles/frame.css, keeps the page `--held-height` tall, and stops the browser
+//   from scrolling to follow a panel.
+// - `.held .middle`, in styles/bench.css, keeps the grid at `--held-grid-top` in the layout where
+//   it's sticky.
 import browser
 
 // How things stood when the grid was last used. The panels round it grow and shrink with each

@@ -88,6 +88,8 @@ pub view Surface(
     for row in 0..side {
       <g role="row">
         for cell in grid.row_cells(row) {
+          // The empty `on.pointermove` makes a pressed cell hold on to the pointer. Its events then
+          // bubble up to the grid from anywhere, so a drag still ends if it's let go outside.
           <Square
             cell={cell}
             id="cell-{cell}"

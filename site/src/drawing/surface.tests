@@ -1,6 +1,6 @@
 import test_tabs { BrowserTab, css, open_tab }
 import /site/src/bench/examples { warm_spell }
-import /site/src/driving { address_of, cell, open_bench, swipe_up }
+import /site/src/driving { address_of, cell, hold_through, items_on, open_bench, swipe_up }
 
 with test_tabs
 
@@ -34,4 +34,14 @@ test "the cursor follows a click and the arrow keys, and stops at the edge" {
   tab.click(cell("E2"))
   for key in ["right", "right", "down"] { tab.press(key) }
   expect tab.attribute(css(".cursor"), "points") == "595,205 595,295 505,295 505,205"
+}
+
+test "a drag that's let go outside the grid still ends" {
+  set_time_limit(120s)
+  tab = open_tab("/")
+  tab.click("Chain")
+  hold_through(tab, "A1 C1")
+  tab.point_at(css(".verdict"), 10.0, 10.0)
+  tab.pointer_up()
+  expect items_on(tab) == ["A1 to C1"]
 }
