@@ -1,6 +1,32 @@
 import test_tabs { css, open_tab, wait }
 import ./bench/examples { crooked_house, warm_spell }
-import ./driving { address_of }
+import ./driving { address_of, cell, cells_with, drag_through, drawn, link_on }
+
+test "the README's first puzzle goes from an empty grid to a friend's win" with test_tabs {
+  set_time_limit(5m)
+  tab = open_tab("/")
+  for button in ["Start with sudoku boxes", "Chain"] { tab.click(button) }
+  drag_through(tab, "A1 F1")
+  expect drawn(tab, ".found") == ["1", "2", "3", "4", "5", "6"]
+  drag_through(tab, "A5 E5")
+  expect tab.texts(css(".verdict :is(h2, span)")) == ["Undecided", "12 of 36 cells"]
+  tab.click("Cage")
+  drag_through(tab, "C2 D2")
+  for target in ["9", "Digit", cell("C3"), "2", cell("A4"), "5"] { tab.click(target) }
+  expect tab.texts(css(".verdict :is(h2, .badge)")) == ["Solved", "Steady"]
+
+  (blanks, digits) = (cells_with(tab, "found"), drawn(tab, ".found"))
+  for button in ["Share", "Copy link"] { tab.click(button) }
+  expect tab.copied() == tab.value("Link")
+  tab.click("Close")
+  friend = open_tab(link_on(tab), browser: "friend")
+  for index, name in blanks.words().list() {
+    friend.click(cell(name))
+    friend.press(digits[index])
+  }
+
+  expect friend.is_visible("You solved it!")
+}
 
 test "both screens fit a small phone, even with a long title" with test_tabs {
   set_time_limit(120s)
