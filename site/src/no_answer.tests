@@ -14,13 +14,11 @@ with test_tabs
 test "the bench and Share both say that an impossible jigsaw can't be solved" {
   set_time_limit(120s)
   tab = open_bench(
-    jigsaw(
-      each(
-        "aaaadd abbbbd accbbd eccccd effffd eeeeff",
-        "aaaddd aaadff ccddbf ccccbf eeebbf eeebbf",
-        "caaaaa cabbdd cbbbbd ceeddd ccefff eeefff",
-        "aaaabb accbbd accbfd eccbfd eeeffd eeffdd",
-      )
+    each(
+      impossible_jigsaw,
+      jigsaw("aaaddd aaadff ccddbf ccccbf eeebbf eeebbf"),
+      jigsaw("caaaaa cabbdd cbbbbd ceeddd ccefff eeefff"),
+      jigsaw("aaaabb accbbd accbfd eccbfd eeeffd eeffdd"),
     )
   )
   expect verdict_on(tab) == "Undecided" and tab.is_visible("Trying things out…")
