@@ -16,6 +16,11 @@ pub fn click_cells(tab: BrowserTab, names: Str) {
   for name in names.words() { tab.click(cell(name)) }
 }
 
+pub fn give(tab: BrowserTab, digit: Str, name: Str) {
+  tab.click(cell(name))
+  tab.press(digit)
+}
+
 pub fn press_keys(tab: BrowserTab, keys: Str) {
   for key in keys.words() { tab.press(key) }
 }

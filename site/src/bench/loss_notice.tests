@@ -1,5 +1,7 @@
-import test_tabs { css, open_tab, wait }
-import /site/src/driving { address_of, cells_with, drawn, edit_it, open_with_saved, shows_notice }
+import test_tabs { BrowserTab, css, open_tab, wait }
+import /site/src/driving {
+  address_of, cells_with, drawn, edit_it, give, open_with_saved, shows_notice,
+}
 import /site/src/samples { from_bo }
 
 with test_tabs
@@ -70,4 +72,104 @@ test "dismissing the notice leaves unreadable work alone, and doesn't hide a lat
     tab.store(:local, "bench", off_the_grid)
     expect shows_notice(tab)
   }
+}
+
+// The first loss's notice is still owed when the second comes.
+fn open_with_two_losses() -> BrowserTab {
+  tab = open_with_saved(`{first`)
+  give(tab, "3", "A1")
+  tab.store(:local, "bench", `{second`)
+  tab
+}
+
+fn expect_both_digits(tab: BrowserTab) {
+  expect drawn(tab, ".given") == ["3", "4"] and cells_with(tab, "given") == "A1 B1"
+}
+
+fn expect_one_press_to_close(tab: BrowserTab) {
+  expect shows_notice(tab)
+
+  // A save that fails has a notice too, with its own Dismiss.
+  tab.click(css(".loss-notice button", text: "Dismiss"))
+  expect not shows_notice(tab)
+}
+
+test "after two losses, one press closes the notice and moves neither text" {
+  set_time_limit(120s)
+  tab = open_with_two_losses()
+  expect_one_press_to_close(tab)
+  expect drawn(tab, ".given") == ["3"] and cells_with(tab, "given") == "A1"
+  expect tab.stored(:local, "bench") == `{second`
+  expect tab.stored(:local, "bench.unread") == `{first`
+}
+
+test "the edit after that press keeps both texts, and doesn't bring the notice back" {
+  set_time_limit(120s)
+  tab = open_with_two_losses()
+  tab.click("Dismiss")
+  give(tab, "4", "B1")
+  expect not shows_notice(tab)
+  tab.reload()
+  expect not shows_notice(tab)
+  expect_both_digits(tab)
+  expect tab.stored(:local, "bench.unread") == `{first`
+  expect tab.stored(:local, "bench.unread.2") == `{second`
+}
+
+test "with no edit after that press, the next visit tries the second text again" {
+  set_time_limit(120s)
+  tab = open_with_two_losses()
+  tab.click("Dismiss")
+  tab.reload()
+  expect drawn(tab, ".given").is_empty() and tab.stored(:local, "bench") == `{second`
+  expect_one_press_to_close(tab)
+}
+
+test "the notice of two losses outlasts an edit and a reload, until one press" {
+  set_time_limit(120s)
+  tab = open_with_two_losses()
+  give(tab, "4", "B1")
+  expect shows_notice(tab)
+  tab.reload()
+  expect_both_digits(tab)
+  expect_one_press_to_close(tab)
+  tab.reload()
+  expect not shows_notice(tab)
+}
+
+test "a third loss brings the notice back" {
+  set_time_limit(120s)
+  tab = open_with_two_losses()
+  tab.click("Dismiss")
+  give(tab, "4", "B1")
+  tab.store(:local, "bench", `{third`)
+  expect_one_press_to_close(tab)
+  expect tab.stored(:local, "bench") == `{third`
+}
+
+test "a dismissal outlasts a reload only once there's been an edit" {
+  set_time_limit(120s)
+  tab = open_with_saved(`{first`)
+  expect_one_press_to_close(tab)
+  expect tab.stored(:local, "bench") == `{first`
+  tab.reload()
+  expect_one_press_to_close(tab)
+  give(tab, "3", "A1")
+  tab.reload()
+  expect not shows_notice(tab)
+  expect drawn(tab, ".given") == ["3"] and cells_with(tab, "given") == "A1"
+}
+
+test "one press closes the notice when storage is too full to save" {
+  set_time_limit(120s)
+  tab = open_with_saved(`{first`)
+  if each(false, true) { give(tab, "2", "A1") }
+  tab.set_storage_full(true)
+  give(tab, "3", "A1")
+  expect_one_press_to_close(tab)
+  tab.set_storage_full(false)
+  give(tab, "4", "B1")
+  tab.reload()
+  expect not shows_notice(tab) and tab.stored(:local, "bench.unread") == `{first`
+  expect_both_digits(tab)
 }

@@ -1,6 +1,6 @@
 import test_tabs { BrowserTab, css, open_tab }
 import /site/src/driving {
-  address_of, cell, drawn, edit_it, link_on, open_bench, open_with_saved, pins_on, shows_notice,
+  address_of, cell, drawn, edit_it, give, link_on, open_bench, open_with_saved, pins_on, shows_notice,
 }
 import /site/src/rules/notation { givens }
 import /site/src/samples { from_bo }
@@ -147,11 +147,6 @@ test "a pin stays with its draft, and is no part of the link" {
   expect tab.is_visible("Pin the 2 at A1") and pins_on(tab) == []
   tab.click("Undo")
   expect pins_on(tab) == ["1 at A1"]
-}
-
-fn give(tab: BrowserTab, digit: Str, name: Str) {
-  tab.click(cell(name))
-  tab.press(digit)
 }
 
 test "Edit on the bench finds the draft and its pin, in whatever order the clues came" {
