@@ -173,3 +173,51 @@ test "one press closes the notice when storage is too full to save" {
   expect not shows_notice(tab) and tab.stored(:local, "bench.unread") == `{first`
   expect_both_digits(tab)
 }
+
+type Damage = first | second | third
+type Act = dismiss | change_a_digit | reload | lose(Damage)
+data Step { act: Act, is_in_second_tab: Bool }
+type Steps = List<Step> where it.size <= 16
+
+fn text_of(damage: Damage) -> Text { "\{{damage.name}" }
+
+// Each unreadable text in storage, with its key.
+fn unreadable_in(tab: BrowserTab) -> List<(Text, Text)> {
+  tab.stored_keys(:local).filter_map(key => {
+    text = try tab.stored(:local, key)
+    if Damage.all.map(text_of).has(text) { (key, text) } else { none }
+  })
+}
+
+test "whatever two tabs do, each has the notice just when it's due" (steps: Steps) {
+  set_time_limit(5m)
+  tabs = [open_with_saved(text_of(:first)), open_tab("/")]
+  var is_due = [true, true]
+  for step in steps {
+    here = if step.is_in_second_tab { 1 } else { 0 }
+    tab = tabs[here]
+    unreadable = unreadable_in(tab)
+    is_lost = unreadable.any(((key, _)) => key == "bench")
+    match step.act {
+      :dismiss => if is_due[here] {
+        tab.click("Dismiss")
+        expect unreadable_in(tab) == unreadable
+        if is_lost { is_due[here] = false } else { is_due = [false, false] }
+      }
+      :change_a_digit => {
+        tab.press_in(css("#grid"), if drawn(tab, ".given") == ["1"] { "2" } else { "1" })
+        is_due = [is_due[here], is_due[here]]
+      }
+      :reload => {
+        tab.reload()
+        if is_lost { is_due[here] = true }
+      }
+      :lose(damage) => if tab.stored(:local, "bench") != text_of(damage) {
+        tab.store(:local, "bench", text_of(damage))
+        is_due = [true, true]
+      }
+    }
+
+    expect tabs.map(shows_notice) == is_due
+  }
+}
