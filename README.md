@@ -183,8 +183,13 @@ each link has its own, which outlasts a visit elsewhere. Only a reload, or anoth
 or game, ends it.
 
 If the saved puzzles can't be read, the bench opens empty, under a notice that outlasts edits and reloads
-until it's dismissed. The first edit moves the unreadable text to the storage key `bench.unread`. Until then
-it's left alone, and each visit tries it again and shows the notice again.
+until it's dismissed. The first edit moves the unreadable text to the storage key `bench.unread`. A second,
+different text goes to `bench.unread.2`, and so on. Until that edit the text is left alone, and each visit
+tries it again and shows the notice again.
+
+One press of **Dismiss** closes the notice in that tab, and never changes or moves unreadable text. It covers
+every loss so far, so your next edit there doesn't bring the notice back, then or on a later visit. A new loss
+does, and so does an edit in another tab that still has the notice.
 
 ## The pointer, the keys and the browser
 

@@ -4,18 +4,22 @@
 //
 // 1. The unreadable text is still in storage. Nothing is saved for the notice's sake, since another
 //    version might yet read that text. So only this tab knows of a dismissal, and each visit shows
-//    the notice again.
-// 2. The first save replaces that text, and with it the only sign of the loss. So unless the notice
-//    was dismissed, that save sets `owes_notice`, which every tab sees until one of them clears it.
+//    the notice again. The slot keeps the last value that it could read, whose `owes_notice` is
+//    about earlier losses. That's ignored, since one notice stands for them all.
+// 2. The first save replaces that text, and with it the only sign of the loss. So that save records
+//    in `owes_notice` whether the notice is showing, which every tab sees until one of them clears
+//    it.
 import storage
 import ./work { Saved }
 
 pub helper watch_for_loss(saved: storage.slot<Saved>) {
   var is_dismissed_here = false
 
-  // Whether the next save has to set `owes_notice`.
-  pub live needs_saving = saved.is_unreadable and not @is_dismissed_here
-  pub live is_showing = @needs_saving or saved.value.owes_notice
+  pub live is_showing = if saved.is_unreadable {
+    not @is_dismissed_here
+  } else {
+    saved.value.owes_notice
+  }
 
   pub fn dismiss() {
     if saved.is_unreadable {

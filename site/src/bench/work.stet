@@ -82,9 +82,10 @@ fn save(next: Desk) {
 }
 
 fn change_saved(make_change: pure fn(edit Saved)) {
-  saves_notice = @loss_notice.needs_saving
+  replaces_a_loss = @saved.is_unreadable
+  owes_notice = @loss_notice.is_showing
   @saved.change(it => {
     make_change(edit it)
-    if saves_notice { it.owes_notice = true }
+    if replaces_a_loss { it.owes_notice = owes_notice }
   })
 }
