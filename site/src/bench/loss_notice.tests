@@ -174,6 +174,19 @@ test "one press closes the notice when storage is too full to save" {
   expect_both_digits(tab)
 }
 
+test "a dismissal doesn't cover different text that comes before the next edit" {
+  set_time_limit(120s)
+  tab = open_with_saved(`{first`)
+  tab.click("Dismiss")
+  tab.store(:local, "bench.unread", `{older`)
+  expect not shows_notice(tab)
+  tab.store(:local, "bench", `{second`)
+  expect shows_notice(tab)
+  give(tab, "3", "A1")
+  tab.reload()
+  expect_one_press_to_close(tab)
+}
+
 type Damage = first | second | third
 type Act = dismiss | change_a_digit | reload | lose(Damage)
 data Step { act: Act, is_in_second_tab: Bool }
