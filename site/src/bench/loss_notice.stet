@@ -12,28 +12,37 @@
 import storage
 import ./work { Saved }
 
-pub helper watch_for_loss(saved: storage.slot<Saved>) {
-  var is_dismissed_here = false
+pub helper watch_for_loss(saved: storage.slot<Saved>, key: Str) {
+  // The unreadable text that was dismissed in this tab, for as long as it's under `key`.
+  var dismissed: Text? = none
+
+  // The slot doesn't say when one unreadable text replaces another.
+  live other_tabs = storage.watch(key, on.outside_change: check_the_dismissal())
 
   pub live is_showing = if saved.is_unreadable {
-    not @is_dismissed_here
+    @dismissed is none
   } else {
     saved.value.owes_notice
   }
 
   pub fn dismiss() {
     if saved.is_unreadable {
-      @is_dismissed_here = true
+      @dismissed = Storage.get(:local, key)
     } else {
       saved.change(it => it.owes_notice = false)
     }
   }
 
   // Dismissing one loss mustn't hide the next.
+  fn check_the_dismissal() {
+    if @dismissed != Storage.get(:local, key) { @dismissed = none }
+  }
+
+  // The watch doesn't hear this tab's own saves.
   task forget_the_dismissal {
     run while not saved.is_unreadable
 
-    @is_dismissed_here = false
+    @dismissed = none
   }
 }
 

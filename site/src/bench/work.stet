@@ -20,10 +20,12 @@ pub data Saved is Json {
   owes_notice: Bool = false,
 }
 
+const storage_key = "bench"
+
 // Undo mustn't erase what another tab has done.
-live saved = storage.slot("bench", Saved {}, on.outside_change: @history.clear())
+live saved = storage.slot(storage_key, Saved {}, on.outside_change: @history.clear())
 var history = undo.History<Desk>.new()
-pub live loss_notice = watch_for_loss(@saved)
+pub live loss_notice = watch_for_loss(@saved, storage_key)
 
 pub live current = @saved.value.puzzle
 pub live shelf = @saved.value.shelf
