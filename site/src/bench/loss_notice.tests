@@ -1,3 +1,4 @@
+import random
 import test_tabs { BrowserTab, css, open_tab, wait }
 import /site/src/driving {
   address_of, cells_with, drawn, edit_it, give, open_with_saved, shows_notice,
@@ -187,31 +188,33 @@ test "a dismissal doesn't cover different text that comes before the next edit" 
   expect_one_press_to_close(tab)
 }
 
-type Damage = first | second | third
-type Act = dismiss | change_a_digit | reload | lose(Damage)
-data Step { act: Act, is_in_second_tab: Bool }
-type Steps = List<Step> where it.size <= 16
-
-fn text_of(damage: Damage) -> Text { "\{{damage.name}" }
+type Act = dismiss | change_a_digit | reload | lose
+const damaged_texts: List<Text> = [`{first`, `{second`, `{third`]
 
 // Each unreadable text in storage, with its key.
 fn unreadable_in(tab: BrowserTab) -> List<(Text, Text)> {
   tab.stored_keys(:local).filter_map(key => {
     text = try tab.stored(:local, key)
-    if Damage.all.map(text_of).has(text) { (key, text) } else { none }
+    if damaged_texts.has(text) { (key, text) } else { none }
   })
 }
 
-test "whatever two tabs do, each has the notice just when it's due" (steps: Steps) {
+// Puts unreadable text under the bench's key, which differs from what's there.
+fn lose_work(tab: BrowserTab, edit rng: random.Rng) {
+  others = damaged_texts.filter(text => tab.stored(:local, "bench") != text)
+  tab.store(:local, "bench", others[rng.below(others.size)])
+}
+
+test "whatever two tabs do, each has the notice just when it's due" {
   set_time_limit(5m)
-  tabs = [open_with_saved(text_of(:first)), open_tab("/")]
-  var is_due = [true, true]
-  for step in steps {
-    here = if step.is_in_second_tab { 1 } else { 0 }
+  var rng = random.new(each(0..6)), is_due = [true, true]
+  tabs = [open_with_saved(damaged_texts[0]), open_tab("/")]
+  for _ in 0..60 {
+    here = rng.below(tabs.size)
     tab = tabs[here]
     unreadable = unreadable_in(tab)
     is_lost = unreadable.any(((key, _)) => key == "bench")
-    match step.act {
+    match Act.all[rng.below(Act.all.size)] {
       :dismiss => if is_due[here] {
         tab.click("Dismiss")
         expect unreadable_in(tab) == unreadable
@@ -225,8 +228,8 @@ test "whatever two tabs do, each has the notice just when it's due" (steps: Step
         tab.reload()
         if is_lost { is_due[here] = true }
       }
-      :lose(damage) => if tab.stored(:local, "bench") != text_of(damage) {
-        tab.store(:local, "bench", text_of(damage))
+      :lose => {
+        lose_work(tab, edit rng)
         is_due = [true, true]
       }
     }
