@@ -188,6 +188,28 @@ test "a dismissal doesn't cover different text that comes before the next edit" 
   expect_one_press_to_close(tab)
 }
 
+// A frozen tab misses what other tabs write.
+test "Dismiss leaves alone unreadable text that this tab never heard of" {
+  set_time_limit(120s)
+  tab = open_with_saved(`{first`)
+  give(tab, "3", "A1")
+  tab.store(:local, "bench", `{second`, is_heard: false)
+  expect_one_press_to_close(tab)
+  expect tab.stored(:local, "bench") == `{second`
+}
+
+test "an edit over unreadable text that this tab never heard of gets the notice" {
+  set_time_limit(120s)
+  tab = open_with_saved(`{first`)
+  tab.click("Dismiss")
+  if each(false, true) { give(tab, "3", "A1") }
+  tab.store(:local, "bench", `{second`, is_heard: false)
+  give(tab, "4", "B1")
+  expect shows_notice(tab)
+  tab.reload()
+  expect_one_press_to_close(tab)
+}
+
 type Act = dismiss | change_a_digit | reload | lose
 const damaged_texts: List<Text> = [`{first`, `{second`, `{third`]
 
