@@ -222,9 +222,9 @@ fn unreadable_in(tab: BrowserTab) -> List<(Text, Text)> {
 }
 
 // Puts unreadable text under the bench's key, which differs from what's there.
-fn lose_work(tab: BrowserTab, edit rng: random.Rng) {
+fn lose_work(tab: BrowserTab, edit rng: random.Rng, is_heard: Bool) {
   others = damaged_texts.filter(text => tab.stored(:local, "bench") != text)
-  tab.store(:local, "bench", others[rng.below(others.size)])
+  tab.store(:local, "bench", others[rng.below(others.size)], is_heard: is_heard)
 }
 
 test "whatever two tabs do, each has the notice just when it's due" {
@@ -234,10 +234,19 @@ test "whatever two tabs do, each has the notice just when it's due" {
   for _ in 0..60 {
     here = rng.below(tabs.size)
     tab = tabs[here]
+    act = Act.all[rng.below(Act.all.size)]
+    if act is :dismiss and not is_due[here] { continue }
+
+    // The setter may be coming back to a tab that was frozen during a loss.
+    if act is not :lose and rng.below(5) == 0 {
+      lose_work(tab, edit rng, is_heard: false)
+      is_due = [true, true]
+    }
+
     unreadable = unreadable_in(tab)
     is_lost = unreadable.any(((key, _)) => key == "bench")
-    match Act.all[rng.below(Act.all.size)] {
-      :dismiss => if is_due[here] {
+    match act {
+      :dismiss => {
         tab.click("Dismiss")
         expect unreadable_in(tab) == unreadable
         if is_lost { is_due[here] = false } else { is_due = [false, false] }
@@ -251,7 +260,7 @@ test "whatever two tabs do, each has the notice just when it's due" {
         if is_lost { is_due[here] = true }
       }
       :lose => {
-        lose_work(tab, edit rng)
+        lose_work(tab, edit rng, is_heard: true)
         is_due = [true, true]
       }
     }
