@@ -17,7 +17,7 @@ pub helper watch_for_loss(saved: storage.slot<Saved>, key: Str) {
   var dismissed: Text? = none
 
   // The slot doesn't say when one unreadable text replaces another.
-  live other_tabs = storage.watch(key, on.outside_change: check_the_dismissal())
+  live other_tabs = storage.watch(key, on.outside_change: catch_up())
 
   pub live is_showing = if saved.is_unreadable {
     @dismissed is none
@@ -26,6 +26,7 @@ pub helper watch_for_loss(saved: storage.slot<Saved>, key: Str) {
   }
 
   pub fn dismiss() {
+    catch_up()
     if saved.is_unreadable {
       @dismissed = Storage.get(:local, key)
     } else {
@@ -33,8 +34,11 @@ pub helper watch_for_loss(saved: storage.slot<Saved>, key: Str) {
     }
   }
 
-  // Dismissing one loss mustn't hide the next.
-  fn check_the_dismissal() {
+  // Call this before a save, since a tab that was frozen may have missed a loss.
+  pub fn catch_up() {
+    saved.read_again()
+
+    // Dismissing one loss mustn't hide the next.
     if @dismissed != Storage.get(:local, key) { @dismissed = none }
   }
 

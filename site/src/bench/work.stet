@@ -84,6 +84,7 @@ fn save(next: Desk) {
 }
 
 fn change_saved(make_change: pure fn(edit Saved)) {
+  @loss_notice.catch_up()
   replaces_a_loss = @saved.is_unreadable
   owes_notice = @loss_notice.is_showing
   @saved.change(it => {
