@@ -1,6 +1,7 @@
 import test_tabs { BrowserTab, css, open_tab }
 import /site/src/driving {
-  address_of, cell, drawn, edit_it, give, link_on, open_bench, open_with_saved, pins_on, shows_notice,
+  address_of, cell, drawn, edit_it, give, link_on, open_bench, open_with_saved, pins_on,
+  shows_notice,
 }
 import /site/src/rules/notation { givens }
 import /site/src/samples { from_bo }
