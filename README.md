@@ -189,7 +189,8 @@ tries it again and shows the notice again.
 
 One press of **Dismiss** closes the notice in that tab, and never changes or moves unreadable text. It covers
 every loss so far, so your next edit there doesn't bring the notice back, then or on a later visit. A new loss
-does, and so does an edit in another tab that still has the notice.
+does, and so does an edit in another tab that still has the notice. But a tab that says your changes couldn't
+be saved stops following the other tabs, so it may only tell of a new loss once it's reloaded.
 
 ## The pointer, the keys and the browser
 
